@@ -1,0 +1,54 @@
+// Which cells touch which. The block is a grid, and so is a slice, which is one layer thick.
+
+// x runs from left to right, y from top to bottom, and z from front to back.
+pub data Place { x: Int, y: Int, z: Int }
+
+pub type Side = Int where 1 <= it <= 6
+
+// Cells are numbered along x, then y, then z.
+pub fn place_of(side: Side, cell: Int) -> Place {
+  Place { x: cell % side, y: cell / side % side, z: cell / side / side }
+}
+
+pub fn cell_at(side: Side, place: Place) -> Int { place.x + side * (place.y + side * place.z) }
+
+fn share_a_face(a: Place, b: Place) -> Bool {
+  (a.x - b.x).abs() + (a.y - b.y).abs() + (a.z - b.z).abs() == 1
+}
+
+pub type Grid { pub readonly neighbors: List<List<Int>> }
+  claim every cell in 0..@neighbors.size {
+    every other in @neighbors[cell] { 0 <= other < @neighbors.size and @neighbors[other].has(cell) }
+  }
+
+pub fn Grid.new(side: Side, layers: Side) -> Grid {
+  claim result.size() == side * side * layers
+
+  // Cells that meet only at an edge or a corner aren't neighbors.
+  claim every a in 0..result.size() {
+    every b in 0..result.size() {
+      result.neighbors[a].has(b) == share_a_face(place_of(side, a), place_of(side, b))
+    }
+  }
+
+  places = List.filled_by(side * side * layers, cell => place_of(side, cell))
+  Grid { neighbors: places.map(place => cells_beside(place, places)) }
+}
+
+fn cells_beside(place: Place, places: [Place]) -> List<Int> {
+  claim every cell in result { 0 <= cell < places.size }
+  claim every cell in 0..places.size { result.has(cell) == share_a_face(place, places[cell]) }
+
+  var cells = List<Int>()
+  for cell, other in places {
+    if share_a_face(place, other) { cells.push(cell) }
+  }
+
+  cells
+}
+
+pub fn Grid.size(self) -> Size { @neighbors.size }
+
+pub spec fn Grid.touches(self, cell: Int, other: Int) -> Bool {
+  0 <= cell < @size() and @neighbors[cell].has(other)
+}

@@ -1,0 +1,118 @@
+// Splits the filled cells of a grid into pieces that are joined face to face. The patches of a
+// slice and the body of the fossil are both found this way.
+import ./grid { Grid }
+
+// The cells hang together, since each one after the first touches an earlier one.
+pub spec fn is_joined(grid: Grid, cells: [Int]) -> Bool {
+  every later in 1..cells.size {
+    any earlier in 0..later { grid.touches(cells[earlier], cells[later]) }
+  }
+}
+
+// The cells are all filled, and no other filled cell touches them.
+pub spec fn is_whole(grid: Grid, filled: [Bool], cells: [Int]) -> Bool {
+  every cell in cells {
+    0 <= cell < grid.size() and filled[cell] and every other in grid.neighbors[cell] {
+      if filled[other] { cells.has(other) }
+    }
+  }
+}
+
+spec fn has_no_repeats(cells: [Int]) -> Bool {
+  every later in 0..cells.size {
+    every earlier in 0..later { cells[earlier] != cells[later] }
+  }
+}
+
+pub spec fn is_piece(grid: Grid, filled: [Bool], cells: [Int]) -> Bool {
+  cells.size > 0
+    and has_no_repeats(cells)
+    and is_joined(grid, cells)
+    and is_whole(grid, filled, cells)
+}
+
+spec fn are_apart(pieces: [List<Int>]) -> Bool {
+  every later in 0..pieces.size {
+    every earlier in 0..later {
+      every cell in pieces[earlier] { not pieces[later].has(cell) }
+    }
+  }
+}
+
+pub fn pieces_of(grid: Grid, filled: [Bool]) -> List<List<Int>> {
+  require filled.size == grid.size()
+  claim every piece in result { is_piece(grid, filled, piece) }
+
+  // Each filled cell is in exactly one piece.
+  claim every cell in 0..filled.size {
+    if filled[cell] {
+      any piece in result { piece.has(cell) }
+    }
+  }
+
+  claim are_apart(result)
+
+  var left: List<Bool> = copy filled
+  var pieces = List<List<Int>>()
+  for start in 0..filled.size {
+    invariant left.size == filled.size and every cell in 0..start { not left[cell] }
+    invariant every piece in pieces { is_piece(grid, filled, piece) }
+    invariant are_apart(pieces)
+    invariant every cell in 0..filled.size {
+      left[cell] == (filled[cell] and not any piece in pieces { piece.has(cell) })
+    }
+
+    if left[start] { pieces.push(lift_piece(grid, edit left, start)) }
+  }
+
+  pieces
+}
+
+spec fn is_lifted(cells: [Int], before: [Bool], after: [Bool]) -> Bool {
+  after.size == before.size
+    and every cell in cells { 0 <= cell < before.size and before[cell] }
+    and every cell in 0..after.size { after[cell] == (before[cell] and not cells.has(cell)) }
+}
+
+// Returns the piece that `start` is in, and takes its cells out of `left`.
+fn lift_piece(grid: Grid, edit left: [Bool], start: Int) -> List<Int> {
+  proved require left.size == grid.size() and 0 <= start < left.size and left[start]
+  claim result.has(start) and has_no_repeats(result)
+  claim is_joined(grid, result)
+  claim is_whole(grid, old left, result)
+  claim is_lifted(result, old left, left)
+
+  var piece: List<Int> = [start]
+  var visited = 0
+  left[start] = false
+  while visited < piece.size {
+    invariant 0 <= visited <= piece.size and piece.has(start)
+    invariant has_no_repeats(piece) and is_joined(grid, piece)
+    invariant is_lifted(piece, old left, left)
+    invariant every i in 0..visited {
+      every other in grid.neighbors[piece[i]] { not left[other] }
+    }
+
+    spec before = piece
+    neighbors = grid.neighbors[piece[visited]]
+    for at, next in neighbors {
+      invariant piece.size >= before.size and every i in 0..before.size { piece[i] == before[i] }
+      invariant has_no_repeats(piece) and is_joined(grid, piece)
+      invariant is_lifted(piece, old left, left)
+      invariant every i in 0..visited {
+        every other in grid.neighbors[before[i]] { not left[other] }
+      }
+
+      invariant every i in 0..at { not left[neighbors[i]] }
+
+      if left[next] {
+        left[next] = false
+        piece.push(next)
+      }
+    }
+
+    visited += 1
+  }
+
+  piece
+}
