@@ -3,6 +3,30 @@
 // x runs from left to right, y from top to bottom, and z from front to back.
 pub data Place { x: Int, y: Int, z: Int }
 
+pub fn Place.plus(self, step: Place) -> Place {
+  Place { x: @x + step.x, y: @y + step.y, z: @z + step.z }
+}
+
+pub fn Place.minus(self, other: Place) -> Place {
+  Place { x: @x - other.x, y: @y - other.y, z: @z - other.z }
+}
+
+pub fn Place.dot(self, other: Place) -> Int { @x * other.x + @y * other.y + @z * other.z }
+
+pub fn Place.is_inside(self, side: Side) -> Bool {
+  0 <= @x < side and 0 <= @y < side and 0 <= @z < side
+}
+
+// The step through each of a cube's faces.
+pub const steps = [
+  Place { x: 1, y: 0, z: 0 },
+  Place { x: -1, y: 0, z: 0 },
+  Place { x: 0, y: 1, z: 0 },
+  Place { x: 0, y: -1, z: 0 },
+  Place { x: 0, y: 0, z: 1 },
+  Place { x: 0, y: 0, z: -1 },
+]
+
 pub type Side = Int where 1 <= it <= 6
 
 // Cells are numbered along x, then y, then z.
