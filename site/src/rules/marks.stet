@@ -1,0 +1,39 @@
+// What's known about each cube.
+
+pub type Mark = open | bone | rock
+
+pub fn mark_of(is_bone: Bool) -> Mark {
+  if is_bone { :bone } else { :rock }
+}
+
+pub fn sure_bone(marks: [Mark]) -> List<Bool> { marks.map(mark => mark == :bone) }
+
+pub fn possible_bone(marks: [Mark]) -> List<Bool> { marks.map(mark => mark != :rock) }
+
+pub fn count_of(marks: [Mark], wanted: Mark) -> Int { marks.count(mark => mark == wanted) }
+
+pub fn open_cells(marks: [Mark]) -> List<Int> {
+  var cells = List<Int>()
+  for cell, mark in marks {
+    if mark == :open { cells.push(cell) }
+  }
+
+  cells
+}
+
+table letter_of(mark: Mark) -> Str {
+  :open => "?"
+  :bone => "#"
+  :rock => "."
+}
+
+pub fn write_marks(marks: [Mark]) -> Text { marks.map(mark => letter_of(mark)).join("") }
+
+// Anything but "?", "#" and "." is skipped, so that rows can be spaced apart.
+pub fn read_marks(text: Str) -> List<Mark> {
+  text.bytes.filter_map(letter => Mark.all.first_where(mark => letter_of(mark)[0] == letter))
+}
+
+test "marks read back as they were written" (marks: List<Mark>) {
+  expect read_marks(write_marks(marks)) == marks
+}
