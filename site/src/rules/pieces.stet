@@ -68,6 +68,42 @@ pub fn pieces_of(grid: Grid, filled: [Bool]) -> List<List<Int>> {
   pieces
 }
 
+// The filled cells that can't be reached from `start` by way of filled cells.
+pub fn out_of_reach(grid: Grid, filled: [Bool], start: Int) -> List<Bool> {
+  require filled.size == grid.size() and 0 <= start < filled.size and filled[start]
+  claim result.size == filled.size
+  claim every body: List<Int> {
+    if is_joined(grid, body) and is_within(filled, body) and body.has(start) {
+      every cell in body { not result[cell] }
+    }
+  }
+
+  var left: List<Bool> = copy filled
+  _piece = lift_piece(grid, edit left, start)
+  prove every body: List<Int> {
+    if is_joined(grid, body) and is_within(filled, body) and body.has(start) {
+      every cell in body { _piece.has(cell) }
+    }
+  } by {
+    stays_on_one_side(grid, filled, _piece, body, body.size)
+  }
+
+  left
+}
+
+pub spec fn is_within(filled: [Bool], cells: [Int]) -> Bool {
+  every cell in cells { 0 <= cell < filled.size and filled[cell] }
+}
+
+// A joined body can't be partly in a piece and partly out of it.
+pub proof fn stays_on_one_side(grid: Grid, filled: [Bool], piece: [Int], body: [Int], count: Int) {
+  require filled.size == grid.size() and is_whole(grid, filled, piece)
+  require is_joined(grid, body) and is_within(filled, body) and 0 <= count <= body.size
+  claim every i in 0..count { piece.has(body[i]) == piece.has(body[0]) }
+
+  if count > 1 { stays_on_one_side(grid, filled, piece, body, count - 1) }
+}
+
 spec fn is_lifted(cells: [Int], before: [Bool], after: [Bool]) -> Bool {
   after.size == before.size
     and every cell in cells { 0 <= cell < before.size and before[cell] }

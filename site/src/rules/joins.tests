@@ -1,0 +1,21 @@
+import ./marks { open_cells, read_marks }
+
+fn needed_in(picture: Str) -> List<Int> {
+  marks = read_marks(picture)
+  open_cells(marks).filter(cube => is_needed_to_join(Grid(3, 2), marks, cube))
+}
+
+test "every cube on the only way between two bones is needed, but not a dead end" {
+  expect needed_in("#.# ... ...  ??? .?. ...") == [9, 10, 11]
+}
+
+test "no cube is needed while there's another way round, or nothing to join" {
+  expect needed_in("#?# ... ...  ??? ... ...").is_empty()
+  expect needed_in("#?? ... ...  ... ... ...").is_empty()
+  expect needed_in("??? ... ...  ... ... ...").is_empty()
+}
+
+test "open cubes are cut off only once there's bone that can't reach them" {
+  expect cut_off(Grid(3, 2), read_marks("#?. ... ?..  ... ... ??.")) == [6, 15, 16]
+  expect cut_off(Grid(3, 2), read_marks("??. ... ?..  ... ... ??.")).is_empty()
+}
