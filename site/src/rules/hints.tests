@@ -1,0 +1,57 @@
+import random
+import ./block { Block }
+import ./fossil
+import ./marks { mark_of, read_marks, sure_bone }
+import ./scan { readings_of }
+
+// An arch stands in the front slice, with a spur behind its left foot.
+fn arch() -> Scan {
+  bone = sure_bone(read_marks("### #.# #.#  ... ... #..  ... ... ..."))
+  Scan { block: Block(3), readings: readings_of(Block(3), bone) }
+}
+
+fn hint_for(picture: Str) -> Hint? { next_hint(arch(), read_marks(picture)) }
+
+test "a cube that joins the skeleton is pointed out first, with the bone that depends on it" {
+  expect hint_for("##? #.# #.#  ... ... #..  ??? ... ...")
+    == Hint { cubes: [2], mark: :bone, reason: :joins([5, 8]) }
+}
+
+test "cubes that can't reach the skeleton are rock" {
+  expect hint_for("### #.# #.#  ... ... #..  ??. ... ...")
+    == Hint { cubes: [18, 19], mark: :rock, reason: :cut_off }
+}
+
+test "a slice with no patches is all rock" {
+  expect hint_for("?".repeat(27)) == Hint {
+    cubes: [18, 19, 20, 21, 22, 23, 24, 25, 26],
+    mark: :rock,
+    reason: :avoids(5, :too_much_bone),
+  }
+}
+
+test "a cube that no layout uses is rock" {
+  // Left 3 has one patch of three, which can't stretch from a corner to the far side.
+  marks = read_marks("??# ??? ???  ??? ??? ???  ??? ??? ???")
+  expect slice_hints(arch(), 8, marks)
+    == [Hint { cubes: [23, 26, 17], mark: :rock, reason: :every_layout(8, 5) }]
+}
+
+test "a finished block has no hint" {
+  expect hint_for("### #.# #.#  ... ... #..  ... ... ...") is none
+}
+
+test "whatever is known of a fossil, every hint is news and is true" (seed: u32) {
+  var rng = random.new(seed)
+  block = Block(rng.between(4, 6))
+  bone = fossil.grow(block.side, edit rng).bone()
+  scan = Scan { block, readings: readings_of(block, bone) }
+  known = rng.float()
+  marks = bone.map(is_bone => if rng.chance(known) { mark_of(is_bone) } else { Mark.open })
+
+  for hint in skeleton_hints(block.solid, marks)
+      + slice_hints(scan, rng.below(block.slices.size), marks) {
+    expect not hint.cubes.is_empty()
+    expect hint.cubes.all(cube => marks[cube] == :open and hint.mark == mark_of(bone[cube]))
+  }
+}
