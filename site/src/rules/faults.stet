@@ -41,7 +41,8 @@ pub fn fault_in(flat: Grid, reading: [Int], marks: [Mark]) -> Fault? {
 
   (smallest, largest) = (try wanted.min(), try wanted.max())
   started = unfinished.filter(pocket => pocket.bone > 0)
-  if has_growing_patch_over(largest, flat, marks) { return :oversized_patch }
+  is_worth_measuring = started.sum(pocket => pocket.bone) > largest
+  if is_worth_measuring and has_growing_patch_over(largest, flat, marks) { return :oversized_patch }
   if started.any(pocket => pocket.size < smallest) { return :cramped_patch }
   if started.size > wanted.size { return :too_many_patches }
   if unfinished.all(pocket => pocket.size < largest) { return :no_room }

@@ -3,7 +3,6 @@ import random { Rng }
 import ./grid { Place, Side, cell_at, steps }
 
 const spines_tried = 24
-const percent_bone = 38
 
 // The spine's first cubes are the snout and the back of the skull.
 pub const skull_length = 2
@@ -16,6 +15,10 @@ pub fn Fossil.bone(self) -> List<Bool> {
   for place in @spine + @jaw + @limbs.flat_map(limb => limb) { bone[cell_at(@side, place)] = true }
   bone
 }
+
+// These grow more slowly than the block does, so that a large skeleton isn't a thicket.
+fn longest_spine(side: Side) -> Int { 6 * side - 10 }
+fn enough_bone(side: Side) -> Int { side * side * 3 / 2 }
 
 // The spine turns from `across` toward `along`, and climbs slowly toward `up`.
 type Coil { across: Place, along: Place, up: Place }
@@ -71,7 +74,7 @@ fn random_skull(side: Side, edit rng: Rng) -> Fossil {
 
 fn grow_spine(side: Side, coil: Coil, edit rng: Rng) -> Fossil {
   var fossil = random_skull(side, edit rng)
-  while fossil.spine.size < side * side {
+  while fossil.spine.size < longest_spine(side) {
     tip = fossil.spine[fossil.spine.size - 1]
     scored = fossil.free_steps(tip)
       .map(step => (step, coil.progress(side, tip, step) + rng.below(side + 1)))
@@ -89,8 +92,7 @@ fn Fossil.grow_limbs(edit self, edit rng: Rng) {
   rng.shuffle(edit roots)
 
   for root in roots {
-    bone = @bone()
-    if bone.count(is_bone => is_bone) * 100 >= bone.size * percent_bone { return }
+    if @bone().count(is_bone => is_bone) >= enough_bone(@side) { return }
     if not @free_steps(root).is_empty() { @grow_limb(root, edit rng) }
   }
 }
@@ -98,7 +100,7 @@ fn Fossil.grow_limbs(edit self, edit rng: Rng) {
 fn Fossil.grow_limb(edit self, root: Place, edit rng: Rng) {
   @limbs.push([root])
   var tip = root
-  for _ in 0..rng.between(2, max(2, @side - 1)) {
+  for _ in 0..rng.between(3, 4) {
     step = rng.choice(@free_steps(tip)) else return
     tip = tip.plus(step)
     @limbs[@limbs.size - 1].push(tip)

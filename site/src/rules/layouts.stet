@@ -22,7 +22,7 @@ fn finish(flat: Grid, reading: [Int], take marks: List<Mark>) -> List<List<Mark>
   if fault_in(flat, reading, marks) is not none { return [] }
   cell = marks.find(:open) else return [marks]
   marks[cell] = :bone
-  with_bone = finish(flat, reading, marks)
+  with_bone = finish(flat, reading, copy marks)
   marks[cell] = :rock
   with_bone + finish(flat, reading, marks)
 }

@@ -1,0 +1,77 @@
+// Makes a puzzle: buries a fossil, scans it, and reveals cubes until the hints can finish the
+// block.
+import random { Rng }
+import ./block { Block }
+import ./fossil { Fossil, grow }
+import ./grid { Side }
+import ./marks { Mark, count_of, mark_of, open_cells }
+import ./scan { Scan, is_one_body, readings_of }
+import ./solver { can_finish, deduce, needs_a_join }
+
+const reveals_tried = 4
+
+pub type Puzzle {
+  pub readonly fossil: Fossil,
+  pub readonly bone: List<Bool>,
+  pub readonly scan: Scan,
+  pub readonly revealed: List<Mark>,
+}
+  claim @scan.is_solved_by(@bone)
+  claim are_true(@revealed, @bone)
+  claim can_finish(@scan, @revealed) and needs_a_join(@scan, @revealed)
+
+pub spec fn are_true(marks: [Mark], bone: [Bool]) -> Bool {
+  marks.size == bone.size
+    and every cube in 0..marks.size { marks[cube] == :open or (marks[cube] == :bone) == bone[cube] }
+}
+
+// The same side and number always give the same puzzle.
+pub fn Puzzle.new(side: Side, number: Int) -> Puzzle {
+  var rng = random.stream(number, side)
+  block = Block(side)
+  loop {
+    fossil = grow(side, edit rng)
+    bone = fossil.bone()
+    if not is_one_body(block.solid, bone) { continue }
+
+    scan = Scan { block, readings: readings_of(block, bone) }
+    revealed = without_spares(scan, reveal_enough(scan, bone, edit rng), edit rng)
+    if needs_a_join(scan, revealed) { return Puzzle { fossil, bone, scan, revealed } }
+  }
+}
+
+// Whenever the hints are stuck, this reveals whichever of a few cubes gets them furthest.
+fn reveal_enough(scan: Scan, bone: [Bool], edit rng: Rng) -> List<Mark> {
+  claim are_true(result, bone) and can_finish(scan, result)
+
+  var revealed = List.filled(bone.size, Mark.open)
+  loop {
+    known = deduce(scan, copy revealed)
+    if not known.has(:open) { return revealed }
+
+    choices = rng.sample(open_cells(known), min(reveals_tried, count_of(known, :open)))
+    best = choices.min_by(
+      cube => count_of(deduce(scan, with_mark(copy known, cube, mark_of(bone[cube]))), :open)
+    )
+    cube = best else panic("some cube is open")
+    revealed[cube] = mark_of(bone[cube])
+  }
+}
+
+// A cube that was revealed early often follows from later ones, and then it's hidden again.
+fn without_spares(scan: Scan, take revealed: List<Mark>, edit rng: Rng) -> List<Mark> {
+  var order = List.filled_by(revealed.size, cube => cube)
+  rng.shuffle(edit order)
+  for cube in order {
+    if revealed[cube] == :open { continue }
+    fewer = with_mark(revealed, cube, :open)
+    if can_finish(scan, fewer) { revealed = fewer }
+  }
+
+  revealed
+}
+
+fn with_mark(take marks: List<Mark>, cube: Int, mark: Mark) -> List<Mark> {
+  marks[cube] = mark
+  marks
+}
