@@ -1,7 +1,7 @@
 // The scanner's readings, and the two rules that a solution has to keep.
 import ./block { Block }
 import ./grid { Grid }
-import ./pieces { pieces_of }
+import ./pieces { is_joined, is_within, pieces_of, stays_on_one_side }
 
 // `readings` has a list of patch sizes for each of the block's slices.
 pub data Scan { block: Block, readings: List<List<Int>> }
@@ -16,7 +16,34 @@ pub fn readings_of(block: Block, bone: [Bool]) -> List<List<Int>> {
   block.slices.map(slice => patch_sizes(block.flat, slice.cut(bone)))
 }
 
-pub fn is_one_body(solid: Grid, bone: [Bool]) -> Bool { pieces_of(solid, bone).size == 1 }
+// `body` lists all the bone and nothing else, in an order in which each cube touches an earlier
+// one.
+pub spec fn is_whole_body(solid: Grid, bone: [Bool], body: [Int]) -> Bool {
+  body.size > 0
+    and is_joined(solid, body)
+    and is_within(bone, body)
+    and every cube in 0..bone.size {
+      if bone[cube] { body.has(cube) }
+    }
+}
+
+pub fn is_one_body(solid: Grid, bone: [Bool]) -> Bool {
+  require bone.size == solid.size()
+  claim result == any body: List<Int> { is_whole_body(solid, bone, body) }
+
+  bodies = pieces_of(solid, bone)
+  prove if bodies.size == 1 { is_whole_body(solid, bone, bodies[0]) }
+  prove every body: List<Int> {
+    if is_whole_body(solid, bone, body) { bodies.size == 1 }
+  } by {
+    prove bone[body[0]] and bodies.size > 0
+    stays_on_one_side(solid, bone, bodies[0], body, body.size)
+    prove body.has(bodies[0][0])
+    prove if bodies.size > 1 { body.has(bodies[1][0]) }
+  }
+
+  bodies.size == 1
+}
 
 pub fn Scan.is_solved_by(self, bone: [Bool]) -> Bool {
   is_one_body(@block.solid, bone) and readings_of(@block, bone) == @readings

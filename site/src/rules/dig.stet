@@ -1,0 +1,61 @@
+// A puzzle, with the player's marks on it.
+import ./hints { Hint, next_hint }
+import ./marks { Mark, sure_bone }
+import ./pieces { pieces_of }
+import ./puzzle { Puzzle, are_true }
+
+pub type Dig { pub readonly puzzle: Puzzle, pub readonly marks: List<Mark> }
+  // A cube that the scanner revealed keeps its mark.
+  claim @marks.size == @puzzle.revealed.size
+  claim every cube, mark in @puzzle.revealed { mark == :open or @marks[cube] == mark }
+
+pub type Advice = mistakes(List<Int>) | hint(Hint)
+
+pub fn Dig.new(take puzzle: Puzzle) -> Dig { Dig { marks: puzzle.revealed, puzzle } }
+
+pub fn Dig.is_revealed(self, cube: Int) -> Bool { @puzzle.revealed[cube] != :open }
+
+pub fn Dig.mark(edit self, cube: Int, mark: Mark) {
+  require 0 <= cube < @marks.size
+  claim @is_revealed(cube) or @marks[cube] == mark
+  claim @marks.size == (old @marks).size
+  claim every other in 0..@marks.size { other == cube or @marks[other] == (old @marks)[other] }
+
+  if not @is_revealed(cube) { @marks[cube] = mark }
+}
+
+// Saved marks may have been damaged, so those of the wrong length are ignored.
+pub fn Dig.restore(edit self, marks: [Mark]) {
+  if marks.size != @marks.size { return }
+  for cube, mark in marks { @mark(cube, mark) }
+}
+
+// This goes by the rules, and not by the hidden fossil. Cubes that are still open count as rock.
+pub fn Dig.is_solved(self) -> Bool { @puzzle.scan.is_solved_by(sure_bone(@marks)) }
+
+pub fn Dig.count_pieces(self) -> Int { pieces_of(@puzzle.scan.block.solid, sure_bone(@marks)).size }
+
+fn Dig.mistakes(self) -> List<Int> {
+  claim result.is_empty() == are_true(@marks, @puzzle.bone)
+  claim every cube in result { 0 <= cube < @marks.size and @is_wrong(cube) }
+
+  var cubes = List<Int>()
+  for cube in 0..@marks.size {
+    if @is_wrong(cube) { cubes.push(cube) }
+  }
+
+  cubes
+}
+
+fn Dig.is_wrong(self, cube: Int) -> Bool {
+  @marks[cube] == if @puzzle.bone[cube] { Mark.rock } else { Mark.bone }
+}
+
+pub fn Dig.advice(self) -> Advice? {
+  // A hint that built on a wrong mark would lead the player further astray.
+  claim if result is some(:hint(_)) { are_true(@marks, @puzzle.bone) }
+
+  mistakes = @mistakes()
+  if not mistakes.is_empty() { return :mistakes(mistakes) }
+  :hint(try next_hint(@puzzle.scan, @marks))
+}

@@ -1,0 +1,37 @@
+import ./marks { read_marks, write_marks }
+
+// Saved games and links name a puzzle by its number, so a change here would spoil them.
+test "the first puzzle is always the same" {
+  expect Puzzle(4, 1).revealed
+    == read_marks("?#?#????#??????? ???????.???????? ?????????????#?? ?#??????????#???")
+}
+
+test "a dig is solved by its last bone, and not while there's any extra" {
+  var dig = Dig(Puzzle(4, 1))
+  for cube in 1..64 {
+    if dig.puzzle.bone[cube] { dig.mark(cube, :bone) }
+    expect not dig.is_solved()
+  }
+
+  dig.mark(0, :bone)
+  expect dig.is_solved() and dig.count_pieces() == 1
+  dig.mark(5, :bone)
+  expect not dig.is_solved()
+}
+
+test "wrong marks of either kind are pointed out in place of a hint" {
+  var dig = Dig(Puzzle(4, 1))
+  dig.mark(2, :bone)
+  expect dig.advice() is some(:hint(_))
+  dig.mark(0, :rock)
+  dig.mark(5, :bone)
+  expect dig.advice() == :mistakes([0, 5])
+}
+
+test "restoring leaves revealed cubes alone, and ignores marks for another size of block" {
+  var dig = Dig(Puzzle(4, 1))
+  dig.restore(read_marks("..."))
+  expect dig.marks == dig.puzzle.revealed
+  dig.restore(read_marks(".".repeat(64)))
+  expect write_marks(dig.marks).starts_with(".#.#....#...")
+}
