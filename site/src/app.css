@@ -1,0 +1,40 @@
+.page {
+  display: grid;
+  grid-template: auto 1fr / minmax(0, 1fr);
+  min-height: 100dvh;
+  padding: 0 1.25rem 0.75rem;
+  background: #111316;
+}
+
+header {
+  display: flex;
+  flex-wrap: wrap;
+  align-items: center;
+  gap: 0.25rem 0.75rem;
+  min-height: 3.5rem;
+}
+
+h1 { margin: 0 auto 0 0; font-size: 1.55rem; font-weight: 500; color: var(--bone) }
+
+main { display: flex; justify-content: center; gap: 1.25rem }
+
+.scanning {
+  align-self: center;
+  font: italic 1.2rem var(--font-heading);
+  text-align: center;
+  color: var(--muted-foreground);
+}
+
+/* A beam sweeps down a block of stone. */
+.scanning::before {
+  content: "";
+  display: block;
+  width: 6rem;
+  height: 6rem;
+  margin: 0 auto 1rem;
+  border-radius: var(--radius);
+  background: linear-gradient(var(--rock) 38%, #5fd4c4 50%, var(--rock) 51%) 0 0 / 100% 220%;
+  animation: sweep 1.1s linear infinite;
+}
+
+@keyframes sweep { from { background-position: 0 100% } }

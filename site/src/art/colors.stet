@@ -1,0 +1,30 @@
+// The colors of the canvases. The page around them has the same ones, in style.css.
+import ../rules/block { Axis }
+
+pub data Color { red: F64, green: F64, blue: F64 }
+
+fn rgb(hex: Int) -> Color {
+  Color { red: F64(hex >> 16), green: F64((hex >> 8) & 255), blue: F64(hex & 255) }
+}
+
+pub const bone = rgb(0xf3e7c9)
+pub const rock = rgb(0x74503a)
+pub const open = rgb(0x27323c)
+pub const hint = rgb(0xffd23f)
+pub const mistake = rgb(0xff6b5e)
+pub const ink = rgb(0x111316)
+pub const white = rgb(0xffffff)
+
+pub fn of_axis(axis: Axis) -> Color {
+  match axis {
+    :top => rgb(0x5fd4c4)
+    :front => rgb(0x7fb2ff)
+    :left => rgb(0xd79bf0)
+  }
+}
+
+pub fn Color.css(self, light: F64 = 1.0, opacity: F64 = 1.0) -> Text {
+  "rgba({channel(@red * light)},{channel(@green * light)},{channel(@blue * light)},{opacity})"
+}
+
+fn channel(level: F64) -> Int { level.to_int_clamped(0, 255) }

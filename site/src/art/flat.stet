@@ -1,0 +1,71 @@
+// Draws one slice, flat. The pen's unit is a cell.
+import browser
+import math { tau }
+import ../rules/marks { Mark }
+import ./canvas { fresh_pen, grain }
+import ./colors
+
+pub data Tile { cube: Int, mark: Mark, is_revealed: Bool }
+
+pub fn draw_slice(canvas: HTMLCanvasElement, side: Int, tiles: [Tile]) {
+  pen = fresh_pen(canvas, F64(side)) else return
+  in_each_cell(pen, side, cell => draw_ground(pen, tiles[cell]))
+  in_each_cell(pen, side, cell => {
+    if tiles[cell].mark != :bone { return }
+    joins_right = cell % side < side - 1 and tiles[cell + 1].mark == :bone
+    draw_bone(pen, joins_right, tiles.get(cell + side)?.mark == :bone)
+  })
+
+  in_each_cell(pen, side, cell => draw_signs(pen, tiles[cell]))
+}
+
+fn in_each_cell(pen: CanvasRenderingContext2D, side: Int, draw: fn(Int)) {
+  for cell in 0..side * side {
+    pen.save()
+    pen.translate(cell % side, cell / side)
+    draw(cell)
+    pen.restore()
+  }
+}
+
+fn draw_ground(pen: CanvasRenderingContext2D, tile: Tile) {
+  pen.fill_style = match tile.mark {
+    :open => colors.open.css()
+    :rock => colors.rock.css(light: 0.92 + 0.16 * grain(tile.cube, 0))
+    :bone => colors.rock.css(light: 0.6)
+  }
+
+  pen.begin_path()
+  pen.round_rect(0.025, 0.025, 0.95, 0.95, 0.08)
+  pen.fill()
+  if tile.mark != :rock { return }
+
+  for speck in 1..=7 {
+    pen.fill_style = colors.rock.css(light: if speck % 2 == 0 { 1.25 } else { 0.76 })
+    pen.fill_rect(
+      0.1 + 0.7 * grain(tile.cube, speck),
+      0.1 + 0.75 * grain(tile.cube, -speck),
+      0.1,
+      0.045,
+    )
+  }
+}
+
+// Neighbors are run together, so that a patch reads as one shape.
+fn draw_bone(pen: CanvasRenderingContext2D, joins_right: Bool, joins_below: Bool) {
+  pen.fill_style = colors.bone.css()
+  pen.begin_path()
+  pen.round_rect(0.07, 0.07, 0.86, 0.86, 0.28)
+  if joins_right { pen.rect(0.5, 0.22, 1, 0.56) }
+  if joins_below { pen.rect(0.22, 0.5, 0.56, 1) }
+  pen.fill()
+}
+
+fn draw_signs(pen: CanvasRenderingContext2D, tile: Tile) {
+  if tile.is_revealed {
+    pen.fill_style = colors.ink.css(opacity: 0.7)
+    pen.begin_path()
+    pen.arc(0.5, 0.5, 0.1, 0, tau)
+    pen.fill()
+  }
+}

@@ -1,0 +1,29 @@
+// Steps and questions that the page's tests share. They mostly play Pebble 1.
+import test_tabs { BrowserTab, becomes_true, css, open_tab }
+
+pub fn open_game(address: Str = "/") -> BrowserTab {
+  tab = open_tab(address)
+  tab.set_frame_rate(5)
+  wait_for_scan(tab)
+  tab
+}
+
+pub fn wait_for_scan(tab: BrowserTab) { expect becomes_true(30s, () => tab.is_visible(canvas(0))) }
+
+pub fn canvas(slice: Int) -> Text { css("#slice-{slice} canvas") }
+
+// Reads a slice's marks from its pixels, as rows such as "?#.?".
+pub fn painted(tab: BrowserTab, slice: Int) -> Text {
+  cell = tab.bounding_box(canvas(slice)).width / 4.0
+  rows = List.filled_by(
+    4,
+    row => List
+      .filled_by(4, column => {
+        color = tab.color_at(canvas(slice), (F64(column) + 0.3) * cell, (F64(row) + 0.5) * cell)
+        if color.r > 200 { "#" } else if color.r > color.b { "." } else { "?" }
+      })
+      .join(""),
+  )
+
+  rows.join(" ")
+}
