@@ -18,6 +18,25 @@ h1 { margin: 0 auto 0 0; font-size: 1.55rem; font-weight: 500; color: var(--bone
 
 main { display: flex; justify-content: center; gap: 1.25rem }
 
+.bench {
+  position: sticky;
+  top: 0.75rem;
+  display: flex;
+  flex: 1;
+  flex-direction: column;
+  justify-content: end;
+  min-width: 0;
+  max-width: 52rem;
+  height: calc(100dvh - 4.25rem);
+}
+
+.panel {
+  padding: 0.6rem 0.75rem 0.75rem;
+  border: 1px solid #2a2d33;
+  border-radius: var(--radius);
+  background: var(--panel);
+}
+
 .scanning {
   align-self: center;
   font: italic 1.2rem var(--font-heading);

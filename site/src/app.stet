@@ -1,15 +1,22 @@
+import widgets/tooltips
+import ./commands
 import ./game
 import ./views/slices { Slices }
+import ./views/tools { Tools }
 
 view Page() {
-  <div class="page dark">
+  <div class="page dark" on.keydown={commands.press(event)}>
     <header><h1>"The Fossil in Slices"</h1></header>
     <main>
       if game.dig is some(dig) {
+        <div class="bench">
+          <div class="panel"><Tools dig={dig}/></div>
+        </div>
         <Slices dig={dig}/>
       } else {
         <p class="scanning" role="status">"Scanning {game.specimen.title()}…"</p>
       }
     </main>
+    <tooltips.Tooltips/>
   </div>
 }

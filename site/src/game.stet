@@ -1,7 +1,10 @@
 // The block that's on the bench, and what the player does to it.
 import worker
+import extra/undo as versions
 import ./rules/dig { Dig }
+import ./rules/marks { Mark }
 import ./rules/puzzle { Puzzle }
+import ./rules/stroke { Spot, Stroke, toggled }
 import ./specimen { Specimen }
 
 pub var specimen = Specimen {}
@@ -9,10 +12,88 @@ pub var specimen = Specimen {}
 // This is none while the block is being scanned.
 pub var dig: Dig? = none
 
+pub var tool = Mark.bone
+
+var stroke: Stroke? = none
+var stroke_pointer = 0
+var history = versions.History<List<Mark>>.new()
+
+pub live can_undo = @history.can_undo()
+pub live can_redo = @history.can_redo()
+
 task scan_block {
   (side, number) = (@specimen.stone.side, @specimen.number)
 
   // A large block takes a second or two, so it's made in a worker if one can be started.
   made = await worker.run(() => Puzzle(side, number))
   @dig = Dig(made else Puzzle(side, number))
+}
+
+pub fn choose_tool(mark: Mark) { @tool = mark }
+
+pub fn begin_stroke(pointer: Int, slice: Int, spot: Spot, uses_other_tool: Bool) {
+  settle_stroke()
+  other_tool = if @tool == :bone { Mark.rock } else { Mark.bone }
+  edit current = @dig else return
+  @stroke =
+    Stroke.begin(edit current, slice, spot, if uses_other_tool { other_tool } else { @tool })
+  @stroke_pointer = pointer
+}
+
+pub fn extend_stroke(pointer: Int, spot: Spot) {
+  if @stroke is none or pointer != @stroke_pointer { return }
+  edit current = @dig else return
+  if edit @stroke is some(stroke) { stroke.extend(edit current, spot) }
+}
+
+pub fn end_stroke(pointer: Int) {
+  if pointer == @stroke_pointer { settle_stroke() }
+}
+
+// The browser cancels a touch that turns out to be a scroll, which should leave no mark.
+pub fn cancel_stroke(pointer: Int) {
+  if pointer != @stroke_pointer { return }
+  canceled = @stroke.take() else return
+  if edit @dig is some(dig) { dig.restore(canceled.before) }
+}
+
+// Every other change ends the stroke first, so that Undo takes them back in order.
+fn settle_stroke() {
+  if @stroke.take() is some(ended) { record_step(ended.before) }
+}
+
+fn record_step(before: [Mark]) {
+  if @dig?.marks != before { @history.record(before) }
+}
+
+fn change(make_change: fn(edit Dig)) {
+  settle_stroke()
+  var changed = @dig else return
+  before = copy changed.marks
+  make_change(edit changed)
+  @dig = changed
+  record_step(before)
+}
+
+pub fn toggle(cube: Int) {
+  change((edit it) => it.mark(cube, toggled(it.marks[cube], @tool)))
+}
+
+pub fn mark_all(cubes: [Int], mark: Mark) {
+  change((edit it) => {
+    for cube in cubes { it.mark(cube, mark) }
+  })
+}
+
+pub fn start_over() { change((edit it) => it = Dig(it.puzzle)) }
+
+pub fn undo() { travel((edit marks) => @history.undo(edit marks)) }
+
+pub fn redo() { travel((edit marks) => @history.redo(edit marks)) }
+
+fn travel(step: fn(edit List<Mark>) -> Bool) {
+  settle_stroke()
+  var marks = copy @dig?.marks else return
+  if not step(edit marks) { return }
+  if edit @dig is some(dig) { dig.restore(marks) }
 }

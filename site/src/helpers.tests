@@ -27,3 +27,25 @@ pub fn painted(tab: BrowserTab, slice: Int) -> Text {
 
   rows.join(" ")
 }
+
+// The middle of a cell, in pixels from its canvas's corner.
+pub fn middle_of(tab: BrowserTab, cell: Int) -> (F64, F64) {
+  size = tab.bounding_box(canvas(0)).width / 4.0
+  ((F64(cell % 4) + 0.5) * size, (F64(cell / 4) + 0.5) * size)
+}
+
+pub fn point(tab: BrowserTab, slice: Int, cell: Int) {
+  (x, y) = middle_of(tab, cell)
+  tab.point_at(canvas(slice), x, y)
+}
+
+pub fn drag(tab: BrowserTab, slice: Int, from: Int, to: Int) {
+  point(tab, slice, from)
+  tab.pointer_down()
+  point(tab, slice, to)
+  tab.pointer_up()
+}
+
+pub fn click_cell(tab: BrowserTab, slice: Int, cell: Int) { drag(tab, slice, cell, cell) }
+
+pub fn message(tab: BrowserTab) -> Text { tab.texts(css(".message p")).join("") }

@@ -3,9 +3,9 @@ import browser
 import math { tau }
 import ../rules/marks { Mark }
 import ./canvas { fresh_pen, grain }
-import ./colors
+import ./colors { Color }
 
-pub data Tile { cube: Int, mark: Mark, is_revealed: Bool }
+pub data Tile { cube: Int, mark: Mark, is_revealed: Bool, is_pointed_at: Bool }
 
 pub fn draw_slice(canvas: HTMLCanvasElement, side: Int, tiles: [Tile]) {
   pen = fresh_pen(canvas, F64(side)) else return
@@ -67,5 +67,18 @@ fn draw_signs(pen: CanvasRenderingContext2D, tile: Tile) {
     pen.begin_path()
     pen.arc(0.5, 0.5, 0.1, 0, tau)
     pen.fill()
+  }
+
+  if tile.is_pointed_at { draw_frame(pen, colors.white) }
+}
+
+// The dark edge lets a pale frame show on bone.
+fn draw_frame(pen: CanvasRenderingContext2D, color: Color) {
+  pen.begin_path()
+  pen.round_rect(0.07, 0.07, 0.86, 0.86, 0.12)
+  for (paint, width) in [(colors.ink, 0.16), (color, 0.08)] {
+    pen.stroke_style = paint.css()
+    pen.line_width = width
+    pen.stroke()
   }
 }

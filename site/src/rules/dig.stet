@@ -15,6 +15,8 @@ pub fn Dig.new(take puzzle: Puzzle) -> Dig { Dig { marks: puzzle.revealed, puzzl
 
 pub fn Dig.is_revealed(self, cube: Int) -> Bool { @puzzle.revealed[cube] != :open }
 
+pub fn Dig.is_untouched(self) -> Bool { @marks == @puzzle.revealed }
+
 pub fn Dig.mark(edit self, cube: Int, mark: Mark) {
   require 0 <= cube < @marks.size
   claim @is_revealed(cube) or @marks[cube] == mark

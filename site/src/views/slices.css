@@ -52,7 +52,18 @@ h3 { margin: 0; font: 600 0.78rem var(--font-sans); color: var(--axis); white-sp
 
 .tally { font-size: 0.75rem; font-variant-numeric: tabular-nums; color: var(--muted-foreground) }
 
-canvas { display: block; width: 100%; aspect-ratio: 1 }
+.done { display: flex; color: var(--axis) }
+
+header button {
+  padding: 0 0.4rem;
+  border-radius: 0.3rem;
+  background: var(--rock);
+  color: white;
+  font: 0.72rem/1.25rem var(--font-sans);
+  white-space: nowrap;
+}
+
+header button:hover { background: #8c6146 }
 
 ul {
   display: flex;
@@ -78,5 +89,6 @@ li {
 
 li.found { background: #26292e; color: #9a9da3; font-weight: 400 }
 
+.slice.current { border-color: var(--axis) }
 .slice.faulty { border-color: var(--mistake); background: #33191a }
 .faulty .tally { color: var(--mistake) }

@@ -1,10 +1,13 @@
 // The flat views: a row of slices for each direction, each with its reading.
-import browser
-import ../art/flat { Tile, draw_slice }
+import icons { Icon }
+import ../cursor
+import ../game
 import ../rules/block { Axis }
 import ../rules/dig { Dig }
 import ../rules/faults { fault_in, found_patches }
-import ../rules/marks { count_of }
+import ../rules/marks { count_of, sure_bone }
+import ../rules/scan { patch_sizes }
+import ./slice_canvas { SliceCanvas }
 
 pub view Slices(dig: Dig) {
   block = dig.puzzle.scan.block
@@ -28,18 +31,33 @@ view SliceCard(dig: Dig, index: Int) {
   live reading = dig.puzzle.scan.readings[index]
   live marks = @slice.cut(dig.marks)
   live found = found_patches(dig.puzzle.scan.block.flat, @reading, @marks)
+  live open_cubes = @slice.cubes.filter(cube => dig.marks[cube] == :open)
+  live has_all_bone = patch_sizes(dig.puzzle.scan.block.flat, sure_bone(@marks)) == @reading
   live fault = fault_in(dig.puzzle.scan.block.flat, @reading, @marks)
 
   <div
     id="slice-{index}"
     class="slice"
+    class.current={cursor.position?.slice == index}
     class.faulty={@fault is not none}
     role="group"
     aria-label={@slice.title()}
   >
     <header>
       <h3>{@slice.title()}</h3>
-      <span class="tally">"{count_of(@marks, :bone)}/{@reading.sum()}"</span>
+      if not @has_all_bone {
+        <span class="tally">"{count_of(@marks, :bone)}/{@reading.sum()}"</span>
+      } else if @open_cubes.is_empty() {
+        <span class="done" role="img" aria-label="Matches"><Icon name={icons.check}/></span>
+      } else {
+        <button
+          class="plain"
+          aria-label="Fill rock in {@slice.title()}"
+          on.click={game.mark_all(@open_cubes, :rock)}
+        >
+          "Fill rock"
+        </button>
+      }
     </header>
     <SliceCanvas dig={dig} index={index}/>
     <ul aria-label="Patch sizes">
@@ -47,32 +65,4 @@ view SliceCard(dig: Dig, index: Int) {
       if @reading.is_empty() { <li class="found">"no bone"</li> }
     </ul>
   </div>
-}
-
-view SliceCanvas(dig: Dig, index: Int) {
-  var canvas: HTMLCanvasElement? = none
-  var width = 0
-  live side = dig.puzzle.scan.block.side
-  live tiles = dig.puzzle.scan.block.slices[index].cubes.map(cube => Tile {
-    cube,
-    mark: dig.marks[cube],
-    is_revealed: dig.is_revealed(cube),
-  })
-
-  task draw {
-    restart on @tiles, @width
-
-    if @canvas is some(element) { draw_slice(element, @side, @tiles) }
-  }
-
-  fn watch(element: HTMLCanvasElement) {
-    @canvas = element
-    ResizeObserver(_ => @width = element.client_width).observe(element)
-  }
-
-  <canvas role="img" aria-label={describe(@side, @tiles)} on.mount={watch(element)}></canvas>
-}
-
-fn describe(side: Int, tiles: [Tile]) -> Text {
-  tiles.chunks(side).map(row => row.map(tile => tile.mark.name).join(" ")).join(", ")
 }

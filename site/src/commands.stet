@@ -1,0 +1,23 @@
+// The keyboard's shortcuts.
+import widgets/shortcuts { Command }
+import ./game
+
+pub type Action = bone | rock | undo | redo
+
+pub const commands = [
+  Command { id: Action.bone, label: "Mark bone", keys: "b" },
+  Command { id: Action.rock, label: "Mark rock", keys: "r" },
+  Command { id: Action.undo, label: "Undo", keys: "mod+z" },
+  Command { id: Action.redo, label: "Redo", keys: "mod+shift+z" },
+]
+
+var listener = shortcuts.Listener()
+
+pub fn press(event: KeyEvent) {
+  match @listener.press(event, commands) else return {
+    :bone => game.choose_tool(:bone)
+    :rock => game.choose_tool(:rock)
+    :undo => game.undo()
+    :redo => game.redo()
+  }
+}

@@ -1,0 +1,94 @@
+import test_tabs { css }
+import ./helpers { canvas, click_cell, drag, message, middle_of, open_game, painted, point }
+
+with test_tabs
+
+test "a mark shows in all three of its cube's slices, and a second click rubs it out" {
+  tab = open_game()
+  click_cell(tab, 1, 7)
+  expect painted(tab, 1) == "???? ???# ???. ????"
+  expect painted(tab, 6) == "???? ???# ???? ?#??"
+  expect painted(tab, 11) == "???# ?#.? ???? ????"
+  expect message(tab).starts_with("7 of 26 bone cubes are marked, in 7 pieces.")
+  click_cell(tab, 6, 7)
+  expect painted(tab, 1) == "???? ???? ???. ????"
+}
+
+test "the right button uses the other tool" {
+  tab = open_game()
+  point(tab, 10, 0)
+  tab.right_click(canvas(10))
+  tab.click("Rock")
+  point(tab, 10, 1)
+  tab.right_click(canvas(10))
+  expect painted(tab, 10) == ".#?? ???? ???? ????"
+}
+
+test "a quick drag of rock spares the bone, and is one step to undo and redo" {
+  tab = open_game()
+  click_cell(tab, 10, 5)
+  tab.click("Rock")
+  drag(tab, 10, 4, 7)
+  expect painted(tab, 10) == "???? .#.. ???? ????"
+  tab.click("Undo")
+  expect painted(tab, 10) == "???? ?#?? ???? ????"
+  tab.click("Redo")
+  tab.click("Start over")
+  expect painted(tab, 10) == "???? ???? ???? ????"
+  tab.press("ctrl+z")
+  expect painted(tab, 10) == "???? .#.. ???? ????"
+}
+
+test "a revealed cube can't be changed, and trying leaves nothing to undo" {
+  tab = open_game()
+  click_cell(tab, 0, 1)
+  expect painted(tab, 0) == "?#?? ???? ???? ?#?#" and tab.is_disabled("Undo")
+}
+
+test "undo in the middle of a drag takes it back and ends it" {
+  tab = open_game()
+  point(tab, 10, 0)
+  tab.pointer_down()
+  tab.press("ctrl+z")
+  point(tab, 10, 3)
+  tab.pointer_up()
+  expect painted(tab, 10) == "???? ???? ???? ????" and tab.is_disabled("Undo")
+}
+
+test "a touch that's interrupted leaves no mark, and two fingers don't draw a line between them" {
+  tab = open_game()
+  (left, top) = middle_of(tab, 0)
+  (right, _) = middle_of(tab, 3)
+  tab.finger_down(canvas(10), left, top)
+  tab.cancel_touch()
+  expect painted(tab, 10) == "???? ???? ???? ????"
+
+  tab.finger_down(canvas(10), left, top)
+  tab.finger_down(canvas(10), right, top, finger: 2)
+  tab.finger_move(canvas(10), left + 2.0, top)
+  tab.finger_up()
+  tab.finger_up(finger: 2)
+  expect painted(tab, 10) == "#??# ???? ???? ????"
+}
+
+test "the keys move within a slice and mark it" {
+  tab = open_game()
+  tab.focus(canvas(10))
+  for key in ["left", "space", "down", "right", "r", "space"] { tab.press(key) }
+  expect painted(tab, 10) == "#??? ?.?? ???? ????"
+}
+
+test "a slice that has all its bone can be filled with rock, which ticks off its patches" {
+  tab = open_game()
+  expect tab.texts(css("li.found")).is_empty()
+  tab.click("Fill rock in Top 4")
+  expect painted(tab, 3) == "#... .#.. .... ...."
+  expect tab.texts(css("li.found")) == ["1", "1"] and tab.count(css(".done")) == 1
+}
+
+test "a slice that contradicts its reading says how" {
+  tab = open_game()
+  click_cell(tab, 3, 15)
+  expect message(tab) == "Top 4 has more bone than its patches add up to."
+  expect tab.texts(css(".faulty h3")) == ["Top 4"]
+}

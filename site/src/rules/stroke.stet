@@ -1,0 +1,50 @@
+// One press and drag across a slice.
+import ./dig { Dig }
+import ./marks { Mark }
+
+// A position on a slice, in cells from its top left corner.
+pub data Spot { x: F64, y: F64 }
+
+pub fn Spot.cell(self, side: Int) -> Int? {
+  (column, row) = (try @x.floor().to_int(), try @y.floor().to_int())
+  if 0 <= column < side and 0 <= row < side { row * side + column } else { none }
+}
+
+// A stroke changes only the cubes that are marked like its first, so that sweeping rock over a
+// slice spares the bone in it.
+pub type Stroke { slice: Int, from: Mark, to: Mark, spot: Spot, pub readonly before: List<Mark> }
+
+// Using a tool on its own mark rubs that out.
+pub fn toggled(mark: Mark, tool: Mark) -> Mark {
+  if mark == tool { :open } else { tool }
+}
+
+pub fn Stroke.begin(edit dig: Dig, slice: Int, spot: Spot, tool: Mark) -> Stroke? {
+  cube = try cube_at(dig, slice, spot)
+  from = if dig.is_revealed(cube) { Mark.open } else { dig.marks[cube] }
+  var stroke = Stroke { slice, from, to: toggled(from, tool), spot, before: dig.marks }
+  stroke.extend(edit dig, spot)
+  stroke
+}
+
+// A quick drag skips cells between its events, so this walks the whole line.
+pub fn Stroke.extend(edit self, edit dig: Dig, spot: Spot) {
+  samples = 24
+  for sample in 1..=samples {
+    share = F64(sample) / F64(samples)
+    passed = Spot {
+      x: @spot.x + (spot.x - @spot.x) * share,
+      y: @spot.y + (spot.y - @spot.y) * share,
+    }
+
+    cube = cube_at(dig, @slice, passed) else continue
+    if dig.marks[cube] == @from { dig.mark(cube, @to) }
+  }
+
+  @spot = spot
+}
+
+fn cube_at(dig: Dig, slice: Int, spot: Spot) -> Int? {
+  block = dig.puzzle.scan.block
+  block.slices[slice].cubes[try spot.cell(block.side)]
+}

@@ -1,0 +1,78 @@
+// One slice's picture, which is marked by a pointer or by the keys.
+import browser
+import ../art/flat { Tile, draw_slice }
+import ../cursor
+import ../game
+import ../rules/dig { Dig }
+import ../rules/stroke { Spot }
+
+pub view SliceCanvas(dig: Dig, index: Int) {
+  var canvas: HTMLCanvasElement? = none
+  var width = 0
+  var cell = 0
+  live side = dig.puzzle.scan.block.side
+  live cubes = dig.puzzle.scan.block.slices[index].cubes
+  live tiles = @cubes.map(cube => Tile {
+    cube,
+    mark: dig.marks[cube],
+    is_revealed: dig.is_revealed(cube),
+    is_pointed_at: cursor.position?.cube == cube,
+  })
+
+  task draw {
+    restart on @tiles, @width
+
+    if @canvas is some(element) { draw_slice(element, @side, @tiles) }
+  }
+
+  fn watch(element: HTMLCanvasElement) {
+    @canvas = element
+    ResizeObserver(_ => @width = element.client_width).observe(element)
+  }
+
+  fn point_at(target: Int) {
+    @cell = target
+    cursor.point(index, @cubes[target])
+  }
+
+  fn follow(event: PointerEvent) -> Spot {
+    spot = Spot { x: event.x / event.width * F64(@side), y: event.y / event.height * F64(@side) }
+    if spot.cell(@side) is some(target) { point_at(target) }
+    spot
+  }
+
+  fn step(across: Int, down: Int) {
+    column = (@cell % @side + across).clamp(0, @side - 1)
+    row = (@cell / @side + down).clamp(0, @side - 1)
+    point_at(row * @side + column)
+  }
+
+  <canvas
+    role="application"
+    tabindex="0"
+    aria-label={describe(@side, @tiles)}
+    on.mount={watch(element)}
+    on.pointerdown={game.begin_stroke(
+      event.id,
+      index,
+      follow(event),
+      event.button == 2 or event.shift,
+    )}
+    on.pointermove={game.extend_stroke(event.id, follow(event))}
+    on.pointerup={game.end_stroke(event.id)}
+    on.pointercancel={game.cancel_stroke(event.id)}
+    on.pointerleave={if not event.touch { cursor.leave(index) }}
+    on.contextmenu={event.prevent_default()}
+    on.focus={point_at(@cell)}
+    on.blur={cursor.leave(index)}
+    on.keydown.left.prevent={step(-1, 0)}
+    on.keydown.right.prevent={step(1, 0)}
+    on.keydown.up.prevent={step(0, -1)}
+    on.keydown.down.prevent={step(0, 1)}
+    on.keydown.space.prevent={if not event.repeat { game.toggle(@cubes[@cell]) }}
+  ></canvas>
+}
+
+fn describe(side: Int, tiles: [Tile]) -> Text {
+  tiles.chunks(side).map(row => row.map(tile => tile.mark.name).join(" ")).join(", ")
+}

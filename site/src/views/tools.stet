@@ -1,0 +1,50 @@
+// The controls under the model, and a line that says how the dig is going.
+import icons { Icon }
+import ../game
+import ../rules/dig { Dig }
+import ../words
+
+pub view Tools(dig: Dig) {
+  <div class="tools">
+    <div class="message">
+      <p role="status">{words.status(dig)}</p>
+    </div>
+    <div class="buttons">
+      <div class="segmented" role="group" aria-label="Mark cubes as">
+        <button aria-pressed={game.tool == :bone} on.click={game.choose_tool(:bone)}>
+          <i class="bone"></i>"Bone"
+        </button>
+        <button aria-pressed={game.tool == :rock} on.click={game.choose_tool(:rock)}>
+          <i class="rock"></i>"Rock"
+        </button>
+      </div>
+      <button
+        class="ghost icon"
+        aria-label="Undo"
+        data-tip="Undo"
+        disabled={not game.can_undo}
+        on.click={game.undo()}
+      >
+        <Icon name={icons.undo_2}/>
+      </button>
+      <button
+        class="ghost icon"
+        aria-label="Redo"
+        data-tip="Redo"
+        disabled={not game.can_redo}
+        on.click={game.redo()}
+      >
+        <Icon name={icons.redo_2}/>
+      </button>
+      <button
+        class="ghost icon"
+        aria-label="Start over"
+        data-tip="Start over"
+        disabled={dig.is_untouched()}
+        on.click={game.start_over()}
+      >
+        <Icon name={icons.eraser}/>
+      </button>
+    </div>
+  </div>
+}
