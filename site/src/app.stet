@@ -1,6 +1,7 @@
 import widgets/tooltips
 import ./commands
 import ./game
+import ./views/model { Model }
 import ./views/slices { Slices }
 import ./views/tools { Tools }
 
@@ -10,6 +11,7 @@ view Page() {
     <main>
       if game.dig is some(dig) {
         <div class="bench">
+          <Model/>
           <div class="panel"><Tools dig={dig}/></div>
         </div>
         <Slices dig={dig}/>

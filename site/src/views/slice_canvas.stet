@@ -2,6 +2,7 @@
 import browser
 import ../art/flat { Tile, draw_slice }
 import ../cursor
+import ../display
 import ../game
 import ../rules/dig { Dig }
 import ../rules/stroke { Spot }
@@ -12,12 +13,7 @@ pub view SliceCanvas(dig: Dig, index: Int) {
   var cell = 0
   live side = dig.puzzle.scan.block.side
   live cubes = dig.puzzle.scan.block.slices[index].cubes
-  live tiles = @cubes.map(cube => Tile {
-    cube,
-    mark: dig.marks[cube],
-    is_revealed: dig.is_revealed(cube),
-    is_pointed_at: cursor.position?.cube == cube,
-  })
+  live tiles = @cubes.map(cube => display.tiles[cube])
 
   task draw {
     restart on @tiles, @width

@@ -1,6 +1,6 @@
 // The flat views: a row of slices for each direction, each with its reading.
 import icons { Icon }
-import ../cursor
+import ../display
 import ../game
 import ../rules/block { Axis }
 import ../rules/dig { Dig }
@@ -38,7 +38,7 @@ view SliceCard(dig: Dig, index: Int) {
   <div
     id="slice-{index}"
     class="slice"
-    class.current={cursor.position?.slice == index}
+    class.current={display.lit_slice == index}
     class.faulty={@fault is not none}
     role="group"
     aria-label={@slice.title()}

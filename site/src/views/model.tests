@@ -1,0 +1,40 @@
+import test_tabs { BrowserTab, css, wait }
+import ../helpers { drag, open_game }
+
+with test_tabs
+
+// The red of a row of pixels across the model, which is enough to tell one picture from another.
+fn sample(tab: BrowserTab) -> List<Int> {
+  wait(1s)
+  box = tab.bounding_box(css("#model"))
+  List.filled_by(
+    20,
+    i => tab.color_at(css("#model"), box.width * (0.2 + 0.03 * F64(i)), box.height * 0.45).r,
+  )
+}
+
+test "the model turns until it's stopped, and then by dragging or the keys" {
+  tab = open_game()
+  expect sample(tab) != sample(tab)
+  tab.click("Stop turning")
+  stopped = sample(tab)
+  expect sample(tab) == stopped
+
+  tab.point_at(css("#model"), 100.0, 100.0)
+  tab.pointer_down()
+  tab.point_at(css("#model"), 180.0, 100.0)
+  tab.pointer_up()
+  dragged = sample(tab)
+  expect dragged != stopped
+  tab.press_in(css("#model"), "left")
+  expect sample(tab) != dragged
+}
+
+test "bone that's marked in a slice appears in the model" {
+  tab = open_game()
+  tab.click("Stop turning")
+  before = sample(tab).count(red => red > 140)
+  drag(tab, 1, 4, 7)
+  tab.hover("Bone")
+  expect sample(tab).count(red => red > 140) >= before + 3
+}
