@@ -2,11 +2,12 @@
 import widgets/shortcuts { Command }
 import ./game
 
-pub type Action = bone | rock | undo | redo
+pub type Action = bone | rock | hint | undo | redo
 
 pub const commands = [
   Command { id: Action.bone, label: "Mark bone", keys: "b" },
   Command { id: Action.rock, label: "Mark rock", keys: "r" },
+  Command { id: Action.hint, label: "Get a hint, or follow it", keys: "h" },
   Command { id: Action.undo, label: "Undo", keys: "mod+z" },
   Command { id: Action.redo, label: "Redo", keys: "mod+shift+z" },
 ]
@@ -17,6 +18,7 @@ pub fn press(event: KeyEvent) {
   match @listener.press(event, commands) else return {
     :bone => game.choose_tool(:bone)
     :rock => game.choose_tool(:rock)
+    :hint => if not event.repeat { game.ask_for_help() }
     :undo => game.undo()
     :redo => game.redo()
   }

@@ -1,7 +1,7 @@
 // The block that's on the bench, and what the player does to it.
 import worker
 import extra/undo as versions
-import ./rules/dig { Dig }
+import ./rules/dig { Advice, Dig }
 import ./rules/marks { Mark }
 import ./rules/puzzle { Puzzle }
 import ./rules/stroke { Spot, Stroke, toggled }
@@ -13,6 +13,8 @@ pub var specimen = Specimen {}
 pub var dig: Dig? = none
 
 pub var tool = Mark.bone
+pub var advice: Advice? = none
+pub var hints_taken = 0
 
 var stroke: Stroke? = none
 var stroke_pointer = 0
@@ -63,7 +65,10 @@ fn settle_stroke() {
 }
 
 fn record_step(before: [Mark]) {
-  if @dig?.marks != before { @history.record(before) }
+  current = @dig else return
+  if current.marks == before { return }
+  @history.record(before)
+  @advice = @advice?.remainder(before, current.marks)
 }
 
 fn change(make_change: fn(edit Dig)) {
@@ -85,6 +90,17 @@ pub fn mark_all(cubes: [Int], mark: Mark) {
   })
 }
 
+// The first press points cubes out, and the second marks them.
+pub fn ask_for_help() {
+  settle_stroke()
+  if @advice is some(advice) {
+    mark_all(advice.cubes(), advice.mark())
+  } else {
+    @advice = @dig?.advice()
+    if @advice is not none { @hints_taken += 1 }
+  }
+}
+
 pub fn start_over() { change((edit it) => it = Dig(it.puzzle)) }
 
 pub fn undo() { travel((edit marks) => @history.undo(edit marks)) }
@@ -96,4 +112,5 @@ fn travel(step: fn(edit List<Mark>) -> Bool) {
   var marks = copy @dig?.marks else return
   if not step(edit marks) { return }
   if edit @dig is some(dig) { dig.restore(marks) }
+  @advice = none
 }

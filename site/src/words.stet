@@ -1,12 +1,42 @@
 // What the page says about a dig.
-import ./rules/dig { Dig }
+import ./rules/dig { Advice, Dig }
 import ./rules/faults { fault_in }
+import ./rules/hints { Hint }
 import ./rules/marks { count_of }
 
 const welcome = "The numbers under a slice are the sizes of its separate patches of bone, and all the bone is one body. Click or drag to mark cubes."
 
-pub fn status(dig: Dig) -> Text {
-  if dig.is_untouched() { welcome } else { first_fault(dig) else progress(dig) }
+pub fn status(dig: Dig, advice: Advice?) -> Text {
+  match advice {
+    some(:hint(hint)) => explain(dig, hint)
+    some(:mistakes([_])) => "The mark in the red frame is wrong."
+    some(:mistakes(cubes)) => "The {cubes.size} marks in red frames are wrong."
+    none if dig.is_untouched() => welcome
+    none => first_fault(dig) else progress(dig)
+  }
+}
+
+fn explain(dig: Dig, hint: Hint) -> Text {
+  slices = dig.puzzle.scan.block.slices
+  (these_are, one_of_them) = if hint.cubes.size == 1 {
+    ("The gold cube is", "it")
+  } else {
+    ("The {hint.cubes.size} gold cubes are", "any of them")
+  }
+
+  other_mark = if hint.mark == :bone { "rock" } else { "bone" }
+  why = match hint.reason {
+    :joins(_) =>
+      "It's needed to join the skeleton: every way from the green bone to the rest goes through it."
+    :cut_off => "Rock is in the way, so the skeleton can't reach {one_of_them}."
+    :avoids(slice, fault) =>
+      "If {one_of_them} were {other_mark}, {slices[slice].title()} would have {fault.phrase}."
+    :every_layout(slice, 1) =>
+      "There's only one way left to fit the patches into {slices[slice].title()}."
+    :every_layout(slice, layouts) => "That's so in each of the {layouts} ways left to fit the patches into {slices[slice].title()}."
+  }
+
+  "{these_are} {hint.mark.name}. {why}"
 }
 
 fn first_fault(dig: Dig) -> Text? {

@@ -5,7 +5,22 @@ import ../rules/marks { Mark }
 import ./canvas { fresh_pen, grain }
 import ./colors { Color }
 
-pub data Tile { cube: Int, mark: Mark, is_revealed: Bool, is_pointed_at: Bool }
+// How the advice singles a cube out. Stranded bone is what the advised cube has to join up.
+pub type Accent = plain | advised | stranded | wrong
+
+pub data Tile { cube: Int, mark: Mark, is_revealed: Bool, is_pointed_at: Bool, accent: Accent }
+
+pub fn Tile.bone_color(self) -> Color {
+  if @accent == :stranded { colors.stranded } else { colors.bone }
+}
+
+pub fn Tile.frame_color(self) -> Color? {
+  match @accent {
+    :advised => colors.hint
+    :wrong => colors.mistake
+    :plain | :stranded => if @is_pointed_at { colors.white } else { none }
+  }
+}
 
 pub fn draw_slice(canvas: HTMLCanvasElement, side: Int, tiles: [Tile]) {
   pen = fresh_pen(canvas, F64(side)) else return
@@ -13,6 +28,7 @@ pub fn draw_slice(canvas: HTMLCanvasElement, side: Int, tiles: [Tile]) {
   in_each_cell(pen, side, cell => {
     if tiles[cell].mark != :bone { return }
     joins_right = cell % side < side - 1 and tiles[cell + 1].mark == :bone
+    pen.fill_style = tiles[cell].bone_color().css()
     draw_bone(pen, joins_right, tiles.get(cell + side)?.mark == :bone)
   })
 
@@ -53,7 +69,6 @@ fn draw_ground(pen: CanvasRenderingContext2D, tile: Tile) {
 
 // Neighbors are run together, so that a patch reads as one shape.
 fn draw_bone(pen: CanvasRenderingContext2D, joins_right: Bool, joins_below: Bool) {
-  pen.fill_style = colors.bone.css()
   pen.begin_path()
   pen.round_rect(0.07, 0.07, 0.86, 0.86, 0.28)
   if joins_right { pen.rect(0.5, 0.22, 1, 0.56) }
@@ -69,7 +84,7 @@ fn draw_signs(pen: CanvasRenderingContext2D, tile: Tile) {
     pen.fill()
   }
 
-  if tile.is_pointed_at { draw_frame(pen, colors.white) }
+  if tile.frame_color() is some(color) { draw_frame(pen, color) }
 }
 
 // The dark edge lets a pale frame show on bone.

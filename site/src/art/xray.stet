@@ -52,11 +52,11 @@ pub fn bone_solids(block: Block, tiles: [Tile], scale: F64) -> List<Solid> {
   for cube, tile in tiles {
     if tile.mark != :bone { continue }
     center = center_of(block, cube)
-    solids.push(cube_solid(center, size, colors.bone))
+    solids.push(cube_solid(center, size, tile.bone_color()))
     for other in block.solid.neighbors[cube] {
       if other < cube or tiles[other].mark != :bone { continue }
       step = center_of(block, other) - center
-      solids.push(slab(center + step * 0.5, step, 1.0 - size, size * 0.62, colors.bone))
+      solids.push(slab(center + step * 0.5, step, 1.0 - size, size * 0.62, tile.bone_color()))
     }
   }
 
@@ -72,8 +72,8 @@ fn markers(block: Block, tiles: [Tile]) -> List<Solid> {
       solids.push(Solid { ..cube_solid(center, 0.17, colors.speck), opacity: 0.85 })
     }
 
-    if tile.is_pointed_at {
-      solids.push(Solid { ..cube_solid(center, 0.86, colors.white), opacity: 0.45 })
+    if tile.frame_color() is some(color) {
+      solids.push(Solid { ..cube_solid(center, 0.74, color), opacity: 0.6 })
     }
   }
 

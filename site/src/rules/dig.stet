@@ -61,3 +61,33 @@ pub fn Dig.advice(self) -> Advice? {
   if not mistakes.is_empty() { return :mistakes(mistakes) }
   :hint(try next_hint(@puzzle.scan, @marks))
 }
+
+pub fn Advice.cubes(self) -> List<Int> {
+  match self {
+    :mistakes(cubes) => cubes
+    :hint(hint) => hint.cubes
+  }
+}
+
+// Mistakes are only rubbed out, so that the player can work those cubes out again.
+pub fn Advice.mark(self) -> Mark {
+  match self {
+    :mistakes(_) => :open
+    :hint(hint) => hint.mark
+  }
+}
+
+// What's left of the advice after a change. It lapses once the player does anything but follow it.
+pub fn Advice.remainder(self, before: [Mark], after: [Mark]) -> Advice? {
+  advised = @cubes()
+  for cube, mark in after {
+    if mark != before[cube] and not (advised.has(cube) and mark == @mark()) { return none }
+  }
+
+  cubes = advised.filter(cube => after[cube] != @mark())
+  if cubes.is_empty() { return none }
+  match self {
+    :mistakes(_) => :mistakes(cubes)
+    :hint(hint) => :hint(Hint { ..hint, cubes })
+  }
+}

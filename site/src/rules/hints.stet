@@ -19,6 +19,13 @@ pub fn Hint.apply(self, edit marks: [Mark]) {
   for cube in @cubes { marks[cube] = @mark }
 }
 
+pub fn Hint.slice(self) -> Int? {
+  match @reason {
+    :avoids(slice, _) | :every_layout(slice, _) => slice
+    :joins(_) | :cut_off => none
+  }
+}
+
 // Joining the skeleton is the heart of the puzzle, so it comes first. The rest go from easy to
 // hard.
 pub fn next_hint(scan: Scan, marks: [Mark]) -> Hint? {

@@ -90,5 +90,6 @@ li {
 li.found { background: #26292e; color: #9a9da3; font-weight: 400 }
 
 .slice.current { border-color: var(--axis) }
+.slice.hinted { border-color: var(--hint); box-shadow: 0 0 0 1px var(--hint), 0 0 1.2rem #ffd23f44 }
 .slice.faulty { border-color: var(--mistake); background: #33191a }
 .faulty .tally { color: var(--mistake) }

@@ -39,6 +39,7 @@ view SliceCard(dig: Dig, index: Int) {
     id="slice-{index}"
     class="slice"
     class.current={display.lit_slice == index}
+    class.hinted={display.hinted_slice == index}
     class.faulty={@fault is not none}
     role="group"
     aria-label={@slice.title()}

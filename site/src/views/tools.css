@@ -6,6 +6,8 @@
 
 .buttons { display: flex; align-items: center; gap: 0.15rem }
 
+.help { min-width: 6.4rem; margin-left: auto }
+
 i { width: 0.9rem; height: 0.9rem; border-radius: 0.15rem }
 i.bone { background: var(--bone); border-radius: 0.3rem }
 i.rock { background: #946649 }

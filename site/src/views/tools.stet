@@ -7,7 +7,7 @@ import ../words
 pub view Tools(dig: Dig) {
   <div class="tools">
     <div class="message">
-      <p role="status">{words.status(dig)}</p>
+      <p role="status">{words.status(dig, game.advice)}</p>
     </div>
     <div class="buttons">
       <div class="segmented" role="group" aria-label="Mark cubes as">
@@ -44,6 +44,13 @@ pub view Tools(dig: Dig) {
         on.click={game.start_over()}
       >
         <Icon name={icons.eraser}/>
+      </button>
+      <button class="primary help" on.click={game.ask_for_help()}>
+        match game.advice {
+          none => { <Icon name={icons.lightbulb}/> "Hint" }
+          some(:hint(hint)) => "Mark {hint.mark.name}"
+          some(:mistakes(_)) => "Rub out"
+        }
       </button>
     </div>
   </div>
