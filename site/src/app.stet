@@ -2,6 +2,7 @@ import widgets/tooltips
 import ./commands
 import ./game
 import ./views/model { Model }
+import ./views/plaque { Plaque }
 import ./views/slices { Slices }
 import ./views/tools { Tools }
 
@@ -12,7 +13,9 @@ view Page() {
       if game.dig is some(dig) {
         <div class="bench">
           <Model/>
-          <div class="panel"><Tools dig={dig}/></div>
+          <div class="panel">
+            if game.is_finished { <Plaque dig={dig}/> } else { <Tools dig={dig}/> }
+          </div>
         </div>
         <Slices dig={dig}/>
       } else {

@@ -20,6 +20,8 @@ var stroke: Stroke? = none
 var stroke_pointer = 0
 var history = versions.History<List<Mark>>.new()
 
+// A stroke that's under way may yet be canceled, so it doesn't finish the dig.
+pub live is_finished = @stroke is none and @dig?.is_solved() == true
 pub live can_undo = @history.can_undo()
 pub live can_redo = @history.can_redo()
 
@@ -35,6 +37,7 @@ pub fn choose_tool(mark: Mark) { @tool = mark }
 
 pub fn begin_stroke(pointer: Int, slice: Int, spot: Spot, uses_other_tool: Bool) {
   settle_stroke()
+  if @is_finished { return }
   other_tool = if @tool == :bone { Mark.rock } else { Mark.bone }
   edit current = @dig else return
   @stroke =
@@ -65,14 +68,16 @@ fn settle_stroke() {
 }
 
 fn record_step(before: [Mark]) {
-  current = @dig else return
+  edit current = @dig else return
   if current.marks == before { return }
+  if current.is_solved() { current.fill_with_rock() }
   @history.record(before)
   @advice = @advice?.remainder(before, current.marks)
 }
 
 fn change(make_change: fn(edit Dig)) {
   settle_stroke()
+  if @is_finished { return }
   var changed = @dig else return
   before = copy changed.marks
   make_change(edit changed)
@@ -103,12 +108,19 @@ pub fn ask_for_help() {
 
 pub fn start_over() { change((edit it) => it = Dig(it.puzzle)) }
 
+pub fn dig_again() {
+  if edit @dig is some(dig) { dig = Dig(dig.puzzle) }
+  @history.clear()
+  @hints_taken = 0
+}
+
 pub fn undo() { travel((edit marks) => @history.undo(edit marks)) }
 
 pub fn redo() { travel((edit marks) => @history.redo(edit marks)) }
 
 fn travel(step: fn(edit List<Mark>) -> Bool) {
   settle_stroke()
+  if @is_finished { return }
   var marks = copy @dig?.marks else return
   if not step(edit marks) { return }
   if edit @dig is some(dig) { dig.restore(marks) }

@@ -49,3 +49,16 @@ pub fn drag(tab: BrowserTab, slice: Int, from: Int, to: Int) {
 pub fn click_cell(tab: BrowserTab, slice: Int, cell: Int) { drag(tab, slice, cell, cell) }
 
 pub fn message(tab: BrowserTab) -> Text { tab.texts(css(".message p")).join("") }
+
+// Marks Pebble 1's bone in the slices from front to back, except for Front 1's first cube.
+pub fn mark_all_but_one(tab: BrowserTab) {
+  for (from, to) in [(2, 2), (4, 4), (6, 7)] { drag(tab, 4, from, to) }
+  for cell in [0, 8, 11] { click_cell(tab, 5, cell) }
+  for (from, to) in [(0, 0), (3, 11), (5, 6), (9, 9)] { drag(tab, 6, from, to) }
+  for (from, to) in [(0, 3), (4, 8)] { drag(tab, 7, from, to) }
+}
+
+pub fn solve(tab: BrowserTab) {
+  mark_all_but_one(tab)
+  click_cell(tab, 4, 0)
+}

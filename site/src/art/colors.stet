@@ -25,6 +25,10 @@ pub fn of_axis(axis: Axis) -> Color {
   }
 }
 
+pub fn Color.lit(self, light: F64) -> Color {
+  Color { red: @red * light, green: @green * light, blue: @blue * light }
+}
+
 pub fn Color.css(self, light: F64 = 1.0, opacity: F64 = 1.0) -> Text {
   "rgba({channel(@red * light)},{channel(@green * light)},{channel(@blue * light)},{opacity})"
 }

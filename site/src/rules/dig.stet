@@ -1,6 +1,6 @@
 // A puzzle, with the player's marks on it.
 import ./hints { Hint, next_hint }
-import ./marks { Mark, sure_bone }
+import ./marks { Mark, open_cells, sure_bone }
 import ./pieces { pieces_of }
 import ./puzzle { Puzzle, are_true }
 
@@ -34,6 +34,10 @@ pub fn Dig.restore(edit self, marks: [Mark]) {
 
 // This goes by the rules, and not by the hidden fossil. Cubes that are still open count as rock.
 pub fn Dig.is_solved(self) -> Bool { @puzzle.scan.is_solved_by(sure_bone(@marks)) }
+
+pub fn Dig.fill_with_rock(edit self) {
+  for cube in open_cells(@marks) { @mark(cube, :rock) }
+}
 
 pub fn Dig.count_pieces(self) -> Int { pieces_of(@puzzle.scan.block.solid, sure_bone(@marks)).size }
 

@@ -4,6 +4,7 @@ import icons { Icon }
 import extra/gestures
 import ../art/camera { Camera, Orbit }
 import ../art/canvas { fresh_pen }
+import ../art/ending { draw_ending, ending_seconds }
 import ../art/xray { draw_xray }
 import ../display
 import ../game
@@ -12,20 +13,24 @@ const radians_a_second = 0.22
 const radians_a_pixel = 0.009
 
 var orbit = Orbit {}
-var is_turning = not Window.matches_media("(prefers-reduced-motion: reduce)")
+var is_turning = not prefers_stillness()
+
+fn prefers_stillness() -> Bool { Window.matches_media("(prefers-reduced-motion: reduce)") }
 
 pub view Model() {
   var pointers = gestures.Pointers.new()
 
   fn animate(canvas: HTMLCanvasElement) {
     var last_frame = await Window.next_frame()
+    var since_finish = 0.0
     loop {
-      draw(canvas)
+      draw(canvas, if prefers_stillness() { ending_seconds } else { since_finish })
       now = await Window.next_frame()
 
       // A hidden tab gets no frames, so the gap is limited.
       seconds = min(now - last_frame, 250.0) / 1000.0
       last_frame = now
+      since_finish = if game.is_finished { since_finish + seconds } else { 0.0 }
       if @is_turning and @pointers.count() == 0 { @orbit.turn += radians_a_second * seconds }
     }
   }
@@ -63,11 +68,15 @@ fn turn_by(across: F64, down: F64) {
   @orbit.tilt = (@orbit.tilt + down * radians_a_pixel).clamp(-0.2, 1.5)
 }
 
-fn draw(canvas: HTMLCanvasElement) {
+fn draw(canvas: HTMLCanvasElement, since_finish: F64) {
   dig = game.dig else return
   block = dig.puzzle.scan.block
   (width, height) = (F64(canvas.client_width), F64(canvas.client_height))
   pen = fresh_pen(canvas, width) else return
   camera = Camera(@orbit, F64(block.side) * 0.9, width, height)
-  draw_xray(pen, camera, block, display.tiles, display.lit_slice)
+  if game.is_finished {
+    draw_ending(pen, camera, dig.puzzle, display.tiles, since_finish)
+  } else {
+    draw_xray(pen, camera, block, display.tiles, display.lit_slice)
+  }
 }

@@ -1,5 +1,5 @@
 import test_tabs { BrowserTab, css, wait }
-import ../helpers { drag, open_game }
+import ../helpers { drag, open_game, solve }
 
 with test_tabs
 
@@ -37,4 +37,13 @@ test "bone that's marked in a slice appears in the model" {
   drag(tab, 1, 4, 7)
   tab.hover("Bone")
   expect sample(tab).count(red => red > 140) >= before + 3
+}
+
+test "finishing makes the rock solid, and then crumbles it away" {
+  tab = open_game()
+  tab.click("Stop turning")
+  solve(tab)
+  expect not sample(tab).has(0)
+  wait(6s)
+  expect sample(tab).count(red => red == 0) >= 5 and sample(tab).any(red => red > 140)
 }

@@ -1,0 +1,40 @@
+import test_tabs { css }
+import ../helpers { canvas, click_cell, mark_all_but_one, middle_of, open_game, painted, solve }
+
+with test_tabs
+
+test "the last bone finishes the dig, which then takes no marks until it's dug again" {
+  tab = open_game()
+  solve(tab)
+  expect tab.is_visible("Pebble 1 solved: 26 bone cubes, no hints")
+  click_cell(tab, 4, 0)
+  tab.press("space")
+  tab.press("ctrl+z")
+  expect painted(tab, 4) == "#### #.## #... ...." and tab.count(css(".done")) == 12
+
+  tab.click("Dig it again")
+  expect painted(tab, 4) == "?#?# ???? #??? ????" and tab.is_disabled("Undo")
+}
+
+test "a touch on the last bone doesn't finish the dig if it turns into a scroll" {
+  tab = open_game()
+  mark_all_but_one(tab)
+  (x, y) = middle_of(tab, 0)
+  tab.finger_down(canvas(4), x, y)
+  expect tab.is_visible("Hint")
+  tab.cancel_touch()
+  expect painted(tab, 4) == "?### #?## #??? ????"
+}
+
+test "hints alone finish the dig, and each is counted once" {
+  tab = open_game()
+  var hints = 0
+  while tab.is_visible("Hint") and hints < 64 {
+    tab.press("h")
+    tab.press("h")
+    hints += 1
+  }
+
+  tab.press("h")
+  expect tab.is_visible("Pebble 1 solved: 26 bone cubes, {hints} hints")
+}
