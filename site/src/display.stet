@@ -1,9 +1,17 @@
 // How each cube looks just now. The slices and the model both draw from this, so they agree.
 import ./art/flat { Accent, Tile }
+import ./art/skeleton { sculpt }
 import ./cursor
 import ./game
 
 pub live tiles = all_tiles()
+
+pub live sculpture = if game.is_finished and game.dig is some(dig) {
+  sculpt(dig.puzzle.fossil)
+} else {
+  []
+}
+
 pub live hinted_slice = if game.advice is some(:hint(hint)) { hint.slice() } else { none }
 
 pub live lit_slice = if cursor.position is some(position) {

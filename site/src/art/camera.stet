@@ -1,10 +1,18 @@
 // Looks at the model in perspective, and paints its solids from the farthest to the nearest.
 import browser
+import math { tau }
 import vectors { Vec2, vec2, vec3 }
-import ./solids { Point, Solid }
+import ./solids { Point, Solid, distance_rank }
 
 // Both angles are in radians. At 0 and 0 the eye is level with the block, and in front of it.
 pub data Orbit { turn: F64 = 0.35, tilt: F64 = 0.5 }
+
+// Goes a share of the way to another orbit, by the shorter way round.
+pub fn Orbit.approach(edit self, goal: Orbit, share: F64) {
+  laps = (goal.turn - @turn) / tau
+  @turn += (laps - laps.round()) * tau * share
+  @tilt += (goal.tilt - @tilt) * share
+}
 
 pub type Camera {
   pub readonly eye: Point,
@@ -34,9 +42,12 @@ pub fn Camera.new(orbit: Orbit, radius: F64, width: F64, height: F64) -> Camera 
   }
 }
 
+// How many pixels a cube's width takes up there.
+pub fn Camera.scale_at(self, point: Point) -> F64 { @focal_length / (point - @eye).dot(@ahead) }
+
 pub fn Camera.project(self, point: Point) -> Vec2<F64> {
   sight = point - @eye
-  scale = @focal_length / sight.dot(@ahead)
+  scale = @scale_at(point)
   vec2(@middle.x + sight.dot(@right) * scale, @middle.y + sight.dot(@down) * scale)
 }
 
@@ -54,11 +65,14 @@ pub fn Camera.outline(self, pen: CanvasRenderingContext2D, corners: [Point]) {
   pen.close_path()
 }
 
+// The points' indexes, in the order in which to paint them.
+pub fn Camera.far_to_near(self, points: [Point]) -> List<Int> {
+  distances = points.map(point => distance_rank(point, @eye))
+  List.filled_by(points.size, i => i).sorted_by(i => -distances[i])
+}
+
 pub fn Camera.paint(self, pen: CanvasRenderingContext2D, solids: [Solid]) {
-  nearness = solids.map(
-    solid => ((solid.center - @eye).length_squared() * -1000.0).to_int_clamped(-1_000_000_000, 0)
-  )
-  for index in List.filled_by(solids.size, i => i).sorted_by(i => nearness[i]) {
+  for index in @far_to_near(solids.map(solid => solid.center)) {
     solid = solids[index]
     for face in solid.faces {
       if not @faces(face.corners[0], face.normal) { continue }

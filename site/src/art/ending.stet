@@ -1,21 +1,29 @@
 // Puts together the picture of a finished dig.
 import browser
 import ../rules/puzzle { Puzzle }
+import ./bones { Bone, paint_bones }
 import ./camera { Camera }
 import ./crumble { bare_at, draw_table, ease, rock_solids, solid_at }
 import ./flat { Tile }
 import ./xray { bone_solids }
 
-pub const ending_seconds = bare_at
+pub const ending_seconds = bare_at + 1.4
 
 pub fn draw_ending(
   pen: CanvasRenderingContext2D,
   camera: Camera,
   puzzle: Puzzle,
   tiles: [Tile],
+  skeleton: [Bone],
   seconds: F64,
 ) {
   block = puzzle.scan.block
   draw_table(pen, camera, block.side, ease(seconds, 0.0, solid_at))
-  camera.paint(pen, rock_solids(block, puzzle.bone, seconds) + bone_solids(block, tiles, 1.0))
+
+  // Once the rock is off, the cubes melt into the skeleton that they stood for.
+  melted = ease(seconds, bare_at, ending_seconds)
+  var solids = rock_solids(block, puzzle.bone, seconds)
+  if melted < 1.0 { solids += bone_solids(block, tiles, 1.0 - melted) }
+  camera.paint(pen, solids)
+  if melted > 0.0 { paint_bones(pen, camera, skeleton, melted) }
 }

@@ -15,7 +15,12 @@ pub fn point_of(side: Int, place: Place) -> Point {
   vec3(F64(place.x) - middle, F64(place.y) - middle, F64(place.z) - middle)
 }
 
-pub fn quad(a: Point, b: Point, c: Point, d: Point) -> Face {
+// A whole number that grows with the distance, to sort by.
+pub fn distance_rank(a: Point, b: Point) -> Int {
+  ((a - b).length_squared() * 1000.0).to_int_clamped(0, 1_000_000_000)
+}
+
+fn quad(a: Point, b: Point, c: Point, d: Point) -> Face {
   Face { corners: [a, b, c, d], normal: (d - b).cross(c - a).normalize_or_zero() }
 }
 

@@ -5,6 +5,7 @@ import extra/gestures
 import ../art/camera { Camera, Orbit }
 import ../art/canvas { fresh_pen }
 import ../art/ending { draw_ending, ending_seconds }
+import ../art/skeleton { best_view }
 import ../art/xray { draw_xray }
 import ../display
 import ../game
@@ -31,7 +32,7 @@ pub view Model() {
       seconds = min(now - last_frame, 250.0) / 1000.0
       last_frame = now
       since_finish = if game.is_finished { since_finish + seconds } else { 0.0 }
-      if @is_turning and @pointers.count() == 0 { @orbit.turn += radians_a_second * seconds }
+      if @is_turning and @pointers.count() == 0 { drift(seconds, since_finish) }
     }
   }
 
@@ -63,9 +64,18 @@ pub view Model() {
   </div>
 }
 
+// While the rock crumbles, the model swings round to show off the skull.
+fn drift(seconds: F64, since_finish: F64) {
+  if 0.0 < since_finish < ending_seconds and game.dig is some(dig) {
+    @orbit.approach(best_view(dig.puzzle.fossil), seconds * since_finish * 0.3)
+  } else {
+    @orbit.turn += radians_a_second * seconds
+  }
+}
+
 fn turn_by(across: F64, down: F64) {
   @orbit.turn += across * radians_a_pixel
-  @orbit.tilt = (@orbit.tilt + down * radians_a_pixel).clamp(-0.2, 1.5)
+  @orbit.tilt = (@orbit.tilt + down * radians_a_pixel).clamp(0.0, 1.5)
 }
 
 fn draw(canvas: HTMLCanvasElement, since_finish: F64) {
@@ -75,7 +85,7 @@ fn draw(canvas: HTMLCanvasElement, since_finish: F64) {
   pen = fresh_pen(canvas, width) else return
   camera = Camera(@orbit, F64(block.side) * 0.9, width, height)
   if game.is_finished {
-    draw_ending(pen, camera, dig.puzzle, display.tiles, since_finish)
+    draw_ending(pen, camera, dig.puzzle, display.tiles, display.sculpture, since_finish)
   } else {
     draw_xray(pen, camera, block, display.tiles, display.lit_slice)
   }
