@@ -2,13 +2,17 @@ import widgets/tooltips
 import ./commands
 import ./game
 import ./views/model { Model }
+import ./views/picker { Picker }
 import ./views/plaque { Plaque }
 import ./views/slices { Slices }
 import ./views/tools { Tools }
 
 view Page() {
   <div class="page dark" on.keydown={commands.press(event)}>
-    <header><h1>"The Fossil in Slices"</h1></header>
+    <header>
+      <h1>"The Fossil in Slices"</h1>
+      <Picker/>
+    </header>
     <main>
       if game.dig is some(dig) {
         <div class="bench">

@@ -9,3 +9,5 @@ pub fn point(slice: Int, cube: Int) { @position = Cursor { slice, cube } }
 pub fn leave(slice: Int) {
   if @position?.slice == slice { @position = none }
 }
+
+pub fn clear() { @position = none }

@@ -1,20 +1,27 @@
 // The block that's on the bench, and what the player does to it.
+import router
+import storage
 import worker
 import extra/undo as versions
+import ./cursor
+import ./notebook { Entry, Notebook }
 import ./rules/dig { Advice, Dig }
-import ./rules/marks { Mark }
+import ./rules/marks { Mark, read_marks, write_marks }
 import ./rules/puzzle { Puzzle }
 import ./rules/stroke { Spot, Stroke, toggled }
 import ./specimen { Specimen }
 
-pub var specimen = Specimen {}
+live saved = storage.slot("notebook", Notebook {}, on.outside_change: load_marks())
+pub live notebook = @saved.value
+
+pub var specimen = Specimen.from_slug(router.query("block") else "") else @notebook.last_opened
 
 // This is none while the block is being scanned.
 pub var dig: Dig? = none
 
 pub var tool = Mark.bone
 pub var advice: Advice? = none
-pub var hints_taken = 0
+pub var hints_taken: Size = 0
 
 var stroke: Stroke? = none
 var stroke_pointer = 0
@@ -26,11 +33,54 @@ pub live can_undo = @history.can_undo()
 pub live can_redo = @history.can_redo()
 
 task scan_block {
-  (side, number) = (@specimen.stone.side, @specimen.number)
+  restart on @specimen
+
+  opened = @specimen
+  @saved.change(it => it.last_opened = opened)
+  router.replace("?block={opened.slug()}")
+  (side, number) = (opened.stone.side, opened.number)
 
   // A large block takes a second or two, so it's made in a worker if one can be started.
   made = await worker.run(() => Puzzle(side, number))
   @dig = Dig(made else Puzzle(side, number))
+  load_marks()
+}
+
+pub fn open(other: Specimen) {
+  if other == @specimen { return }
+  settle_stroke()
+  @specimen = other
+  @dig = none
+  forget_steps()
+  cursor.clear()
+}
+
+fn forget_steps() {
+  @stroke = none
+  @advice = none
+  @history.clear()
+}
+
+// This also runs when another tab saves, which may have been marking the same block.
+fn load_marks() {
+  entry = @notebook.entry(@specimen)
+  @hints_taken = entry.hints
+  edit current = @dig else return
+  before = copy current.marks
+  current.restore(read_marks(entry.marks))
+  if current.marks != before { forget_steps() }
+}
+
+fn save() {
+  current = @dig else return
+  entry = Entry {
+    specimen: @specimen,
+    marks: write_marks(current.marks),
+    hints: @hints_taken,
+    is_found: current.is_solved(),
+  }
+
+  @saved.change(it => it.write(entry))
 }
 
 pub fn choose_tool(mark: Mark) { @tool = mark }
@@ -73,6 +123,7 @@ fn record_step(before: [Mark]) {
   if current.is_solved() { current.fill_with_rock() }
   @history.record(before)
   @advice = @advice?.remainder(before, current.marks)
+  save()
 }
 
 fn change(make_change: fn(edit Dig)) {
@@ -103,6 +154,7 @@ pub fn ask_for_help() {
   } else {
     @advice = @dig?.advice()
     if @advice is not none { @hints_taken += 1 }
+    save()
   }
 }
 
@@ -110,8 +162,9 @@ pub fn start_over() { change((edit it) => it = Dig(it.puzzle)) }
 
 pub fn dig_again() {
   if edit @dig is some(dig) { dig = Dig(dig.puzzle) }
-  @history.clear()
   @hints_taken = 0
+  forget_steps()
+  save()
 }
 
 pub fn undo() { travel((edit marks) => @history.undo(edit marks)) }

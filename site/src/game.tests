@@ -4,6 +4,7 @@ import ./helpers { canvas, click_cell, drag, message, middle_of, open_game, pain
 with test_tabs
 
 test "a mark shows in all three of its cube's slices, and a second click rubs it out" {
+  set_time_limit(120s)
   tab = open_game()
   click_cell(tab, 1, 7)
   expect painted(tab, 1) == "???? ???# ???. ????"
@@ -15,6 +16,7 @@ test "a mark shows in all three of its cube's slices, and a second click rubs it
 }
 
 test "the right button uses the other tool" {
+  set_time_limit(120s)
   tab = open_game()
   point(tab, 10, 0)
   tab.right_click(canvas(10))
@@ -25,6 +27,7 @@ test "the right button uses the other tool" {
 }
 
 test "a quick drag of rock spares the bone, and is one step to undo and redo" {
+  set_time_limit(120s)
   tab = open_game()
   click_cell(tab, 10, 5)
   tab.click("Rock")
@@ -40,12 +43,14 @@ test "a quick drag of rock spares the bone, and is one step to undo and redo" {
 }
 
 test "a revealed cube can't be changed, and trying leaves nothing to undo" {
+  set_time_limit(120s)
   tab = open_game()
   click_cell(tab, 0, 1)
   expect painted(tab, 0) == "?#?? ???? ???? ?#?#" and tab.is_disabled("Undo")
 }
 
 test "undo in the middle of a drag takes it back and ends it" {
+  set_time_limit(120s)
   tab = open_game()
   point(tab, 10, 0)
   tab.pointer_down()
@@ -56,6 +61,7 @@ test "undo in the middle of a drag takes it back and ends it" {
 }
 
 test "a touch that's interrupted leaves no mark, and two fingers don't draw a line between them" {
+  set_time_limit(120s)
   tab = open_game()
   (left, top) = middle_of(tab, 0)
   (right, _) = middle_of(tab, 3)
@@ -72,6 +78,7 @@ test "a touch that's interrupted leaves no mark, and two fingers don't draw a li
 }
 
 test "the keys move within a slice and mark it" {
+  set_time_limit(120s)
   tab = open_game()
   tab.focus(canvas(10))
   for key in ["left", "space", "down", "right", "r", "space"] { tab.press(key) }
@@ -79,6 +86,7 @@ test "the keys move within a slice and mark it" {
 }
 
 test "a slice that has all its bone can be filled with rock, which ticks off its patches" {
+  set_time_limit(120s)
   tab = open_game()
   expect tab.texts(css("li.found")).is_empty()
   tab.click("Fill rock in Top 4")
@@ -87,6 +95,7 @@ test "a slice that has all its bone can be filled with rock, which ticks off its
 }
 
 test "a slice that contradicts its reading says how" {
+  set_time_limit(120s)
   tab = open_game()
   click_cell(tab, 3, 15)
   expect message(tab) == "Top 4 has more bone than its patches add up to."

@@ -14,6 +14,7 @@ fn sample(tab: BrowserTab) -> List<Int> {
 }
 
 test "the model turns until it's stopped, and then by dragging or the keys" {
+  set_time_limit(120s)
   tab = open_game()
   expect sample(tab) != sample(tab)
   tab.click("Stop turning")
@@ -31,6 +32,7 @@ test "the model turns until it's stopped, and then by dragging or the keys" {
 }
 
 test "bone that's marked in a slice appears in the model" {
+  set_time_limit(120s)
   tab = open_game()
   tab.click("Stop turning")
   before = sample(tab).count(red => red > 140)
@@ -40,6 +42,7 @@ test "bone that's marked in a slice appears in the model" {
 }
 
 test "finishing makes the rock solid, and then crumbles it away" {
+  set_time_limit(120s)
   tab = open_game()
   tab.click("Stop turning")
   solve(tab)

@@ -17,6 +17,11 @@ pub view Plaque(dig: Dig) {
     </hgroup>
     <div class="row">
       <button class="ghost" on.click={game.dig_again()}>"Dig it again"</button>
+      <button class="primary" on.click={open_next()}>"Next block"</button>
     </div>
   </div>
+}
+
+fn open_next() {
+  game.open(game.notebook.next_to_dig(game.specimen.stone, from: game.specimen.number + 1))
 }

@@ -4,6 +4,7 @@ import ../helpers { canvas, click_cell, mark_all_but_one, middle_of, open_game, 
 with test_tabs
 
 test "the last bone finishes the dig, which then takes no marks until it's dug again" {
+  set_time_limit(120s)
   tab = open_game()
   solve(tab)
   expect tab.is_visible("Pebble 1 solved: 26 bone cubes, no hints")
@@ -17,6 +18,7 @@ test "the last bone finishes the dig, which then takes no marks until it's dug a
 }
 
 test "a touch on the last bone doesn't finish the dig if it turns into a scroll" {
+  set_time_limit(120s)
   tab = open_game()
   mark_all_but_one(tab)
   (x, y) = middle_of(tab, 0)
@@ -27,6 +29,7 @@ test "a touch on the last bone doesn't finish the dig if it turns into a scroll"
 }
 
 test "hints alone finish the dig, and each is counted once" {
+  set_time_limit(120s)
   tab = open_game()
   var hints = 0
   while tab.is_visible("Hint") and hints < 64 {

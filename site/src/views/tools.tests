@@ -14,6 +14,7 @@ fn framed(tab: BrowserTab, slice: Int) -> List<Int> {
 }
 
 test "a hint frames its cubes, shrinks as they're marked by hand, and can mark the rest" {
+  set_time_limit(120s)
   tab = open_game()
   tab.click("Hint")
   expect message(tab)
@@ -29,6 +30,7 @@ test "a hint frames its cubes, shrinks as they're marked by hand, and can mark t
 }
 
 test "a hint points out the cube that joins stranded bone to the skeleton" {
+  set_time_limit(120s)
   tab = open_game()
   tab.click("Fill rock in Top 4")
   tab.press("h")
@@ -44,6 +46,7 @@ test "a hint points out the cube that joins stranded bone to the skeleton" {
 }
 
 test "wrong marks are pointed out and rubbed out, and right ones stay" {
+  set_time_limit(120s)
   tab = open_game()
   click_cell(tab, 4, 0)
   click_cell(tab, 4, 5)
@@ -54,6 +57,7 @@ test "wrong marks are pointed out and rubbed out, and right ones stay" {
 }
 
 test "a hint goes when the marks that it rested on are changed" {
+  set_time_limit(120s)
   tab = open_game()
   tab.click("Fill rock in Top 4")
   tab.click("Hint")

@@ -1,0 +1,55 @@
+// What the browser keeps between visits: the marks on each block, and the fossils that were found.
+import json { Json }
+import ./specimen { Number, Specimen, Stone }
+
+// A fossil stays found even if its block is dug again.
+pub data Entry { specimen: Specimen, marks: Text = "", hints: Size = 0, is_found: Bool = false }
+pub Entry is Json
+
+pub data Notebook { last_opened: Specimen = Specimen {}, entries: List<Entry> = [] }
+pub Notebook is Json
+
+pub fn Notebook.entry(self, specimen: Specimen) -> Entry {
+  @entries.first_where(entry => entry.specimen == specimen) else Entry { specimen }
+}
+
+fn Notebook.has_found(self, specimen: Specimen) -> Bool {
+  @entries.any(entry => entry.specimen == specimen and entry.is_found)
+}
+
+pub fn Notebook.write(edit self, entry: Entry) {
+  claim every specimen: Specimen {
+    @has_found(specimen)
+      == (old @has_found(specimen) or (entry.specimen == specimen and entry.is_found))
+  }
+
+  if @entries.find_where(other => other.specimen == entry.specimen) is some(at) {
+    @entries[at] = Entry { ..entry, is_found: entry.is_found or @entries[at].is_found }
+  } else {
+    @entries.push(entry)
+  }
+}
+
+pub fn Notebook.finds(self) -> List<Specimen> {
+  @entries.filter(entry => entry.is_found).map(entry => entry.specimen)
+}
+
+// The first block of this stone, from this number on, whose fossil is still inside.
+pub fn Notebook.next_to_dig(self, stone: Stone, from: Int = 1) -> Specimen {
+  var candidate = from
+  while Number.of(candidate) is some(number) {
+    if not @has_found(Specimen { stone, number }) { return Specimen { stone, number } }
+    candidate += 1
+  }
+
+  Specimen { stone }
+}
+
+test "the next block skips those that were found, and starts again after the last" {
+  var notebook = Notebook {}
+  notebook.write(Entry { specimen: Specimen { number: 2 }, is_found: true })
+  notebook.write(Entry { specimen: Specimen { number: 3 } })
+  expect notebook.next_to_dig(:pebble, from: 2).number == 3
+  expect notebook.next_to_dig(:cobble, from: 2).number == 2
+  expect notebook.next_to_dig(:pebble, from: 10000).number == 1
+}

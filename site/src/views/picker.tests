@@ -1,0 +1,71 @@
+import test_tabs { css, wait }
+import ../helpers { click_cell, open_game, painted, solve, wait_for_scan }
+
+with test_tabs
+
+test "each block keeps its own marks, and neither Undo nor a hint follows to another" {
+  set_time_limit(120s)
+  tab = open_game()
+  click_cell(tab, 4, 0)
+  tab.click("Hint")
+  tab.click("Next number")
+  wait_for_scan(tab)
+  expect tab.address() == "/?block=pebble-2" and painted(tab, 4) == "???? ???? ???? ????"
+  expect tab.is_disabled("Undo") and tab.is_visible("Hint")
+
+  tab.click("Previous number")
+  wait_for_scan(tab)
+  expect painted(tab, 4) == "##?# ???? #??? ????" and tab.is_disabled("Previous number")
+}
+
+test "marks and the count of hints outlast a reload" {
+  set_time_limit(120s)
+  tab = open_game()
+  tab.click("Hint")
+  tab.reload()
+  wait_for_scan(tab)
+  solve(tab)
+  tab.reload()
+  wait_for_scan(tab)
+  expect tab.is_visible("Pebble 1 solved: 26 bone cubes, 1 hint")
+  tab.click("Next block")
+  wait_for_scan(tab)
+  expect tab.is_visible("No. 2") and tab.is_visible("Hint")
+}
+
+test "a link opens its block, and a plain or broken one opens the last that was played" {
+  set_time_limit(120s)
+  tab = open_game("/?block=cobble-3")
+  expect tab.count(css(".slice")) == 15 and tab.is_visible("No. 3")
+  tab.visit("/?block=cobble-0")
+  wait_for_scan(tab)
+  expect tab.count(css(".slice")) == 15 and tab.is_visible("No. 3")
+
+  // A finger leaves the cursor on a slice that the smaller block doesn't have.
+  tab.tap(css("#slice-14 canvas"))
+  tab.tap("Pebble")
+  wait_for_scan(tab)
+  wait(1s)
+  expect tab.count(css(".slice")) == 12 and tab.is_visible("No. 1")
+}
+
+test "two tabs share one block's marks, and Undo in one can't erase the other's" {
+  set_time_limit(120s)
+  (first, second) = (open_game(), open_game())
+  click_cell(first, 10, 0)
+  click_cell(second, 10, 1)
+  wait(200ms)
+  expect painted(first, 10) == "##?? ???? ???? ????" and first.is_disabled("Undo")
+}
+
+test "the game can be played when its save is damaged and no more can be stored" {
+  set_time_limit(120s)
+  tab = open_game()
+  tab.store(:local, "notebook", "nonsense")
+  tab.reload()
+  wait_for_scan(tab)
+  tab.set_storage_full(true)
+  click_cell(tab, 4, 0)
+  click_cell(tab, 4, 2)
+  expect painted(tab, 4) == "#### ???? #??? ????"
+}
