@@ -1,6 +1,8 @@
+import icons { Icon }
 import widgets/tooltips
 import ./commands
 import ./game
+import ./views/cabinet { Cabinet }
 import ./views/model { Model }
 import ./views/picker { Picker }
 import ./views/plaque { Plaque }
@@ -8,10 +10,15 @@ import ./views/slices { Slices }
 import ./views/tools { Tools }
 
 view Page() {
+  var shows_cabinet = false
+
   <div class="page dark" on.keydown={commands.press(event)}>
     <header>
       <h1>"The Fossil in Slices"</h1>
       <Picker/>
+      <button class="ghost" aria-label="Cabinet" on.click={@shows_cabinet = true}>
+        <Icon name={icons.bone}/><span class="wide-only">"Cabinet"</span>
+      </button>
     </header>
     <main>
       if game.dig is some(dig) {
@@ -26,6 +33,7 @@ view Page() {
         <p class="scanning" role="status">"Scanning {game.specimen.title()}…"</p>
       }
     </main>
+    if @shows_cabinet { <Cabinet on.close={@shows_cabinet = false}/> }
     <tooltips.Tooltips/>
   </div>
 }

@@ -77,7 +77,7 @@ fn save() {
     specimen: @specimen,
     marks: write_marks(current.marks),
     hints: @hints_taken,
-    is_found: current.is_solved(),
+    find: if current.is_solved() { current.puzzle.fossil } else { none },
   }
 
   @saved.change(it => it.write(entry))
@@ -158,10 +158,10 @@ pub fn ask_for_help() {
   }
 }
 
-pub fn start_over() { change((edit it) => it = Dig(it.puzzle)) }
+pub fn start_over() { change((edit it) => it.clear()) }
 
 pub fn dig_again() {
-  if edit @dig is some(dig) { dig = Dig(dig.puzzle) }
+  if edit @dig is some(dig) { dig.clear() }
   @hints_taken = 0
   forget_steps()
   save()

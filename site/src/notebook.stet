@@ -1,9 +1,10 @@
 // What the browser keeps between visits: the marks on each block, and the fossils that were found.
 import json { Json }
+import ./rules/fossil { Fossil }
 import ./specimen { Number, Specimen, Stone }
 
-// A fossil stays found even if its block is dug again.
-pub data Entry { specimen: Specimen, marks: Text = "", hints: Size = 0, is_found: Bool = false }
+// The find is kept whole, since making its puzzle again just to draw it would be slow.
+pub data Entry { specimen: Specimen, marks: Text = "", hints: Size = 0, find: Fossil? = none }
 pub Entry is Json
 
 pub data Notebook { last_opened: Specimen = Specimen {}, entries: List<Entry> = [] }
@@ -14,24 +15,28 @@ pub fn Notebook.entry(self, specimen: Specimen) -> Entry {
 }
 
 fn Notebook.has_found(self, specimen: Specimen) -> Bool {
-  @entries.any(entry => entry.specimen == specimen and entry.is_found)
+  @entries.any(entry => entry.specimen == specimen and entry.find is not none)
 }
 
 pub fn Notebook.write(edit self, entry: Entry) {
+  // A fossil stays found even if its block is dug again.
   claim every specimen: Specimen {
     @has_found(specimen)
-      == (old @has_found(specimen) or (entry.specimen == specimen and entry.is_found))
+      == (old @has_found(specimen) or (entry.specimen == specimen and entry.find is not none))
   }
 
   if @entries.find_where(other => other.specimen == entry.specimen) is some(at) {
-    @entries[at] = Entry { ..entry, is_found: entry.is_found or @entries[at].is_found }
+    @entries[at] = Entry {
+      ..entry,
+      find: if entry.find is none { @entries[at].find } else { entry.find },
+    }
   } else {
     @entries.push(entry)
   }
 }
 
-pub fn Notebook.finds(self) -> List<Specimen> {
-  @entries.filter(entry => entry.is_found).map(entry => entry.specimen)
+pub fn Notebook.finds(self) -> List<(Specimen, Fossil)> {
+  @entries.filter_map(entry => entry.find.map(fossil => (entry.specimen, fossil)))
 }
 
 // The first block of this stone, from this number on, whose fossil is still inside.
@@ -47,7 +52,11 @@ pub fn Notebook.next_to_dig(self, stone: Stone, from: Int = 1) -> Specimen {
 
 test "the next block skips those that were found, and starts again after the last" {
   var notebook = Notebook {}
-  notebook.write(Entry { specimen: Specimen { number: 2 }, is_found: true })
+  notebook.write(Entry {
+    specimen: Specimen { number: 2 },
+    find: Fossil { side: 4, spine: [], jaw: [] },
+  })
+
   notebook.write(Entry { specimen: Specimen { number: 3 } })
   expect notebook.next_to_dig(:pebble, from: 2).number == 3
   expect notebook.next_to_dig(:cobble, from: 2).number == 2

@@ -1,10 +1,13 @@
 // Puts together the picture of a finished dig.
 import browser
+import ../rules/fossil { Fossil }
 import ../rules/puzzle { Puzzle }
 import ./bones { Bone, paint_bones }
 import ./camera { Camera }
+import ./canvas { fresh_pen }
 import ./crumble { bare_at, draw_table, ease, rock_solids, solid_at }
 import ./flat { Tile }
+import ./skeleton { best_view, sculpt }
 import ./xray { bone_solids }
 
 pub const ending_seconds = bare_at + 1.4
@@ -26,4 +29,13 @@ pub fn draw_ending(
   if melted < 1.0 { solids += bone_solids(block, tiles, 1.0 - melted) }
   camera.paint(pen, solids)
   if melted > 0.0 { paint_bones(pen, camera, skeleton, melted) }
+}
+
+// A still picture of a skeleton, on a square canvas.
+pub fn draw_portrait(canvas: HTMLCanvasElement, fossil: Fossil) {
+  size = 200.0
+  pen = fresh_pen(canvas, size) else return
+  camera = Camera(best_view(fossil), F64(fossil.side) * 0.88, size, size)
+  draw_table(pen, camera, fossil.side, 1.0)
+  paint_bones(pen, camera, sculpt(fossil), 1.0)
 }

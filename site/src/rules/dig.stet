@@ -26,6 +26,8 @@ pub fn Dig.mark(edit self, cube: Int, mark: Mark) {
   if not @is_revealed(cube) { @marks[cube] = mark }
 }
 
+pub fn Dig.clear(edit self) { @marks = @puzzle.revealed }
+
 // Saved marks may have been damaged, so those of the wrong length are ignored.
 pub fn Dig.restore(edit self, marks: [Mark]) {
   if marks.size != @marks.size { return }

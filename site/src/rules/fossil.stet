@@ -1,4 +1,5 @@
 // Grows a creature inside the block: a skull, a spine that curls around the middle, and limbs.
+import json { Json }
 import random { Rng }
 import ./grid { Place, Side, cell_at, steps }
 
@@ -9,6 +10,7 @@ pub const skull_length = 2
 
 // The jaw lies alongside the skull. Each limb starts at the cube of the spine that it hangs from.
 pub data Fossil { side: Side, spine: List<Place>, jaw: List<Place>, limbs: List<List<Place>> = [] }
+pub Fossil is Json
 
 pub fn Fossil.bone(self) -> List<Bool> {
   var bone = List.filled(@side * @side * @side, false)

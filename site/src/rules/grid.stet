@@ -1,7 +1,9 @@
 // Which cells touch which. The block is a grid, and so is a slice, which is one layer thick.
+import json { Json }
 
 // x runs from left to right, y from top to bottom, and z from front to back.
 pub data Place { x: Int, y: Int, z: Int }
+pub Place is Json
 
 pub fn Place.plus(self, step: Place) -> Place {
   Place { x: @x + step.x, y: @y + step.y, z: @z + step.z }
