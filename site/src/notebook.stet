@@ -26,10 +26,10 @@ pub fn Notebook.write(edit self, entry: Entry) {
   }
 
   if @entries.find_where(other => other.specimen == entry.specimen) is some(at) {
-    @entries[at] = Entry {
-      ..entry,
-      find: if entry.find is none { @entries[at].find } else { entry.find },
-    }
+    edit kept = @entries[at]
+    kept.marks = entry.marks
+    kept.hints = entry.hints
+    if entry.find is not none { kept.find = entry.find }
   } else {
     @entries.push(entry)
   }

@@ -1,7 +1,7 @@
 // Rounded bones, which are painted as flat shapes in a few shades, like an illustration.
 import browser
 import math { tau }
-import vectors { Vec2, vec2 }
+import vectors { Vec2, vec2, vec3 }
 import ./camera { Camera }
 import ./colors
 import ./solids { Point }
@@ -53,6 +53,28 @@ pub fn paint_bones(pen: CanvasRenderingContext2D, camera: Camera, bones: [Bone],
       pen.fill()
     }
   }
+}
+
+// The shadow falls straight down onto a floor at this height.
+pub fn paint_shadow(
+  pen: CanvasRenderingContext2D,
+  camera: Camera,
+  bones: [Bone],
+  floor: F64,
+  darkness: F64,
+) {
+  pen.begin_path()
+  for bone in bones {
+    for i, each_ball in bone.strands[0] {
+      at = camera.project(vec3(each_ball.center.x, floor, each_ball.center.z))
+      if i == 0 { pen.move_to(at.x, at.y) } else { pen.line_to(at.x, at.y) }
+    }
+  }
+
+  pen.line_cap = :round
+  pen.line_width = 0.15 * camera.scale_at(vec3(0.0, floor, 0.0))
+  pen.stroke_style = colors.ink.css(opacity: 0.5 * darkness)
+  pen.stroke()
 }
 
 fn Coat.cover(self, disc: Disc, scale: F64) -> Disc {

@@ -38,7 +38,7 @@ pub fn Camera.new(orbit: Orbit, radius: F64, width: F64, height: F64) -> Camera 
     ahead,
     lamp: (right * -0.4 - down * 0.75 - ahead * 0.6).normalize_or_zero(),
     focal_length: min(width, height) / 2.0 / radius * distance,
-    middle: vec2(width / 2.0, height * 0.47),
+    middle: vec2(width / 2.0, height * 0.45),
   }
 }
 

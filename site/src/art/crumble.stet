@@ -17,6 +17,7 @@ pub const bare_at = 4.3
 
 const fall_seconds = 0.9
 const chips_in_a_cube = 3
+const pieces_of_rubble = 70.0
 
 // Goes smoothly from 0 to 1 between two times.
 pub fn ease(seconds: F64, from: F64, to: F64) -> F64 {
@@ -24,9 +25,9 @@ pub fn ease(seconds: F64, from: F64, to: F64) -> F64 {
   share * share * (3.0 - 2.0 * share)
 }
 
-fn table_height(side: Int) -> F64 { F64(side) / 2.0 + 0.1 }
+pub fn table_height(side: Int) -> F64 { F64(side) / 2.0 + 0.1 }
 
-fn table_radius(side: Int) -> F64 { F64(side) * 0.76 }
+fn table_radius(side: Int) -> F64 { F64(side) * 0.72 }
 
 pub fn draw_table(pen: CanvasRenderingContext2D, camera: Camera, side: Int, opacity: F64) {
   for (drop, light) in [(0.04, 0.25), (0.0, 0.42)] {
@@ -57,7 +58,8 @@ pub fn rock_solids(block: Block, bone: [Bool], seconds: F64) -> List<Solid> {
       solids.push(standing_rock(cube, home, seconds))
     } else {
       for chip in 0..chips_in_a_cube {
-        solids.push(falling_chip(block.side, cube * chips_in_a_cube + chip, home, min(fallen, 1.0)))
+        seed = cube * chips_in_a_cube + chip
+        solids.push(falling_chip(block.side, seed, home, min(fallen, 1.0)) else continue)
       }
     }
   }
@@ -76,9 +78,13 @@ fn standing_rock(cube: Int, home: Point, seconds: F64) -> Solid {
   cube_solid(home + shiver, size, colors.rock.lit(1.3 + 0.35 * grain(cube, 0)))
 }
 
-// Most chips wear down to grit on the way, and a few stay as rubble.
-fn falling_chip(side: Int, chip: Int, home: Point, fallen: F64) -> Solid {
-  size = 0.55 + (0.03 + 0.24 * grain(chip, 7).pow(4.0) - 0.55) * fallen
+// Most chips wear down to nothing on the way, and a few stay as rubble.
+fn falling_chip(side: Int, chip: Int, home: Point, fallen: F64) -> Solid? {
+  stays = grain(chip, 11) * F64(side.pow(3) * chips_in_a_cube) < pieces_of_rubble
+  if fallen == 1.0 and not stays { return none }
+
+  last_size = if stays { 0.07 + 0.22 * grain(chip, 7).pow(2.0) } else { 0.0 }
+  size = 0.55 + (last_size - 0.55) * fallen
   start = home + scatter(chip) * 0.6
   outward = vec3(start.x, 0.0, start.z).normalize_or_zero()
   end = on_table(side, outward * (0.55 + 0.38 * grain(chip, 8))) - vec3(0.0, size / 2.0, 0.0)

@@ -13,22 +13,26 @@ import ./solids { Point, distance_rank, point_of }
 const chest_start = 0.1
 const chest_end = 0.55
 
+const most_legs = 4
+
 type Vertebra { front: Point, back: Point, belly: Point, share: F64 }
 
 pub fn sculpt(fossil: Fossil) -> List<Bone> {
   spine = fossil.spine.map(place => point_of(fossil.side, place))
-  curve = rounded(rounded(rounded(spine[1..])))
+  curve = smoothed(spine[1..])
 
   // Some creatures have horns, and some a sail on their back.
   breed = fossil.spine.sum(place => cell_at(fossil.side, place))
   sail = if grain(breed, 1) < 0.4 { 0.5 } else { 0.0 }
   var bones = skull(spine[1], spine[0], grain(breed, 2) < 0.5)
   for vertebra in vertebrae(spaced(curve, 0.27)) { bones += vertebra.bones(sail) }
-  for limb in fossil.limbs {
+
+  // The limbs nearest the head are legs, and any others are spurs on the tail.
+  for index, limb in fossil.limbs.sorted_by(it => fossil.spine.find(it[0]) else 0) {
     var joints = limb.map(place => point_of(fossil.side, place))
     hip = curve.min_by(point => distance_rank(point, joints[0]))
     joints[0] = hip else panic("a spine is never empty")
-    bones += leg(joints)
+    if index < most_legs { bones += leg(joints) } else { bones += spur(joints) }
   }
 
   bones
@@ -40,6 +44,15 @@ pub fn best_view(fossil: Fossil) -> Orbit {
   side = (snout - back).cross(vec3(0.0, 1.0, 0.0))
   eye = side * (if side.dot(back) < 0.0 { -1.0 } else { 1.0 }) + (snout - back) * 0.35
   Orbit { turn: (-eye.x).atan2(-eye.z), tilt: 0.55 }
+}
+
+fn smoothed(path: [Point]) -> List<Point> {
+  var relaxed: List<Point> = copy path
+  for i in 1..path.size - 1 {
+    relaxed[i] = path[i].mix(path[i - 1].mix(path[i + 1], 0.5), 0.5)
+  }
+
+  rounded(rounded(relaxed))
 }
 
 // Cuts each corner off a path.
@@ -127,6 +140,14 @@ fn leg(joints: [Point]) -> List<Bone> {
   shafts =
     List.filled_by(joints.size - 2, i => long_bone(joints[i], joints[i + 1], 0.085 - 0.01 * F64(i)))
   shafts + [long_bone(ankle, heel, 0.055)] + toes(heel, (tip - ankle).normalize_or_zero())
+}
+
+// A spur is drawn in short lengths, since other bones may pass both before and behind it.
+fn spur(joints: [Point]) -> List<Bone> {
+  points = [joints[0]] + spaced(smoothed(joints), 0.3)
+  balls =
+    List.filled_by(points.size, i => ball(points[i], 0.11 - 0.1 * F64(i) / F64(points.size - 1)))
+  List.filled_by(balls.size - 1, i => bone_along(balls[i..i + 2]))
 }
 
 fn long_bone(from: Point, to: Point, radius: F64) -> Bone {

@@ -49,7 +49,11 @@ fn Coil.progress(self, side: Side, place: Place, step: Place) -> Int {
   // This is doubled, since the middle may lie between cubes.
   outward = place.plus(place).minus(Place { x: side - 1, y: side - 1, z: side - 1 })
   around = outward.dot(@across) * step.dot(@along) - outward.dot(@along) * step.dot(@across)
-  around + step.dot(@up)
+
+  // Staying out of a large block's corners keeps the curl round.
+  next = outward.plus(step).plus(step)
+  is_in_corner = next.dot(@across).pow(2) + next.dot(@along).pow(2) > side * (side + 1)
+  if is_in_corner { -side } else { around + step.dot(@up) }
 }
 
 fn curliness(fossil: Fossil, coil: Coil) -> Int {

@@ -7,9 +7,12 @@ with test_tabs
 fn sample(tab: BrowserTab) -> List<Int> {
   wait(1s)
   box = tab.bounding_box(css("#model"))
+
+  // The block is centered, and its size follows the canvas's shorter side.
+  gap = min(box.width, box.height) * 0.03
   List.filled_by(
     20,
-    i => tab.color_at(css("#model"), box.width * (0.2 + 0.03 * F64(i)), box.height * 0.45).r,
+    i => tab.color_at(css("#model"), box.width / 2.0 + gap * F64(i - 10), box.height * 0.43).r,
   )
 }
 

@@ -6,11 +6,14 @@
 .slices {
   --card-by-width: calc((100vw - 26rem) / var(--side) - 0.5rem);
   --card-by-height: calc((100dvh - 5.5rem) / 3 - 4.6rem);
-  --card-width: clamp(7rem, min(var(--card-by-width), var(--card-by-height)), 16rem);
+  --card-width: clamp(5.9rem, min(var(--card-by-width), var(--card-by-height)), 16rem);
   display: grid;
   gap: 0.5rem;
   align-content: center;
 }
+
+/* A finished block's slices make way for its skeleton. */
+.slices.finished { --card-by-width: calc(48vw / var(--side) - 0.5rem) }
 
 h2 {
   margin: 0;

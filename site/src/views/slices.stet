@@ -12,7 +12,7 @@ import ./slice_canvas { SliceCanvas }
 pub view Slices(dig: Dig) {
   block = dig.puzzle.scan.block
 
-  <div class="slices side-{block.side}">
+  <div class="slices side-{block.side}" class.finished={game.is_finished}>
     for axis in Axis.all {
       <section class="axis-{axis.name}">
         <h2>{axis.order} " " <small>{axis.viewpoint}</small></h2>
