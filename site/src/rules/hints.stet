@@ -1,7 +1,7 @@
 // The hint methods. They see only the scan and the marks, as the player does, and never the fossil.
 import ./faults { Fault, fault_in }
 import ./grid { Grid }
-import ./joins { cut_off, is_needed_to_join }
+import ./joins { cut_off, needed_to_join }
 import ./layouts { layouts_of }
 import ./marks { Mark, open_cells, possible_bone }
 import ./pieces { pieces_of }
@@ -48,8 +48,7 @@ fn difficulty(hint: Hint) -> (Int, Int, Int) {
 }
 
 pub fn skeleton_hints(solid: Grid, marks: [Mark]) -> List<Hint> {
-  needed = open_cells(marks).filter(cube => is_needed_to_join(solid, marks, cube))
-  var hints = needed.map(cube => Hint {
+  var hints = needed_to_join(solid, marks).map(cube => Hint {
     cubes: [cube],
     mark: :bone,
     reason: :joins(stranded_without(solid, marks, cube)),

@@ -12,16 +12,42 @@ pub spec fn could_be_fossil(solid: Grid, marks: [Mark], body: [Int]) -> Bool {
     }
 }
 
-// Whether the marked bone would fall into parts if this open cube were rock.
-pub fn is_needed_to_join(solid: Grid, marks: [Mark], cube: Int) -> Bool {
-  require marks.size == solid.size() and 0 <= cube < marks.size and marks[cube] == :open
+// The open cubes without any one of which the marked bone would fall into parts.
+pub fn needed_to_join(solid: Grid, marks: [Mark]) -> List<Int> {
+  require marks.size == solid.size()
   claim every body: List<Int> {
-    if result and could_be_fossil(solid, marks, body) { body.has(cube) }
+    if could_be_fossil(solid, marks, body) {
+      every cube in result { body.has(cube) }
+    }
   }
 
+  needed_between(solid, marks, 0, marks.size)
+}
+
+// Few cubes are needed, so this rules out whole runs of them at once.
+fn needed_between(solid: Grid, marks: [Mark], from: Int, to: Int) -> List<Int> {
+  proved require marks.size == solid.size() and 0 <= from <= to <= marks.size
+  claim every body: List<Int> {
+    if could_be_fossil(solid, marks, body) {
+      every cube in result { body.has(cube) }
+    }
+  }
+
+  if not marks[from..to].has(:open) or not falls_apart_without(solid, marks, from, to) { return [] }
+  if to - from == 1 { return [from] }
+  middle = (from + to) / 2
+  needed_between(solid, marks, from, middle) + needed_between(solid, marks, middle, to)
+}
+
+// Whether the marked bone would be parted if the open cubes in this run were rock.
+fn falls_apart_without(solid: Grid, marks: [Mark], from: Int, to: Int) -> Bool {
   start = marks.find(:bone) else return false
-  var passable = possible_bone(marks)
-  passable[cube] = false
+  passable = List.filled_by(marks.size, cube => if from <= cube < to {
+    marks[cube] == :bone
+  } else {
+    marks[cube] != :rock
+  })
+
   not unreached(solid, marks, passable, start, :bone).is_empty()
 }
 

@@ -1,9 +1,6 @@
-import ./marks { open_cells, read_marks }
+import ./marks { read_marks }
 
-fn needed_in(picture: Str) -> List<Int> {
-  marks = read_marks(picture)
-  open_cells(marks).filter(cube => is_needed_to_join(Grid(3, 2), marks, cube))
-}
+fn needed_in(picture: Str) -> List<Int> { needed_to_join(Grid(3, 2), read_marks(picture)) }
 
 test "every cube on the only way between two bones is needed, but not a dead end" {
   expect needed_in("#.# ... ...  ??? .?. ...") == [9, 10, 11]

@@ -6,7 +6,7 @@ import ./fossil { Fossil, grow }
 import ./grid { Side }
 import ./marks { Mark, count_of, mark_of, open_cells }
 import ./scan { Scan, is_one_body, readings_of }
-import ./solver { can_finish, deduce, needs_a_join }
+import ./solver { Solver, can_finish, needs_a_join }
 
 const reveals_tried = 4
 
@@ -35,43 +35,46 @@ pub fn Puzzle.new(side: Side, number: Int) -> Puzzle {
     if not is_one_body(block.solid, bone) { continue }
 
     scan = Scan { block, readings: readings_of(block, bone) }
-    revealed = without_spares(scan, reveal_enough(scan, bone, edit rng), edit rng)
-    if needs_a_join(scan, revealed) { return Puzzle { fossil, bone, scan, revealed } }
+    var solver = Solver(scan)
+    enough = reveal_enough(edit solver, bone, edit rng)
+    revealed = without_spares(edit solver, enough, edit rng)
+    if can_finish(scan, revealed) and needs_a_join(scan, revealed) {
+      return Puzzle { fossil, bone, scan, revealed }
+    }
   }
 }
 
 // Whenever the hints are stuck, this reveals whichever of a few cubes gets them furthest.
-fn reveal_enough(scan: Scan, bone: [Bool], edit rng: Rng) -> List<Mark> {
-  claim are_true(result, bone) and can_finish(scan, result)
+fn reveal_enough(edit solver: Solver, bone: [Bool], edit rng: Rng) -> List<Mark> {
+  claim are_true(result, bone)
 
   var revealed = List.filled(bone.size, Mark.open)
   loop {
-    known = deduce(scan, copy revealed)
+    known = solver.deduce(revealed)
     if not known.has(:open) { return revealed }
 
     choices = rng.sample(open_cells(known), min(reveals_tried, count_of(known, :open)))
-    best = choices.min_by(
-      cube => count_of(deduce(scan, with_mark(copy known, cube, mark_of(bone[cube]))), :open)
-    )
+    best = choices.min_by(cube => solver.left_open(with_mark(known, cube, mark_of(bone[cube]))))
     cube = best else panic("some cube is open")
     revealed[cube] = mark_of(bone[cube])
   }
 }
 
 // A cube that was revealed early often follows from later ones, and then it's hidden again.
-fn without_spares(scan: Scan, take revealed: List<Mark>, edit rng: Rng) -> List<Mark> {
+fn without_spares(edit solver: Solver, take revealed: List<Mark>, edit rng: Rng) -> List<Mark> {
   var order = List.filled_by(revealed.size, cube => cube)
   rng.shuffle(edit order)
   for cube in order {
     if revealed[cube] == :open { continue }
     fewer = with_mark(revealed, cube, :open)
-    if can_finish(scan, fewer) { revealed = fewer }
+    if solver.left_open(fewer) == 0 { revealed = fewer }
   }
 
   revealed
 }
 
-fn with_mark(take marks: List<Mark>, cube: Int, mark: Mark) -> List<Mark> {
-  marks[cube] = mark
-  marks
+fn with_mark(marks: [Mark], cube: Int, mark: Mark) -> List<Mark> {
+  var changed: List<Mark> = marks
+  changed[cube] = mark
+  changed
 }

@@ -56,7 +56,6 @@ test "the player's hints finish the block, even if the player gets ahead of them
 test "no revealed cube could be spared" {
   puzzle = Puzzle(4, each(1..=6))
   for cube, mark in puzzle.revealed {
-    expect mark == :open
-      or not can_finish(puzzle.scan, with_mark(copy puzzle.revealed, cube, :open))
+    expect mark == :open or not can_finish(puzzle.scan, with_mark(puzzle.revealed, cube, :open))
   }
 }
