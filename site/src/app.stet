@@ -3,6 +3,7 @@ import widgets/tooltips
 import ./commands
 import ./game
 import ./views/cabinet { Cabinet }
+import ./views/help { Help }
 import ./views/model { Model }
 import ./views/picker { Picker }
 import ./views/plaque { Plaque }
@@ -11,6 +12,7 @@ import ./views/tools { Tools }
 
 view Page() {
   var shows_cabinet = false
+  var shows_help = false
 
   <div class="page dark" on.keydown={commands.press(event)}>
     <header>
@@ -18,6 +20,9 @@ view Page() {
       <Picker/>
       <button class="ghost" aria-label="Cabinet" on.click={@shows_cabinet = true}>
         <Icon name={icons.bone}/><span class="wide-only">"Cabinet"</span>
+      </button>
+      <button class="ghost" aria-label="How to play" on.click={@shows_help = true}>
+        <Icon name={icons.book_open}/><span class="wide-only">"How to play"</span>
       </button>
     </header>
     <main>
@@ -34,6 +39,7 @@ view Page() {
       }
     </main>
     if @shows_cabinet { <Cabinet on.close={@shows_cabinet = false}/> }
+    if @shows_help { <Help on.close={@shows_help = false}/> }
     <tooltips.Tooltips/>
   </div>
 }

@@ -4,9 +4,9 @@ import ./game
 
 pub type Action = bone | rock | hint | undo | redo
 
-pub const commands = [
-  Command { id: Action.bone, label: "Mark bone", keys: "b" },
-  Command { id: Action.rock, label: "Mark rock", keys: "r" },
+pub const all = [
+  Command { id: Action.bone, label: "Switch to bone", keys: "b" },
+  Command { id: Action.rock, label: "Switch to rock", keys: "r" },
   Command { id: Action.hint, label: "Get a hint, or follow it", keys: "h" },
   Command { id: Action.undo, label: "Undo", keys: "mod+z" },
   Command { id: Action.redo, label: "Redo", keys: "mod+shift+z" },
@@ -15,7 +15,7 @@ pub const commands = [
 var listener = shortcuts.Listener()
 
 pub fn press(event: KeyEvent) {
-  match @listener.press(event, commands) else return {
+  match @listener.press(event, all) else return {
     :bone => game.choose_tool(:bone)
     :rock => game.choose_tool(:rock)
     :hint => if not event.repeat { game.ask_for_help() }

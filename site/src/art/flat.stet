@@ -8,7 +8,13 @@ import ./colors { Color }
 // How the advice singles a cube out. Stranded bone is what the advised cube has to join up.
 pub type Accent = plain | advised | stranded | wrong
 
-pub data Tile { cube: Int, mark: Mark, is_revealed: Bool, is_pointed_at: Bool, accent: Accent }
+pub data Tile {
+  cube: Int,
+  mark: Mark,
+  is_revealed: Bool = false,
+  is_pointed_at: Bool = false,
+  accent: Accent = :plain,
+}
 
 pub fn Tile.bone_color(self) -> Color {
   if @accent == :stranded { colors.stranded } else { colors.bone }
