@@ -1,4 +1,4 @@
-import test_tabs { css }
+import test_tabs { css, wait }
 import ./helpers { canvas, click_cell, open_game, painted }
 
 with test_tabs
@@ -27,4 +27,27 @@ test "the help keeps the keys from the game, and Shift does what it says" {
   tab.key_down("shift")
   click_cell(tab, 10, 0)
   expect painted(tab, 10) == ".??? ???? ???? ????"
+}
+
+test "on a phone nothing spills sideways, and a hint's slice is scrolled into the clear" {
+  set_time_limit(120s)
+  tab = open_game()
+  tab.resize(360, 700)
+  tab.click("Hint")
+  wait(1s)
+  expect not tab.overflows_horizontally(css("html"))
+    and not tab.overflows_horizontally(css(".buttons"))
+  (hinted, panel) = (tab.bounding_box(css(".hinted")), tab.bounding_box(css(".panel")))
+  expect hinted.y + hinted.height <= panel.y
+    and not hinted.overlaps(tab.bounding_box(css("#model")))
+}
+
+test "the largest block's slices and tools fit a laptop's window" {
+  set_time_limit(120s)
+  tab = open_game("/?block=boulder-3")
+  tab.click("Hint")
+  expect not tab.overflows_horizontally(css("html"))
+    and not tab.overflows_horizontally(css(".buttons"))
+  last = tab.bounding_box(css("#slice-17"))
+  expect last.y + last.height <= 800.0
 }

@@ -21,6 +21,13 @@ fn prefers_stillness() -> Bool { Window.matches_media("(prefers-reduced-motion: 
 pub view Model() {
   var pointers = gestures.Pointers.new()
 
+  // In a small window the model may have been scrolled away, and the ending would be missed.
+  task show_ending {
+    run while game.is_finished
+
+    Window.scroll_into_view("model")
+  }
+
   fn animate(canvas: HTMLCanvasElement) {
     var last_frame = await Window.next_frame()
     var since_finish = 0.0
@@ -36,7 +43,7 @@ pub view Model() {
     }
   }
 
-  <div class="model">
+  <div class="model" class.finished={game.is_finished}>
     <canvas
       id="model"
       role="img"

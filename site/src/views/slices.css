@@ -4,9 +4,9 @@
 
 /* The cards are as large as they can be with all three rows in the window, beside the model. */
 .slices {
-  --card-by-width: calc((100vw - 26rem) / var(--side) - 0.5rem);
+  --card-by-width: calc((100vw - 26.5rem) / var(--side) - 0.5rem);
   --card-by-height: calc((100dvh - 5.5rem) / 3 - 4.6rem);
-  --card-width: clamp(5.9rem, min(var(--card-by-width), var(--card-by-height)), 16rem);
+  --card-width: clamp(5.4rem, min(var(--card-by-width), var(--card-by-height)), 16rem);
   display: grid;
   gap: 0.5rem;
   align-content: center;
@@ -96,3 +96,8 @@ li.found { background: #26292e; color: #9a9da3; font-weight: 400 }
 .slice.hinted { border-color: var(--hint); box-shadow: 0 0 0 1px var(--hint), 0 0 1.2rem #ffd23f44 }
 .slice.faulty { border-color: var(--mistake); background: #33191a }
 .faulty .tally { color: var(--mistake) }
+
+@media (width < 62rem) {
+  .strip { grid-template-columns: repeat(auto-fit, minmax(min(9.5rem, 45%), 1fr)) }
+  .slice { scroll-margin: 29svh 0 9rem }
+}

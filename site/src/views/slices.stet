@@ -10,6 +10,15 @@ import ../rules/scan { patch_sizes }
 import ./slice_canvas { SliceCanvas }
 
 pub view Slices(dig: Dig) {
+  task show_advice {
+    run while game.advice is not none
+
+    cube = game.advice?.cubes().first() else return
+    first_with_cube =
+      dig.puzzle.scan.block.slices.find_where(slice => slice.cubes.has(cube)) else return
+    Window.scroll_into_view("slice-{display.hinted_slice else first_with_cube}")
+  }
+
   block = dig.puzzle.scan.block
 
   <div class="slices side-{block.side}" class.finished={game.is_finished}>

@@ -1,12 +1,17 @@
-.tools { display: grid; gap: 0.6rem }
+.tools { display: grid; grid-template-columns: minmax(0, 1fr); gap: 0.6rem }
 
 /* This has room for its longest text, so that the model above it keeps its size. */
 .message { display: flex; align-items: center; min-height: 4.3rem }
 .message p { margin: 0; font-size: 0.95rem; line-height: 1.4 }
 
-.buttons { display: flex; align-items: center; gap: 0.15rem }
+.buttons { display: flex; align-items: center }
+.segmented { flex: none }
+.segmented button { padding-inline: 0.5rem }
 
-.help { min-width: 6.4rem; margin-left: auto }
+/* These give up their width first when the row is tight. */
+.icon { flex: 0 1 2.25rem; min-width: 0; padding-inline: 0 }
+
+.help { flex: none; min-width: 5.8rem; margin-left: auto; padding-inline: 0.5rem }
 
 i { width: 0.9rem; height: 0.9rem; border-radius: 0.15rem }
 i.bone { background: var(--bone); border-radius: 0.3rem }
