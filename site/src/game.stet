@@ -178,4 +178,5 @@ fn travel(step: fn(edit List<Mark>) -> Bool) {
   if not step(edit marks) { return }
   if edit @dig is some(dig) { dig.restore(marks) }
   @advice = none
+  save()
 }

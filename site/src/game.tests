@@ -101,3 +101,19 @@ test "a slice that contradicts its reading says how" {
   expect message(tab) == "Top 4 has more bone than its patches add up to."
   expect tab.texts(css(".faulty h3")) == ["Top 4"]
 }
+
+test "a mark that was undone stays undone after a reload" {
+  set_time_limit(120s)
+  tab = open_game()
+  click_cell(tab, 10, 0)
+  click_cell(tab, 10, 1)
+  tab.click("Undo")
+  tab.reload()
+  helpers.wait_for_scan(tab)
+  expect painted(tab, 10) == "#??? ???? ???? ????"
+}
+
+test "random use doesn't break the page" {
+  set_time_limit(240s)
+  open_game().run_random_steps(40)
+}

@@ -1,5 +1,5 @@
 // Steps and questions that the page's tests share. They mostly play Pebble 1.
-import test_tabs { BrowserTab, becomes_true, css, open_tab }
+import test_tabs { BrowserTab, becomes_true, css, open_tab, wait }
 
 pub fn open_game(address: Str = "/") -> BrowserTab {
   tab = open_tab(address)
@@ -61,4 +61,6 @@ pub fn mark_all_but_one(tab: BrowserTab) {
 pub fn solve(tab: BrowserTab) {
   mark_all_but_one(tab)
   click_cell(tab, 4, 0)
+  expect tab.is_disabled("Next block")
+  wait(1s)
 }

@@ -1,5 +1,5 @@
 import test_tabs { BrowserTab, css, wait }
-import ../helpers { drag, open_game, solve }
+import ../helpers { click_cell, drag, mark_all_but_one, open_game }
 
 with test_tabs
 
@@ -48,7 +48,8 @@ test "finishing makes the rock solid, and then crumbles it away" {
   set_time_limit(120s)
   tab = open_game()
   tab.click("Stop turning")
-  solve(tab)
+  mark_all_but_one(tab)
+  click_cell(tab, 4, 0)
   expect not sample(tab).has(0)
   wait(6s)
   expect sample(tab).count(red => red == 0) >= 5 and sample(tab).any(red => red > 140)

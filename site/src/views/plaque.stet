@@ -4,6 +4,14 @@ import ../rules/dig { Dig }
 import ../rules/marks { count_of }
 
 pub view Plaque(dig: Dig) {
+  var is_fresh = true
+
+  // The buttons appear where Hint was, so they sit out any extra clicks that were meant for that.
+  task settle {
+    await sleep(1s)
+    @is_fresh = false
+  }
+
   help = if game.hints_taken == 0 {
     "no hints"
   } else {
@@ -16,8 +24,8 @@ pub view Plaque(dig: Dig) {
       <p>"{game.specimen.title()} solved: {count_of(dig.marks, :bone)} bone cubes, {help}"</p>
     </hgroup>
     <div class="row">
-      <button class="ghost" on.click={game.dig_again()}>"Dig it again"</button>
-      <button class="primary" on.click={open_next()}>"Next block"</button>
+      <button class="ghost" disabled={@is_fresh} on.click={game.dig_again()}>"Dig it again"</button>
+      <button class="primary" disabled={@is_fresh} on.click={open_next()}>"Next block"</button>
     </div>
   </div>
 }

@@ -7,6 +7,9 @@ import ../game
 import ../rules/dig { Dig }
 import ../rules/stroke { Spot }
 
+const main_button = 0
+const right_button = 2
+
 pub view SliceCanvas(dig: Dig, index: Int) {
   var canvas: HTMLCanvasElement? = none
   var width = 0
@@ -37,6 +40,11 @@ pub view SliceCanvas(dig: Dig, index: Int) {
     spot
   }
 
+  fn press(event: PointerEvent) {
+    if event.button != main_button and event.button != right_button { return }
+    game.begin_stroke(event.id, index, follow(event), event.button == right_button or event.shift)
+  }
+
   fn step(across: Int, down: Int) {
     column = (@cell % @side + across).clamp(0, @side - 1)
     row = (@cell / @side + down).clamp(0, @side - 1)
@@ -48,12 +56,7 @@ pub view SliceCanvas(dig: Dig, index: Int) {
     tabindex="0"
     aria-label={describe(@side, @tiles)}
     on.mount={watch(element)}
-    on.pointerdown={game.begin_stroke(
-      event.id,
-      index,
-      follow(event),
-      event.button == 2 or event.shift,
-    )}
+    on.pointerdown={press(event)}
     on.pointermove={game.extend_stroke(event.id, follow(event))}
     on.pointerup={game.end_stroke(event.id)}
     on.pointercancel={game.cancel_stroke(event.id)}
