@@ -21,10 +21,14 @@ pub fn Tile.bone_color(self) -> Color {
 }
 
 pub fn Tile.frame_color(self) -> Color? {
+  if @is_pointed_at { colors.white } else { @advice_color() }
+}
+
+fn Tile.advice_color(self) -> Color? {
   match @accent {
     :advised => colors.hint
     :wrong => colors.mistake
-    :plain | :stranded => if @is_pointed_at { colors.white } else { none }
+    :plain | :stranded => none
   }
 }
 
@@ -35,7 +39,13 @@ pub fn draw_slice(canvas: HTMLCanvasElement, side: Int, tiles: [Tile]) {
     if tiles[cell].mark != :bone { return }
     joins_right = cell % side < side - 1 and tiles[cell + 1].mark == :bone
     pen.fill_style = tiles[cell].bone_color().css()
-    draw_bone(pen, joins_right, tiles.get(cell + side)?.mark == :bone)
+    joins_below = tiles.get(cell + side)?.mark == :bone
+    draw_bone(pen, joins_right, joins_below)
+
+    // A gap in the middle of four would look like a revealed cube's dot.
+    if joins_right and joins_below and tiles[cell + side + 1].mark == :bone {
+      pen.fill_rect(0.5, 0.5, 1, 1)
+    }
   })
 
   in_each_cell(pen, side, cell => draw_signs(pen, tiles[cell]))
@@ -88,6 +98,12 @@ fn draw_signs(pen: CanvasRenderingContext2D, tile: Tile) {
     pen.begin_path()
     pen.arc(0.5, 0.5, 0.1, 0, tau)
     pen.fill()
+  }
+
+  // The wash keeps the advice in sight while the cursor has the frame.
+  if tile.advice_color() is some(color) {
+    pen.fill_style = color.css(opacity: 0.35)
+    pen.fill_rect(0.07, 0.07, 0.86, 0.86)
   }
 
   if tile.frame_color() is some(color) { draw_frame(pen, color) }

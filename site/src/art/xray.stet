@@ -84,7 +84,7 @@ fn sheet(block: Block, slice: Slice, tiles: [Tile]) -> List<Solid> {
   slice.cubes.map(cube => {
     (center, color) = (center_of(block, cube), colors.of_axis(slice.axis))
     match tiles[cube].mark {
-      :bone => Solid { ..cube_solid(center, 0.6, color), opacity: 0.5 }
+      :bone => Solid { ..cube_solid(center, 0.6, color), opacity: 0.3 }
       :open => Solid { ..slab(center, inward(slice.axis), 0.03, 0.94, color), opacity: 0.5 }
       :rock => Solid { ..slab(center, inward(slice.axis), 0.03, 0.94, color), opacity: 0.2 }
     }

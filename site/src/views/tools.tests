@@ -64,3 +64,15 @@ test "a hint goes when the marks that it rested on are changed" {
   tab.click(each("Undo", "Start over"))
   expect tab.is_visible("Hint") and framed(tab, 6).is_empty()
 }
+
+test "the cursor shows in all of its cube's slices, even on a hinted cube" {
+  set_time_limit(120s)
+  tab = open_game()
+  tab.click("Hint")
+  helpers.point(tab, 3, 6)
+  (half, _) = middle_of(tab, 0)
+  for (slice, cell) in [(3, 6), (6, 14), (10, 13)] {
+    (x, y) = middle_of(tab, cell)
+    expect tab.color_at(canvas(slice), x - half * 0.86, y).b > 240
+  }
+}
