@@ -9,6 +9,10 @@ pub data Scan { block: Block, readings: List<List<Int>> }
 // The sizes of the separate patches, largest first, so that their order says nothing of where
 // they are.
 pub fn patch_sizes(flat: Grid, bone: [Bool]) -> List<Int> {
+  require bone.size == flat.size()
+  claim is_permutation(result, pieces_of(flat, bone).map(patch => Int(patch.size)))
+  claim every i in 1..result.size { result[i - 1] >= result[i] }
+
   pieces_of(flat, bone).map(patch => Int(patch.size)).sorted_by(size => -size)
 }
 
@@ -45,6 +49,16 @@ pub fn is_one_body(solid: Grid, bone: [Bool]) -> Bool {
   bodies.size == 1
 }
 
+pub spec fn Scan.matches_every_slice(self, bone: [Bool]) -> Bool {
+  @readings.size == @block.slices.size and every i, slice in @block.slices {
+    patch_sizes(@block.flat, slice.cut(bone)) == @readings[i]
+  }
+}
+
 pub fn Scan.is_solved_by(self, bone: [Bool]) -> Bool {
+  require bone.size == @block.size()
+  spec is_one = any body: List<Int> { is_whole_body(@block.solid, bone, body) }
+  claim result == (is_one and @matches_every_slice(bone))
+
   is_one_body(@block.solid, bone) and readings_of(@block, bone) == @readings
 }
