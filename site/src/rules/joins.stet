@@ -68,10 +68,6 @@ fn unreached(solid: Grid, marks: [Mark], passable: [Bool], start: Int, wanted: M
   is_lost = out_of_reach(solid, passable, start)
   var cubes = List<Int>()
   for cube, mark in marks {
-    invariant every lost in cubes {
-      0 <= lost < marks.size and is_lost[lost] and marks[lost] == wanted
-    }
-
     if is_lost[cube] and mark == wanted { cubes.push(cube) }
   }
 

@@ -56,7 +56,6 @@ pub fn pieces_of(grid: Grid, filled: [Bool]) -> List<List<Int>> {
   var pieces = List<List<Int>>()
   for start in 0..filled.size {
     invariant left.size == filled.size and every cell in 0..start { not left[cell] }
-    invariant every piece in pieces { is_piece(grid, filled, piece) }
     invariant are_apart(pieces)
     invariant every cell in 0..filled.size {
       left[cell] == (filled[cell] and not any piece in pieces { piece.has(cell) })

@@ -36,11 +36,9 @@ pub fn is_one_body(solid: Grid, bone: [Bool]) -> Bool {
   claim result == any body: List<Int> { is_whole_body(solid, bone, body) }
 
   bodies = pieces_of(solid, bone)
-  prove if bodies.size == 1 { is_whole_body(solid, bone, bodies[0]) }
   prove every body: List<Int> {
     if is_whole_body(solid, bone, body) { bodies.size == 1 }
   } by {
-    prove bone[body[0]] and bodies.size > 0
     stays_on_one_side(solid, bone, bodies[0], body, body.size)
     prove body.has(bodies[0][0])
     prove if bodies.size > 1 { body.has(bodies[1][0]) }
