@@ -44,7 +44,7 @@ main { display: flex; justify-content: center; gap: 1.25rem }
   color: var(--muted-foreground);
 }
 
-/* A beam sweeps down a block of stone. */
+/* A block of stone glows under the scanner. */
 .scanning::before {
   content: "";
   display: block;
@@ -52,11 +52,11 @@ main { display: flex; justify-content: center; gap: 1.25rem }
   height: 6rem;
   margin: 0 auto 1rem;
   border-radius: var(--radius);
-  background: linear-gradient(var(--rock) 38%, #5fd4c4 50%, var(--rock) 51%) 0 0 / 100% 220%;
-  animation: sweep 1.1s linear infinite;
+  background: repeating-linear-gradient(var(--rock) 0 1.4rem, #5fd4c4 1.45rem 1.55rem);
+  animation: glow 0.6s alternate infinite;
 }
 
-@keyframes sweep { from { background-position: 0 100% } }
+@keyframes glow { from { opacity: 0.25 } }
 
 /* In a narrow window, the slices scroll between the model above and the tools below. */
 @media (width < 62rem) {
