@@ -117,3 +117,14 @@ test "random use doesn't break the page" {
   set_time_limit(240s)
   open_game().run_random_steps(40)
 }
+
+test "a drag off the edge of a slice doesn't wrap to the next row" {
+  set_time_limit(120s)
+  tab = open_game()
+  point(tab, 10, 2)
+  tab.pointer_down()
+  (x, y) = middle_of(tab, 3)
+  tab.point_at(canvas(10), x + 90.0, y)
+  tab.pointer_up()
+  expect painted(tab, 10) == "??## ???? ???? ????" and painted(tab, 11) == "???# ??.? ???? ????"
+}
