@@ -31,7 +31,7 @@ The hint methods see only the scan and the marks. A cube is bone if the skeleton
 - Two cells are neighbors just when they share a face. The pieces that are found among them are joined and whole, and have each filled cell exactly once.
 - A slice's reading is the sizes of its patches, largest first.
 - The test for a solution passes just when the bone is one body and every slice matches its reading.
-- Every puzzle's fossil passes that test, its revealed cubes are true, and the solver that follows the hints leaves no cube open. For the one body and the solver, that's because the generator checks every puzzle, and tries another if it fails.
+- Every puzzle's hidden bone passes that test, its revealed cubes are true, and the solver that follows the hints leaves no cube open. For the one body and the solver, that's because the generator checks every puzzle, and tries another if it fails.
 - The search for joining cubes finds only cubes that are in every single body that fits the marks. The search for cubes that are cut off finds only those that are in none.
 - A revealed cube can't be changed, and no new hint is given while a mark is wrong.
 - Writing a dig in the notebook never takes a fossil out of the cabinet.
@@ -42,6 +42,7 @@ The hint methods see only the scan and the marks. A cube is bone if the skeleton
 - That hints within a slice are true. So it's also only tested that a puzzle has just one solution, which a separate search confirms for twelve Pebbles.
 - That the Hint button finishes a block, even if the player gets ahead of it.
 - That the generator ends, that its fossils curl, and that it reveals no spare cube.
+- That the sculpted skeleton follows the bone cubes.
 - All that the page does: drawing, gestures, Undo, the hints' words, saving and layout.
 
 ## The code
