@@ -128,3 +128,36 @@ test "a drag off the edge of a slice doesn't wrap to the next row" {
   tab.pointer_up()
   expect painted(tab, 10) == "??## ???? ???? ????" and painted(tab, 11) == "???# ??.? ???? ????"
 }
+
+test "on a Cobble, a click, a drag and the keys each mark the cubes that they point at" {
+  set_time_limit(120s)
+  tab = open_game("/?block=cobble-1")
+
+  // This is the cube where Top 4, Front 3 and Left 2 cross.
+  click_cell(tab, 7, 16)
+  expect painted(tab, 3) == "????? ????? ?#??? .#??? ?????"
+  expect painted(tab, 7) == "???#? ?.?.# ????? ?#??? ?????"
+  expect painted(tab, 11) == "?.??? ??.?? ????. ??##? ?#???"
+
+  drag(tab, 9, 19, 16)
+  for key in ["r", "down", "down", "right", "right", "right", "right", "space"] { tab.press(key) }
+  expect painted(tab, 9) == "????? ????? ????? ?#### #???."
+}
+
+test "on a Boulder, a click, a drag and the keys each mark the cubes that they point at" {
+  set_time_limit(120s)
+  tab = open_game("/?block=boulder-1")
+
+  // This is the cube where Top 5, Front 3 and Left 6 cross.
+  click_cell(tab, 4, 23)
+  expect painted(tab, 4) == "?????? ?????? ?????? ?????# ?????? ??????"
+  expect painted(tab, 8) == "?????? ?????? ?????? .????? ?????# ??????"
+  expect painted(tab, 17) == "?????? ?????? ?????# ?????? ???#?? ??????"
+
+  drag(tab, 9, 4, 34)
+  for key in ["r", "down", "right", "right", "space", "up", "left", "left", "space"] {
+    tab.press(key)
+  }
+
+  expect painted(tab, 9) == "????#? ????#? ????#? ????#? ???.#? ?#??#."
+}

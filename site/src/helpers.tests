@@ -12,13 +12,17 @@ pub fn wait_for_scan(tab: BrowserTab) { expect becomes_true(30s, () => tab.is_vi
 
 pub fn canvas(slice: Int) -> Text { css("#slice-{slice} canvas") }
 
+// There are as many slices in each of the three directions as the block is wide.
+pub fn side_of(tab: BrowserTab) -> Int { tab.count(css(".slice")) / 3 }
+
 // Reads a slice's marks from its pixels, as rows such as "?#.?".
 pub fn painted(tab: BrowserTab, slice: Int) -> Text {
-  cell = tab.bounding_box(canvas(slice)).width / 4.0
+  side = side_of(tab)
+  cell = tab.bounding_box(canvas(slice)).width / F64(side)
   rows = List.filled_by(
-    4,
+    side,
     row => List
-      .filled_by(4, column => {
+      .filled_by(side, column => {
         color = tab.color_at(canvas(slice), (F64(column) + 0.3) * cell, (F64(row) + 0.5) * cell)
         if color.r > 200 { "#" } else if color.r > color.b { "." } else { "?" }
       })
@@ -30,8 +34,9 @@ pub fn painted(tab: BrowserTab, slice: Int) -> Text {
 
 // The middle of a cell, in pixels from its canvas's corner.
 pub fn middle_of(tab: BrowserTab, cell: Int) -> (F64, F64) {
-  size = tab.bounding_box(canvas(0)).width / 4.0
-  ((F64(cell % 4) + 0.5) * size, (F64(cell / 4) + 0.5) * size)
+  side = side_of(tab)
+  size = tab.bounding_box(canvas(0)).width / F64(side)
+  ((F64(cell % side) + 0.5) * size, (F64(cell / side) + 0.5) * size)
 }
 
 pub fn point(tab: BrowserTab, slice: Int, cell: Int) {

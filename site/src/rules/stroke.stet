@@ -27,9 +27,11 @@ pub fn Stroke.begin(edit dig: Dig, slice: Int, spot: Spot, tool: Mark) -> Stroke
   stroke
 }
 
-// A quick drag skips cells between its events, so this walks the whole line.
+// A quick drag skips cells between its events, so this walks the whole line. A flick can end far
+// off the slice, so a longer line takes more steps.
 pub fn Stroke.extend(edit self, edit dig: Dig, spot: Spot) {
-  samples = 24
+  cells = max((spot.x - @spot.x).abs(), (spot.y - @spot.y).abs())
+  samples = (cells * 4.0).to_int_clamped(24, 4000)
   for sample in 1..=samples {
     share = F64(sample) / F64(samples)
     passed = Spot {
