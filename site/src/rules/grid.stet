@@ -43,6 +43,7 @@ fn share_a_face(a: Place, b: Place) -> Bool {
 }
 
 pub type Grid { pub readonly neighbors: List<List<Int>> }
+  claim @neighbors.size <= 6 * 6 * 6
   claim every cell in 0..@neighbors.size {
     every other in @neighbors[cell] { 0 <= other < @neighbors.size and @neighbors[other].has(cell) }
   }

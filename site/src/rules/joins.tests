@@ -16,3 +16,9 @@ test "open cubes are cut off only once there's bone that can't reach them" {
   expect cut_off(Grid(3, 2), read_marks("#?. ... ?..  ... ... ??.")) == [6, 15, 16]
   expect cut_off(Grid(3, 2), read_marks("??. ... ?..  ... ... ??.")).is_empty()
 }
+
+test "both searches reach the last cubes of the largest block" {
+  marks = read_marks(".".repeat(198) + "?....# .....? ?.#???")
+  expect needed_to_join(Grid(6, 6), marks) == [209, 213, 214, 215]
+  expect cut_off(Grid(6, 6), marks) == [198, 210]
+}

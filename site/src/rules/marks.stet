@@ -12,6 +12,10 @@ pub fn possible_bone(marks: [Mark]) -> List<Bool> { marks.map(mark => mark != :r
 
 pub fn count_of(marks: [Mark], wanted: Mark) -> Int { marks.count(mark => mark == wanted) }
 
+pub spec fn are_open(marks: [Mark], cells: [Int]) -> Bool {
+  every cell in cells { 0 <= cell < marks.size and marks[cell] == :open }
+}
+
 pub fn open_cells(marks: [Mark]) -> List<Int> {
   var cells = List<Int>()
   for cell, mark in marks {

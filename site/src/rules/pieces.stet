@@ -18,7 +18,7 @@ pub spec fn is_whole(grid: Grid, filled: [Bool], cells: [Int]) -> Bool {
   }
 }
 
-spec fn has_no_repeats(cells: [Int]) -> Bool {
+pub spec fn has_no_repeats(cells: [Int]) -> Bool {
   every later in 0..cells.size {
     every earlier in 0..later { cells[earlier] != cells[later] }
   }
@@ -31,7 +31,7 @@ pub spec fn is_piece(grid: Grid, filled: [Bool], cells: [Int]) -> Bool {
     and is_whole(grid, filled, cells)
 }
 
-spec fn are_apart(pieces: [List<Int>]) -> Bool {
+pub spec fn are_apart(pieces: [List<Int>]) -> Bool {
   every later in 0..pieces.size {
     every earlier in 0..later {
       every cell in pieces[earlier] { not pieces[later].has(cell) }
@@ -39,24 +39,29 @@ spec fn are_apart(pieces: [List<Int>]) -> Bool {
   }
 }
 
+// Each filled cell is in exactly one of the pieces.
+pub spec fn are_pieces(grid: Grid, filled: [Bool], pieces: [List<Int>]) -> Bool {
+  filled.size == grid.size()
+    and are_apart(pieces)
+    and every piece in pieces { is_piece(grid, filled, piece) }
+    and every cell in 0..filled.size {
+      if filled[cell] {
+        any piece in pieces { piece.has(cell) }
+      }
+    }
+}
+
 pub fn pieces_of(grid: Grid, filled: [Bool]) -> List<List<Int>> {
   require filled.size == grid.size()
-  claim every piece in result { is_piece(grid, filled, piece) }
-
-  // Each filled cell is in exactly one piece.
-  claim every cell in 0..filled.size {
-    if filled[cell] {
-      any piece in result { piece.has(cell) }
-    }
-  }
-
-  claim are_apart(result)
+  claim are_pieces(grid, filled, result)
+  claim never panics
+  claim terminates
 
   var left: List<Bool> = copy filled
   var pieces = List<List<Int>>()
   for start in 0..filled.size {
     invariant left.size == filled.size and every cell in 0..start { not left[cell] }
-    invariant are_apart(pieces)
+    invariant are_apart(pieces) and pieces.size <= start
     invariant every cell in 0..filled.size {
       left[cell] == (filled[cell] and not any piece in pieces { piece.has(cell) })
     }
@@ -67,20 +72,30 @@ pub fn pieces_of(grid: Grid, filled: [Bool]) -> List<List<Int>> {
   pieces
 }
 
+pub spec fn spreads_from(grid: Grid, filled: [Bool], start: Int, body: [Int]) -> Bool {
+  is_joined(grid, body) and is_within(filled, body) and body.has(start)
+}
+
 // The filled cells that can't be reached from `start` by way of filled cells.
 pub fn out_of_reach(grid: Grid, filled: [Bool], start: Int) -> List<Bool> {
   require filled.size == grid.size() and 0 <= start < filled.size and filled[start]
   claim result.size == filled.size
   claim every body: List<Int> {
-    if is_joined(grid, body) and is_within(filled, body) and body.has(start) {
+    if spreads_from(grid, filled, start, body) {
       every cell in body { not result[cell] }
+    }
+  }
+
+  claim any body: List<Int> {
+    spreads_from(grid, filled, start, body) and every cell in 0..filled.size {
+      if filled[cell] and not result[cell] { body.has(cell) }
     }
   }
 
   var left: List<Bool> = copy filled
   _piece = lift_piece(grid, edit left, start)
   prove every body: List<Int> {
-    if is_joined(grid, body) and is_within(filled, body) and body.has(start) {
+    if spreads_from(grid, filled, start, body) {
       every cell in body { _piece.has(cell) }
     }
   } by {
@@ -116,6 +131,8 @@ fn lift_piece(grid: Grid, edit left: [Bool], start: Int) -> List<Int> {
   claim is_joined(grid, result)
   claim is_whole(grid, old left, result)
   claim is_lifted(result, old left, left)
+  claim never panics
+  claim terminates
 
   var piece: List<Int> = [start]
   var visited = 0
@@ -128,6 +145,9 @@ fn lift_piece(grid: Grid, edit left: [Bool], start: Int) -> List<Int> {
       every other in grid.neighbors[piece[i]] { not left[other] }
     }
 
+    decreases left.size - visited
+
+    proof pigeonhole_in_range(piece, cell => cell, 0, left.size)
     spec before = piece
     neighbors = grid.neighbors[piece[visited]]
     for at, next in neighbors {
@@ -140,6 +160,7 @@ fn lift_piece(grid: Grid, edit left: [Bool], start: Int) -> List<Int> {
 
       invariant every i in 0..at { not left[neighbors[i]] }
 
+      proof pigeonhole_in_range(piece, cell => cell, 0, left.size)
       if left[next] {
         left[next] = false
         piece.push(next)
