@@ -12,6 +12,12 @@ pub fn possible_bone(marks: [Mark]) -> List<Bool> { marks.map(mark => mark != :r
 
 pub fn count_of(marks: [Mark], wanted: Mark) -> Int { marks.count(mark => mark == wanted) }
 
+// `more` has every one of these marks, and may have others.
+pub spec fn builds_on(more: [Mark], marks: [Mark]) -> Bool {
+  more.size == marks.size
+    and every cell in 0..marks.size { marks[cell] == :open or more[cell] == marks[cell] }
+}
+
 pub spec fn are_open(marks: [Mark], cells: [Int]) -> Bool {
   every cell in cells { 0 <= cell < marks.size and marks[cell] == :open }
 }
