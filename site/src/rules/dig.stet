@@ -1,8 +1,8 @@
 // A puzzle, with the player's marks on it.
 import ./hints { Hint, next_hint }
-import ./marks { Mark, open_cells, sure_bone }
+import ./marks { Mark, are_true, open_cells, sure_bone }
 import ./pieces { pieces_of }
-import ./puzzle { Puzzle, are_true }
+import ./puzzle { Puzzle }
 
 pub type Dig { pub readonly puzzle: Puzzle, pub readonly marks: List<Mark> }
   // A cube that the scanner revealed keeps its mark.

@@ -12,6 +12,11 @@ pub fn possible_bone(marks: [Mark]) -> List<Bool> { marks.map(mark => mark != :r
 
 pub fn count_of(marks: [Mark], wanted: Mark) -> Int { marks.count(mark => mark == wanted) }
 
+pub spec fn are_true(marks: [Mark], bone: [Bool]) -> Bool {
+  marks.size == bone.size
+    and every cube in 0..marks.size { marks[cube] == :open or (marks[cube] == :bone) == bone[cube] }
+}
+
 // `more` has every one of these marks, and may have others.
 pub spec fn builds_on(more: [Mark], marks: [Mark]) -> Bool {
   more.size == marks.size

@@ -1,8 +1,11 @@
 // What it means for a partly marked slice to have no fault. Only the proofs use this.
-import ./counting { a_part_is_no_larger, is_part_of, lies_in_a_piece, no_more_than_their_parts }
+import ./counting {
+  a_part_is_no_larger, counts_by_piece, is_part_of, lies_in_a_piece, no_more_than_their_parts,
+}
 import ./grid { Grid }
-import ./marks { Mark, builds_on, count_of, possible_bone }
+import ./marks { Mark, are_true, builds_on, count_of, mark_of, possible_bone, sure_bone }
 import ./pieces { are_pieces, has_no_repeats, is_joined, pieces_of, stays_on_one_side }
+import ./scan { patch_sizes }
 
 part lemmas/plausible
 
@@ -91,6 +94,10 @@ pub spec fn has_bone(marks: [Mark], cells: [Int]) -> Bool {
   any cell in cells { 0 <= cell < marks.size and marks[cell] == :bone }
 }
 
+pub spec fn count_bone(marks: [Mark], cells: [Int]) -> Int {
+  cells.count(cell => marks.get(cell) == :bone)
+}
+
 // More marks never make a faulty slice sound.
 pub proof fn faults_stay(flat: Grid, reading: [Int], marks: [Mark], more: [Mark]) {
   require builds_on(more, marks) and is_plausible(flat, reading, more)
@@ -108,4 +115,32 @@ pub proof fn faults_stay(flat: Grid, reading: [Int], marks: [Mark], more: [Mark]
   cramped_stays(flat, reading, marks, more)
   parted_bone_stays_parted(flat, marks, more)
   no_room_stays(flat, reading, marks, more)
+}
+
+// A full slice has a fault unless its patches have the listed sizes.
+pub proof fn a_full_slice_has_to_match(flat: Grid, reading: [Int], marks: [Mark]) {
+  require marks.size == flat.size() and not marks.has(:open)
+  claim is_plausible(flat, reading, marks)
+    == is_permutation(reading, patch_sizes(flat, sure_bone(marks)))
+
+  pockets = pockets_of(flat, marks)
+  prove possible_bone(marks) == sure_bone(marks)
+  prove pockets == pieces_of(flat, sure_bone(marks))
+  prove every pocket in pockets { is_all_bone(marks, pocket) }
+  all_are_finished(marks, pockets)
+  all_bone_is_in_pockets(flat, marks)
+  counts_add_up(marks)
+  sizes = pockets.map(patch => Int(patch.size))
+  prove is_plausible(flat, reading, marks) == is_permutation(reading, sizes)
+}
+
+// Marks that can still be finished have no fault.
+pub proof fn true_marks_are_plausible(flat: Grid, marks: [Mark], bone: [Bool]) {
+  require bone.size == flat.size() and are_true(marks, bone)
+  claim is_plausible(flat, patch_sizes(flat, bone), marks)
+
+  full = bone.map(is_bone => mark_of(is_bone))
+  prove sure_bone(full) == bone
+  a_full_slice_has_to_match(flat, patch_sizes(flat, bone), full)
+  faults_stay(flat, patch_sizes(flat, bone), marks, full)
 }

@@ -4,7 +4,7 @@ import random { Rng }
 import ./block { Block }
 import ./fossil { Fossil, grow }
 import ./grid { Side }
-import ./marks { Mark, count_of, mark_of, open_cells }
+import ./marks { Mark, are_true, count_of, mark_of, open_cells }
 import ./scan { Scan, is_one_body, readings_of }
 import ./solver { Solver, can_finish, needs_a_join }
 
@@ -19,11 +19,6 @@ pub type Puzzle {
   claim @scan.is_solved_by(@bone)
   claim are_true(@revealed, @bone)
   claim can_finish(@scan, @revealed) and needs_a_join(@scan, @revealed)
-
-pub spec fn are_true(marks: [Mark], bone: [Bool]) -> Bool {
-  marks.size == bone.size
-    and every cube in 0..marks.size { marks[cube] == :open or (marks[cube] == :bone) == bone[cube] }
-}
 
 // The same side and number always give the same puzzle.
 pub fn Puzzle.new(side: Side, number: Int) -> Puzzle {

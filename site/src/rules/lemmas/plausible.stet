@@ -272,3 +272,32 @@ proof fn was_already_finished(flat: Grid, marks: [Mark], more: [Mark], inner: Li
   stays_on_one_side(flat, possible_bone(more), inner, pocket, pocket.size)
   a_part_is_no_larger(pocket, inner)
 }
+
+pub proof fn all_bone_is_in_pockets(flat: Grid, marks: [Mark]) {
+  require marks.size == flat.size()
+  claim pockets_of(flat, marks).sum(pocket => count_bone(marks, pocket)) == count_of(marks, :bone)
+
+  counts_by_piece(
+    flat,
+    possible_bone(marks),
+    pockets_of(flat, marks),
+    cell => marks.get(cell) == :bone,
+  )
+  prove every n in 0..=marks.size {
+    count_bone(marks, range_list(0, n)) == count_of(marks[..n], :bone)
+  }
+}
+
+pub proof fn counts_add_up(marks: [Mark]) {
+  claim count_of(marks, :open) + count_of(marks, :bone) + count_of(marks, :rock) == marks.size
+}
+
+proof fn all_are_finished(marks: [Mark], pockets: [List<Int>]) {
+  require every pocket in pockets { is_all_bone(marks, pocket) }
+
+  spec sizes = pockets.map(patch => Int(patch.size))
+  claim every size: Int { count_finished(marks, pockets, size) == sizes.count_of(size) }
+  claim pockets.sum(pocket => count_bone(marks, pocket)) == sizes.sum()
+
+  if pockets.size > 0 { all_are_finished(marks, pockets[..pockets.size - 1]) }
+}
