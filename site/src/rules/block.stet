@@ -22,6 +22,9 @@ pub type Block {
   pub readonly flat: Grid,
   pub readonly slices: List<Slice>,
 }
+  claim every slice in @slices {
+    slice.cubes.size == @flat.size() and every cube in slice.cubes { 0 <= cube < @solid.size() }
+  }
 
 pub fn Block.new(side: Side) -> Block {
   Block {
@@ -35,6 +38,11 @@ pub fn Block.new(side: Side) -> Block {
 pub fn Block.size(self) -> Size { @solid.size() }
 
 fn slice_at(side: Side, axis: Axis, depth: Int) -> Slice {
+  claim result.cubes.size == side * side
+  claim if 0 <= depth < side {
+    every cube in result.cubes { 0 <= cube < side * side * side }
+  }
+
   cubes = List.filled_by(side * side, cell => {
     (row, column) = (cell / side, cell % side)
     cell_at(side, match axis {

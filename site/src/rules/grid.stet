@@ -36,7 +36,15 @@ pub fn place_of(side: Side, cell: Int) -> Place {
   Place { x: cell % side, y: cell / side % side, z: cell / side / side }
 }
 
-pub fn cell_at(side: Side, place: Place) -> Int { place.x + side * (place.y + side * place.z) }
+pub fn cell_at(side: Side, place: Place) -> Int {
+  claim if place.is_inside(side) {
+    0 <= result < side * side * side and place_of(side, result) == place
+  } by {
+    cases side
+  }
+
+  place.x + side * (place.y + side * place.z)
+}
 
 fn share_a_face(a: Place, b: Place) -> Bool {
   (a.x - b.x).abs() + (a.y - b.y).abs() + (a.z - b.z).abs() == 1
