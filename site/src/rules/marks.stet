@@ -6,6 +6,8 @@ pub fn mark_of(is_bone: Bool) -> Mark {
   if is_bone { :bone } else { :rock }
 }
 
+pub spec fn marks_of(bone: [Bool]) -> List<Mark> { bone.map(is_bone => mark_of(is_bone)) }
+
 pub fn sure_bone(marks: [Mark]) -> List<Bool> { marks.map(mark => mark == :bone) }
 
 pub fn possible_bone(marks: [Mark]) -> List<Bool> { marks.map(mark => mark != :rock) }

@@ -3,7 +3,7 @@ import ./counting {
   a_part_is_no_larger, counts_by_piece, is_part_of, lies_in_a_piece, no_more_than_their_parts,
 }
 import ./grid { Grid }
-import ./marks { Mark, are_true, builds_on, count_of, mark_of, possible_bone, sure_bone }
+import ./marks { Mark, are_true, builds_on, count_of, marks_of, possible_bone, sure_bone }
 import ./pieces { are_pieces, has_no_repeats, is_joined, pieces_of, stays_on_one_side }
 import ./scan { patch_sizes }
 
@@ -139,7 +139,7 @@ pub proof fn true_marks_are_plausible(flat: Grid, marks: [Mark], bone: [Bool]) {
   require bone.size == flat.size() and are_true(marks, bone)
   claim is_plausible(flat, patch_sizes(flat, bone), marks)
 
-  full = bone.map(is_bone => mark_of(is_bone))
+  full = marks_of(bone)
   prove sure_bone(full) == bone
   a_full_slice_has_to_match(flat, patch_sizes(flat, bone), full)
   faults_stay(flat, patch_sizes(flat, bone), marks, full)

@@ -1,5 +1,5 @@
 // The scanner's readings, and the two rules that a solution has to keep.
-import ./block { Block }
+import ./block { Block, Slice }
 import ./grid { Grid }
 import ./pieces { is_joined, is_within, pieces_of, stays_on_one_side }
 
@@ -12,11 +12,24 @@ pub fn patch_sizes(flat: Grid, bone: [Bool]) -> List<Int> {
   require bone.size == flat.size()
   claim is_permutation(result, pieces_of(flat, bone).map(patch => Int(patch.size)))
   claim every i in 1..result.size { result[i - 1] >= result[i] }
+  claim never panics
+  claim terminates
 
   pieces_of(flat, bone).map(patch => Int(patch.size)).sorted_by(size => -size)
 }
 
+pub spec fn bone_in(slice: Slice, bone: [Bool]) -> List<Bool> {
+  slice.cubes.map(cube => bone.get(cube) else false)
+}
+
 pub fn readings_of(block: Block, bone: [Bool]) -> List<List<Int>> {
+  claim result.size == block.slices.size
+  claim every i, slice in block.slices {
+    result[i] == patch_sizes(block.flat, bone_in(slice, bone))
+  } by {
+    prove slice.cut(bone) == bone_in(slice, bone)
+  }
+
   block.slices.map(slice => patch_sizes(block.flat, slice.cut(bone)))
 }
 
@@ -49,14 +62,19 @@ pub fn is_one_body(solid: Grid, bone: [Bool]) -> Bool {
 
 pub spec fn Scan.matches_every_slice(self, bone: [Bool]) -> Bool {
   @readings.size == @block.slices.size and every i, slice in @block.slices {
-    patch_sizes(@block.flat, slice.cut(bone)) == @readings[i]
+    patch_sizes(@block.flat, bone_in(slice, bone)) == @readings[i]
   }
+}
+
+pub spec fn Scan.is_solution(self, bone: [Bool]) -> Bool {
+  bone.size == @block.size()
+    and any body: List<Int> { is_whole_body(@block.solid, bone, body) }
+    and @matches_every_slice(bone)
 }
 
 pub fn Scan.is_solved_by(self, bone: [Bool]) -> Bool {
   require bone.size == @block.size()
-  spec is_one = any body: List<Int> { is_whole_body(@block.solid, bone, body) }
-  claim result == (is_one and @matches_every_slice(bone))
+  claim result == @is_solution(bone)
 
   is_one_body(@block.solid, bone) and readings_of(@block, bone) == @readings
 }
