@@ -1,11 +1,16 @@
 // The hint methods. They see only the scan and the marks, as the player does, and never the fossil.
 import ./faults { Fault, fault_in }
 import ./grid { Grid }
-import ./joins { cut_off, needed_to_join }
-import ./layouts { layouts_of }
-import ./marks { Mark, open_cells, possible_bone }
+import ./joins { could_be_fossil, cut_off, needed_to_join }
+import ./layouts { has_few_layouts, is_layout, layouts_of }
+import ./marks { Mark, are_open, builds_on, open_cells, possible_bone }
 import ./pieces { pieces_of }
 import ./scan { Scan }
+import ./settled {
+  a_fault_forces_the_other_mark, agreeing_layouts_force_a_mark, is_consistent, is_forced,
+  is_in_every_layout, is_settled, is_skeleton_settled, is_slice_settled, joins_force_marks,
+  layouts_disagree, marks_in, no_mark_is_a_fault, takes_either_mark,
+}
 
 pub type Reason =
   | joins(stranded: List<Int>)  // Without the cube, this bone would be parted from the rest.
@@ -15,7 +20,55 @@ pub type Reason =
 
 pub data Hint { cubes: List<Int>, mark: Mark, reason: Reason }
 
+// The hint is news, and however the block comes to be settled, its cubes have its mark.
+pub spec fn Hint.follows_from(self, scan: Scan, marks: [Mark]) -> Bool {
+  opaque
+
+  @mark != :open and @cubes.size > 0 and are_open(marks, @cubes) and every end: List<Mark> {
+    if builds_on(end, marks) and is_settled(scan, end) {
+      every cube in @cubes { end[cube] == @mark }
+    }
+  }
+}
+
+// The same, going by one slice's marks alone.
+pub spec fn Hint.follows_in_slice(self, scan: Scan, slice: Int, cells: [Mark]) -> Bool {
+  are_forced(scan, slice, cells, @cubes, @mark)
+}
+
+spec fn are_forced(scan: Scan, slice: Int, cells: [Mark], cubes: [Int], mark: Mark) -> Bool {
+  mark != :open
+    and cubes.size > 0
+    and every cube in cubes { is_cube_forced(scan, slice, cells, cube, mark) }
+}
+
+spec fn is_cube_forced(scan: Scan, slice: Int, cells: [Mark], cube: Int, mark: Mark) -> Bool {
+  opaque
+
+  0 <= slice < min(scan.readings.size, scan.block.slices.size) and any cell in 0..cells.size {
+    scan.block.slices[slice].cubes.get(cell) == cube
+      and cells[cell] == :open
+      and is_forced(scan.block.flat, scan.readings[slice], cells, cell, mark)
+  }
+}
+
+pub proof fn follows_in_the_block(hint: Hint, scan: Scan, slice: Int, marks: [Mark]) {
+  require marks.size == scan.block.size() and 0 <= slice < scan.block.slices.size
+  require hint.follows_in_slice(scan, slice, marks_in(scan.block.slices[slice], marks))
+  claim hint.follows_from(scan, marks)
+
+  prove every end: List<Mark> {
+    if builds_on(end, marks) {
+      builds_on(marks_in(scan.block.slices[slice], end), marks_in(scan.block.slices[slice], marks))
+    }
+  }
+}
+
 pub fn Hint.apply(self, edit marks: [Mark]) {
+  claim every cube in 0..marks.size {
+    marks[cube] == if @cubes.has(cube) { @mark } else { (old marks)[cube] }
+  }
+
   for cube in @cubes { marks[cube] = @mark }
 }
 
@@ -29,9 +82,11 @@ pub fn Hint.slice(self) -> Int? {
 // Joining the skeleton is the heart of the puzzle, so it comes first. The rest go from easy to
 // hard.
 pub fn next_hint(scan: Scan, marks: [Mark]) -> Hint? {
-  if skeleton_hints(scan.block.solid, marks).min_by(hint => difficulty(hint)) is some(hint) {
-    return hint
-  }
+  require marks.size == scan.block.size() and scan.readings.size == scan.block.slices.size
+  claim if result is some(hint) { hint.follows_from(scan, marks) }
+  claim if result is none and is_consistent(scan, marks) { is_settled(scan, marks) }
+
+  if skeleton_hints(scan, marks).min_by(hint => difficulty(hint)) is some(hint) { return hint }
 
   slices = List.filled_by(scan.readings.size, slice => slice)
   slices.flat_map(slice => slice_hints(scan, slice, marks)).min_by(hint => difficulty(hint))
@@ -47,13 +102,21 @@ fn difficulty(hint: Hint) -> (Int, Int, Int) {
   }
 }
 
-pub fn skeleton_hints(solid: Grid, marks: [Mark]) -> List<Hint> {
+pub fn skeleton_hints(scan: Scan, marks: [Mark]) -> List<Hint> {
+  claim every hint in result { hint.follows_from(scan, marks) }
+  claim if result.is_empty() and is_consistent(scan, marks) {
+    is_skeleton_settled(scan.block.solid, marks)
+  }
+
+  solid = scan.block.solid
+  proof joins_force_marks(scan, marks)
   var hints = needed_to_join(solid, marks).map(cube => Hint {
     cubes: [cube],
     mark: :bone,
     reason: :joins(stranded_without(solid, marks, cube)),
   })
 
+  prove every hint in hints { hint.follows_from(scan, marks) }
   hints.push(Hint { cubes: cut_off(solid, marks), mark: :rock, reason: :cut_off })
   hints.filter(hint => not hint.cubes.is_empty())
 }
@@ -67,39 +130,125 @@ fn stranded_without(solid: Grid, marks: [Mark], cube: Int) -> List<Int> {
   bones.first_where(bone => not bone.is_empty()) else panic("a join has bone on both sides")
 }
 
+fn has_slice(scan: Scan, slice: Int, marks: [Mark]) -> Bool {
+  marks.size == scan.block.size() and 0 <= slice < min(scan.readings.size, scan.block.slices.size)
+}
+
 // All that one slice gives away at a glance, or if that's nothing, by trying its layouts.
 pub fn slice_hints(scan: Scan, slice: Int, marks: [Mark]) -> List<Hint> {
+  require has_slice(scan, slice, marks)
+  spec cells = marks_in(scan.block.slices[slice], marks)
+  claim every hint in result { hint.follows_in_slice(scan, slice, cells) }
+  claim every hint in result { hint.follows_from(scan, marks) } by {
+    follows_in_the_block(hint, scan, slice, marks)
+  }
+
+  claim if result.is_empty() and is_consistent(scan, marks) {
+    is_slice_settled(scan.block.flat, scan.readings[slice], cells)
+  }
+
   hints = fault_hints(scan, slice, marks)
   if hints.is_empty() { layout_hints(scan, slice, marks) } else { hints }
 }
 
 fn fault_hints(scan: Scan, slice: Int, marks: [Mark]) -> List<Hint> {
+  proved require has_slice(scan, slice, marks)
+  spec cells = marks_in(scan.block.slices[slice], marks)
+  claim every hint in result { hint.follows_in_slice(scan, slice, cells) }
+  claim if result.is_empty() {
+    no_mark_is_a_fault(scan.block.flat, scan.readings[slice], cells)
+  }
+
   var trial = scan.block.slices[slice].cut(marks)
   var settled = Map<(Mark, Fault), List<Int>>()
-  for cell in open_cells(trial) {
-    for (tried, other) in [(Mark.bone, Mark.rock), (Mark.rock, Mark.bone)] {
-      trial[cell] = tried
-      fault = fault_in(scan.block.flat, scan.readings[slice], trial) else continue
-      settled.get_or_insert((other, fault), []).push(scan.block.slices[slice].cubes[cell])
-      break
+  open = open_cells(trial)
+  for at, cell in open {
+    invariant trial == cells
+    invariant every key, cubes in settled { are_forced(scan, slice, cells, cubes, key.0) }
+    invariant if settled.size == 0 {
+      every i in 0..at {
+        takes_either_mark(scan.block.flat, scan.readings[slice], cells, open[i])
+      }
     }
 
-    trial[cell] = :open
+    forced = try_both_marks(scan.block.flat, scan.readings[slice], edit trial, cell) else continue
+    prove is_cube_forced(scan, slice, cells, scan.block.slices[slice].cubes[cell], forced.0)
+    settled.get_or_insert(forced, []).push(scan.block.slices[slice].cubes[cell])
   }
 
   settled.map(((mark, fault), cubes) => Hint { cubes, mark, reason: :avoids(slice, fault) })
 }
 
-fn layout_hints(scan: Scan, index: Int, marks: [Mark]) -> List<Hint> {
-  slice = scan.block.slices[index]
-  layouts = layouts_of(scan.block.flat, scan.readings[index], slice.cut(marks)) else return []
-  [Mark.bone, Mark.rock].filter_map(mark => {
-    cells = open_cells(slice.cut(marks)).filter(cell => layouts.all(layout => layout[cell] == mark))
-    if cells.is_empty() { return none }
-    Hint {
-      cubes: cells.map(cell => slice.cubes[cell]),
-      mark,
-      reason: :every_layout(index, layouts.size),
+// The mark that an open cell needs, and the fault that the other would give.
+fn try_both_marks(flat: Grid, reading: [Int], edit marks: [Mark], cell: Int) -> (Mark, Fault)? {
+  proved require 0 <= cell < marks.size and marks[cell] == :open
+  claim marks == old marks
+  claim if result is some((mark, _)) {
+    mark != :open and is_forced(flat, reading, old marks, cell, mark)
+  } else {
+    takes_either_mark(flat, reading, old marks, cell)
+  }
+
+  for (tried, other) in [(Mark.bone, Mark.rock), (Mark.rock, Mark.bone)] {
+    marks[cell] = tried
+    prove marks == (old marks).with_item_at(cell, tried)
+    found = fault_in(flat, reading, marks)
+    marks[cell] = :open
+    if found is some(fault) {
+      proof a_fault_forces_the_other_mark(flat, reading, old marks, cell, tried, other)
+      return (other, fault)
     }
+  }
+
+  none
+}
+
+fn layout_hints(scan: Scan, index: Int, marks: [Mark]) -> List<Hint> {
+  proved require has_slice(scan, index, marks)
+  spec before = marks_in(scan.block.slices[index], marks)
+  claim every hint in result { hint.follows_in_slice(scan, index, before) }
+  claim if result.is_empty() and has_few_layouts(scan.readings[index], before) {
+    layouts_disagree(scan.block.flat, scan.readings[index], before)
+  }
+
+  slice = scan.block.slices[index]
+  cells = slice.cut(marks)
+  prove cells == before
+  layouts = layouts_of(scan.block.flat, scan.readings[index], cells) else return []
+  [Mark.bone, Mark.rock].filter_map(mark => {
+    cubes = cubes_in_every_layout(scan, index, cells, layouts, mark)
+    if cubes.is_empty() { return none }
+    Hint { cubes, mark, reason: :every_layout(index, layouts.size) }
   })
+}
+
+fn cubes_in_every_layout(
+  scan: Scan,
+  slice: Int,
+  cells: [Mark],
+  layouts: [List<Mark>],
+  mark: Mark,
+) -> List<Int> {
+  proved require 0 <= slice < min(scan.readings.size, scan.block.slices.size)
+  proved require has_few_layouts(scan.readings[slice], cells)
+  proved require every layout: List<Mark> {
+    layouts.has(layout) == is_layout(scan.block.flat, scan.readings[slice], cells, layout)
+  }
+
+  claim every cube in result { is_cube_forced(scan, slice, cells, cube, mark) }
+  claim if result.is_empty() {
+    every cell in 0..cells.size {
+      cells[cell] != :open
+        or not is_in_every_layout(scan.block.flat, scan.readings[slice], cells, cell, mark)
+    }
+  }
+
+  agreed = open_cells(cells).filter(cell => layouts.all(layout => layout[cell] == mark))
+  prove every cell in agreed {
+    is_forced(scan.block.flat, scan.readings[slice], cells, cell, mark)
+  } by {
+    agreeing_layouts_force_a_mark(scan.block.flat, scan.readings[slice], cells, cell, mark)
+  }
+
+  agreed.map(cell => scan.block.slices[slice].cubes[cell])
 }

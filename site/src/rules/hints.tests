@@ -49,8 +49,7 @@ test "whatever is known of a fossil, every hint is news and is true" (seed: u32)
   known = rng.float()
   marks = bone.map(is_bone => if rng.chance(known) { mark_of(is_bone) } else { Mark.open })
 
-  for hint in skeleton_hints(block.solid, marks)
-      + slice_hints(scan, rng.below(block.slices.size), marks) {
+  for hint in skeleton_hints(scan, marks) + slice_hints(scan, rng.below(block.slices.size), marks) {
     expect not hint.cubes.is_empty()
     expect hint.cubes.all(cube => marks[cube] == :open and hint.mark == mark_of(bone[cube]))
   }

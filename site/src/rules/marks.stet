@@ -30,6 +30,11 @@ pub spec fn are_open(marks: [Mark], cells: [Int]) -> Bool {
 }
 
 pub fn open_cells(marks: [Mark]) -> List<Int> {
+  claim are_open(marks, result)
+  claim every cell, mark in marks {
+    if mark == :open { result.has(cell) }
+  }
+
   var cells = List<Int>()
   for cell, mark in marks {
     if mark == :open { cells.push(cell) }

@@ -125,6 +125,23 @@ pub proof fn agreeing_layouts_force_a_mark(
   }
 }
 
+pub proof fn joins_force_marks(scan: Scan, marks: [Mark]) {
+  claim every end: List<Mark> {
+    if builds_on(end, marks) and is_settled(scan, end) {
+      every cube in 0..marks.size {
+        (can_join_without(scan.block.solid, marks, cube) or end[cube] == :bone)
+          and (can_join_with(scan.block.solid, marks, cube) or end[cube] == :rock)
+      }
+    }
+  } by {
+    prove every body: List<Int> {
+      if could_be_fossil(scan.block.solid, end, body) {
+        could_be_fossil(scan.block.solid, marks, body)
+      }
+    }
+  }
+}
+
 proof fn a_settled_slice_is_plausible(flat: Grid, reading: [Int], marks: [Mark]) {
   require is_slice_settled(flat, reading, marks)
   claim is_plausible(flat, reading, marks)

@@ -28,7 +28,7 @@ pub fn Solver.deduce(edit self, start: [Mark]) -> List<Mark> {
   var marks: List<Mark> = start
   loop {
     marks = @deduce_in_slices(marks)
-    hints = skeleton_hints(@scan.block.solid, marks)
+    hints = skeleton_hints(@scan, marks)
     if hints.is_empty() { return marks }
     for hint in hints { hint.apply(edit marks) }
   }
