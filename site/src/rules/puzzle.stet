@@ -4,8 +4,9 @@ import random { Rng }
 import ./block { Block }
 import ./fossil { Fossil, grow }
 import ./grid { Side }
-import ./marks { Mark, are_true, count_of, mark_of, open_cells }
+import ./marks { Mark, are_true, builds_on, count_of, mark_of, marks_of, open_cells }
 import ./scan { Scan, is_one_body, readings_of }
+import ./settled { a_solution_is_settled, is_settled }
 import ./solver { Solver, can_finish, needs_a_join }
 
 const reveals_tried = 4
@@ -16,9 +17,17 @@ pub type Puzzle {
   pub readonly scan: Scan,
   pub readonly revealed: List<Mark>,
 }
-  claim @scan.is_solved_by(@bone)
+  claim @scan.is_solution(@bone)
   claim are_true(@revealed, @bone)
   claim can_finish(@scan, @revealed) and needs_a_join(@scan, @revealed)
+  // The hints run out only when the hidden fossil is all marked.
+  claim every end: List<Mark> {
+    if builds_on(end, @revealed) and is_settled(@scan, end) { end == marks_of(@bone) }
+  }
+  // Nobody can find a second solution.
+  claim every other: List<Bool> {
+    if @scan.is_solution(other) and are_true(@revealed, other) { other == @bone }
+  }
 
 // The same side and number always give the same puzzle.
 pub fn Puzzle.new(side: Side, number: Int) -> Puzzle {
@@ -34,6 +43,18 @@ pub fn Puzzle.new(side: Side, number: Int) -> Puzzle {
     enough = reveal_enough(edit solver, bone, edit rng)
     revealed = without_spares(edit solver, enough, edit rng)
     if can_finish(scan, revealed) and needs_a_join(scan, revealed) {
+      proof a_solution_is_settled(scan, bone)
+      prove builds_on(marks_of(bone), revealed)
+      prove every other: List<Bool> {
+        if scan.is_solution(other) and are_true(revealed, other) { other == bone }
+      } by {
+        a_solution_is_settled(scan, other)
+        prove builds_on(marks_of(other), revealed)
+        prove every cube in 0..bone.size {
+          marks_of(other)[cube] == marks_of(bone)[cube] and other[cube] == bone[cube]
+        }
+      }
+
       return Puzzle { fossil, bone, scan, revealed }
     }
   }
