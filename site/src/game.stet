@@ -6,7 +6,7 @@ import extra/undo as versions
 import ./cursor
 import ./notebook { Entry, Notebook }
 import ./rules/dig { Advice, Dig }
-import ./rules/marks { Mark, read_marks, write_marks }
+import ./rules/marks { Mark, mark_of, read_marks, write_marks }
 import ./rules/puzzle { Puzzle }
 import ./rules/stroke { Spot, Stroke, toggled }
 import ./specimen { Specimen }
@@ -26,6 +26,13 @@ pub var hints_taken: Size = 0
 var stroke: Stroke? = none
 var stroke_pointer = 0
 var history = versions.History<List<Mark>>.new()
+
+// The advice on show is never out of date: following it changes each cube, and makes none wrong.
+tested claim if @stroke is none and @advice is some(advice) {
+  @dig is some(dig) and advice.cubes().all(cube => {
+    advice.mark() != dig.marks[cube] and advice.mark() != mark_of(not dig.puzzle.bone[cube])
+  })
+}
 
 // A stroke that's under way may yet be canceled, so it doesn't finish the dig.
 pub live is_finished = @stroke is none and @dig?.is_solved() == true

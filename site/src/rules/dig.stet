@@ -1,8 +1,9 @@
 // A puzzle, with the player's marks on it.
 import ./hints { Hint, next_hint }
-import ./marks { Mark, are_true, open_cells, sure_bone }
+import ./marks { Mark, are_true, builds_on, mark_of, marks_of, open_cells, sure_bone }
 import ./pieces { pieces_of }
 import ./puzzle { Puzzle }
+import ./settled { a_solution_is_settled, true_marks_are_consistent }
 
 pub type Dig { pub readonly puzzle: Puzzle, pub readonly marks: List<Mark> }
   // A cube that the scanner revealed keeps its mark.
@@ -35,7 +36,12 @@ pub fn Dig.restore(edit self, marks: [Mark]) {
 }
 
 // This goes by the rules, and not by the hidden fossil. Cubes that are still open count as rock.
-pub fn Dig.is_solved(self) -> Bool { @puzzle.scan.is_solved_by(sure_bone(@marks)) }
+pub fn Dig.is_solved(self) -> Bool {
+  claim result == (sure_bone(@marks) == @puzzle.bone)
+
+  prove are_true(@puzzle.revealed, sure_bone(@marks))
+  @puzzle.scan.is_solved_by(sure_bone(@marks))
+}
 
 pub fn Dig.fill_with_rock(edit self) {
   for cube in open_cells(@marks) { @mark(cube, :rock) }
@@ -46,6 +52,7 @@ pub fn Dig.count_pieces(self) -> Int { pieces_of(@puzzle.scan.block.solid, sure_
 fn Dig.mistakes(self) -> List<Int> {
   claim result.is_empty() == are_true(@marks, @puzzle.bone)
   claim every cube in result { 0 <= cube < @marks.size and @is_wrong(cube) }
+  claim every cube in 0..@marks.size { result.has(cube) == @is_wrong(cube) }
 
   var cubes = List<Int>()
   for cube in 0..@marks.size {
@@ -59,12 +66,43 @@ fn Dig.is_wrong(self, cube: Int) -> Bool {
   @marks[cube] == if @puzzle.bone[cube] { Mark.rock } else { Mark.bone }
 }
 
+// Advice names some cubes. They're either all the wrong marks, or open cubes with their true mark.
+pub spec fn Dig.is_helped_by(self, advice: Advice) -> Bool {
+  match advice {
+    :mistakes(cubes) => cubes.size > 0
+      and (every cube in cubes { 0 <= cube < @marks.size })
+      and every cube, mark in @marks {
+        cubes.has(cube) == (mark != :open and mark != mark_of(@puzzle.bone[cube]))
+      }
+    :hint(hint) => hint.cubes.size > 0 and every cube in hint.cubes {
+      @marks.get(cube) == :open and hint.mark == mark_of(@puzzle.bone[cube])
+    }
+  }
+}
+
 pub fn Dig.advice(self) -> Advice? {
   // A hint that built on a wrong mark would lead the player further astray.
   claim if result is some(:hint(_)) { are_true(@marks, @puzzle.bone) }
 
+  claim if result is some(advice) { @is_helped_by(advice) }
+
+  // The player is never left stuck, whatever they've marked.
+  claim (result is none) == (@marks == marks_of(@puzzle.bone))
+
+  // No mark that's part of a solution is called wrong.
+  claim if result is some(:mistakes(cubes)) {
+    every bone: List<Bool> {
+      if @puzzle.scan.is_solution(bone) and are_true(@puzzle.revealed, bone) {
+        every cube in cubes { @marks[cube] != mark_of(bone[cube]) }
+      }
+    }
+  }
+
   mistakes = @mistakes()
   if not mistakes.is_empty() { return :mistakes(mistakes) }
+  proof a_solution_is_settled(@puzzle.scan, @puzzle.bone)
+  proof true_marks_are_consistent(@puzzle.scan, @marks, @puzzle.bone)
+  prove builds_on(@marks, @puzzle.revealed) and builds_on(marks_of(@puzzle.bone), @marks)
   :hint(try next_hint(@puzzle.scan, @marks))
 }
 
@@ -95,5 +133,13 @@ pub fn Advice.remainder(self, before: [Mark], after: [Mark]) -> Advice? {
   match self {
     :mistakes(_) => :mistakes(cubes)
     :hint(hint) => :hint(Hint { ..hint, cubes })
+  }
+}
+
+// Advice that stays on show after a change is still right.
+pub proof fn a_remainder_still_helps(before: Dig, after: Dig, advice: Advice) {
+  require before.is_helped_by(advice) and after.puzzle.bone == before.puzzle.bone
+  claim if advice.remainder(before.marks, after.marks) returns some(rest) {
+    after.is_helped_by(rest)
   }
 }

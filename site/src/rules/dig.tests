@@ -1,3 +1,4 @@
+import random
 import ./marks { read_marks, write_marks }
 
 // Saved games and links name a puzzle by its number, so a change here would spoil them.
@@ -34,4 +35,18 @@ test "restoring leaves revealed cubes alone, and ignores marks for another size 
   expect dig.marks == dig.puzzle.revealed
   dig.restore(read_marks(".".repeat(64)))
   expect write_marks(dig.marks).starts_with(".#.#....#...")
+}
+
+test "advice rescues a careless player on every size of block" {
+  set_time_limit(120s)
+  var dig = Dig(Puzzle(each(4..=6), 2))
+  var rng = random.new(1)
+  var slips = 40
+  while dig.advice() is some(advice) {
+    for cube in advice.cubes() { dig.mark(cube, advice.mark()) }
+    if slips > 0 { dig.mark(rng.below(dig.marks.size), Mark.all[rng.below(3)]) }
+    slips -= 1
+  }
+
+  expect dig.is_solved() and not dig.marks.has(:open)
 }
