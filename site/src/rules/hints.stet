@@ -1,7 +1,7 @@
 // The hint methods. They see only the scan and the marks, as the player does, and never the fossil.
 import ./faults { Fault, fault_in }
 import ./grid { Grid }
-import ./joins { could_be_fossil, cut_off, needed_to_join }
+import ./joins { can_join_without, cut_off, needed_to_join }
 import ./layouts { has_few_layouts, is_layout, layouts_of }
 import ./marks { Mark, are_open, builds_on, open_cells, possible_bone }
 import ./pieces { pieces_of }
@@ -33,7 +33,7 @@ pub spec fn Hint.follows_from(self, scan: Scan, marks: [Mark]) -> Bool {
 
 // The same, going by one slice's marks alone.
 pub spec fn Hint.follows_in_slice(self, scan: Scan, slice: Int, cells: [Mark]) -> Bool {
-  are_forced(scan, slice, cells, @cubes, @mark)
+  @slice() == slice and are_forced(scan, slice, cells, @cubes, @mark)
 }
 
 spec fn are_forced(scan: Scan, slice: Int, cells: [Mark], cubes: [Int], mark: Mark) -> Bool {
@@ -79,12 +79,17 @@ pub fn Hint.slice(self) -> Int? {
   }
 }
 
+spec fn has_a_join(solid: Grid, marks: [Mark]) -> Bool {
+  any cube, mark in marks { mark == :open and not can_join_without(solid, marks, cube) }
+}
+
 // Joining the skeleton is the heart of the puzzle, so it comes first. The rest go from easy to
 // hard.
 pub fn next_hint(scan: Scan, marks: [Mark]) -> Hint? {
   require marks.size == scan.block.size() and scan.readings.size == scan.block.slices.size
   claim if result is some(hint) { hint.follows_from(scan, marks) }
   claim if result is none and is_consistent(scan, marks) { is_settled(scan, marks) }
+  claim (result is some(hint) and hint.reason is :joins(_)) == has_a_join(scan.block.solid, marks)
 
   if skeleton_hints(scan, marks).min_by(hint => difficulty(hint)) is some(hint) { return hint }
 
@@ -104,6 +109,7 @@ fn difficulty(hint: Hint) -> (Int, Int, Int) {
 
 pub fn skeleton_hints(scan: Scan, marks: [Mark]) -> List<Hint> {
   claim every hint in result { hint.follows_from(scan, marks) }
+  claim (any hint in result { hint.reason is :joins(_) }) == has_a_join(scan.block.solid, marks)
   claim if result.is_empty() and is_consistent(scan, marks) {
     is_skeleton_settled(scan.block.solid, marks)
   }

@@ -2,7 +2,7 @@ import random
 import ./block { Block }
 import ./fossil
 import ./marks { mark_of, read_marks, sure_bone }
-import ./scan { readings_of }
+import ./scan { patch_sizes, readings_of }
 
 // An arch stands in the front slice, with a spur behind its left foot.
 fn arch() -> Scan {
@@ -53,4 +53,46 @@ test "whatever is known of a fossil, every hint is news and is true" (seed: u32)
     expect not hint.cubes.is_empty()
     expect hint.cubes.all(cube => marks[cube] == :open and hint.mark == mark_of(bone[cube]))
   }
+}
+
+// Tries every way to fill the open cells, without the hint methods.
+fn count_layouts(flat: Grid, reading: [Int], marks: [Mark]) -> Int {
+  open = open_cells(marks)
+  List.filled_by(1 << open.size, bits => bits).count(bits => {
+    var bone = sure_bone(marks)
+    for i, cell in open { bone[cell] = (bits >> i) & 1 == 1 }
+    patch_sizes(flat, bone) == reading
+  })
+}
+
+test "a hint within a slice gives a true reason" {
+  set_time_limit(120s)
+  var rng = random.new(1)
+  block = Block(each(4..=6))
+  var faults = 0, counts = 0
+  for _ in 0..10 {
+    bone = fossil.grow(block.side, edit rng).bone()
+    scan = Scan { block, readings: readings_of(block, bone) }
+    for index, slice in block.slices {
+      var marks = bone.map(is_bone => mark_of(is_bone))
+      for cube in rng.sample(slice.cubes, 9) { marks[cube] = :open }
+      for hint in slice_hints(scan, index, marks) {
+        if hint.reason is :avoids(_, fault) {
+          for cube in hint.cubes {
+            var wrong = copy marks
+            wrong[cube] = mark_of(not bone[cube])
+            expect fault_in(block.flat, scan.readings[index], slice.cut(wrong)) == fault
+          }
+
+          faults += 1
+        } else {
+          layouts = count_layouts(block.flat, scan.readings[index], slice.cut(marks))
+          expect hint.reason == :every_layout(index, layouts)
+          counts += 1
+        }
+      }
+    }
+  }
+
+  expect faults > 0 and counts > 0
 }

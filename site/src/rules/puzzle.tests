@@ -1,4 +1,4 @@
-import ./hints { next_hint }
+import ./hints { next_hint, slice_hints }
 import ./marks { sure_bone, write_marks }
 import ./scan { patch_sizes }
 
@@ -58,4 +58,18 @@ test "no revealed cube could be spared" {
   for cube, mark in puzzle.revealed {
     expect mark == :open or not can_finish(puzzle.scan, with_mark(puzzle.revealed, cube, :open))
   }
+}
+
+test "the slices alone get stuck, and then the hint is a join" {
+  set_time_limit(120s)
+  puzzle = Puzzle(each(4..=6), each(1..=3))
+  slices = List.filled_by(puzzle.scan.readings.size, slice => slice)
+  var marks = copy puzzle.revealed
+  loop {
+    hints = slices.flat_map(slice => slice_hints(puzzle.scan, slice, marks))
+    if hints.is_empty() { break }
+    for hint in hints { hint.apply(edit marks) }
+  }
+
+  expect next_hint(puzzle.scan, marks)?.reason is some(:joins(_))
 }
