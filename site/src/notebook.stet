@@ -25,6 +25,10 @@ pub fn Notebook.write(edit self, entry: Entry) {
       == (old @has_found(specimen) or (entry.specimen == specimen and entry.find is not none))
   }
 
+  // Each block keeps its own marks and count of hints.
+  claim @entry(entry.specimen).marks == entry.marks and @entry(entry.specimen).hints == entry.hints
+  claim every other: Specimen { other == entry.specimen or @entry(other) == old @entry(other) }
+
   if @entries.find_where(other => other.specimen == entry.specimen) is some(at) {
     edit kept = @entries[at]
     kept.marks = entry.marks

@@ -31,6 +31,11 @@ pub fn Dig.clear(edit self) { @marks = @puzzle.revealed }
 
 // Saved marks may have been damaged, so those of the wrong length are ignored.
 pub fn Dig.restore(edit self, marks: [Mark]) {
+  claim identical(@puzzle, old @puzzle)
+  claim every cube, mark in old @marks {
+    @marks[cube] == if marks.size != @marks.size or @is_revealed(cube) { mark } else { marks[cube] }
+  }
+
   if marks.size != @marks.size { return }
   for cube, mark in marks { @mark(cube, mark) }
 }
@@ -44,7 +49,12 @@ pub fn Dig.is_solved(self) -> Bool {
 }
 
 pub fn Dig.fill_with_rock(edit self) {
-  for cube in open_cells(@marks) { @mark(cube, :rock) }
+  claim identical(@puzzle, old @puzzle)
+  claim every cube, mark in old @marks {
+    @marks[cube] == if mark == :open { Mark.rock } else { mark }
+  }
+
+  @marks = @marks.map(mark => if mark == :open { Mark.rock } else { mark })
 }
 
 pub fn Dig.count_pieces(self) -> Int { pieces_of(@puzzle.scan.block.solid, sure_bone(@marks)).size }

@@ -30,6 +30,16 @@ pub fn Stroke.begin(edit dig: Dig, slice: Int, spot: Spot, tool: Mark) -> Stroke
 // A quick drag skips cells between its events, so this walks the whole line. A flick can end far
 // off the slice, so a longer line takes more steps.
 pub fn Stroke.extend(edit self, edit dig: Dig, spot: Spot) {
+  claim dig.marks.size == (old dig).marks.size
+  claim every cube, mark in (old dig).marks {
+    if dig.marks[cube] != mark {
+      mark == @from
+        and dig.marks[cube] == @to
+        and dig.puzzle.scan.block.slices.get(@slice) is some(slice)
+        and slice.cubes.has(cube)
+    }
+  }
+
   cells = max((spot.x - @spot.x).abs(), (spot.y - @spot.y).abs())
   samples = (cells * 4.0).to_int_clamped(24, 4000)
   for sample in 1..=samples {

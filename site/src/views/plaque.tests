@@ -41,3 +41,23 @@ test "hints alone finish the dig, and each is counted once" {
   tab.press("h")
   expect tab.is_visible("Pebble 1 solved: 26 bone cubes, {hints} hints")
 }
+
+// The other tests of the generator run as native code, and the page's runs as JavaScript.
+test "hints alone dig out the same Boulder 1 that specimen.tests has" {
+  set_time_limit(240s)
+  tab = open_game("/?block=boulder-1")
+  tab.click("Stop turning")
+  for _ in 0..2 * 216 {
+    if tab.is_visible("Next block") { break }
+    tab.press("h")
+  }
+
+  expect List.filled_by(6, depth => painted(tab, 6 + depth)) == [
+    "...... ..#... ..#.## ..###. ###... #..#..",
+    "..###. ..#.#. .#.... .#.... .#.... .###..",
+    ".##... ...... ##.... ...... #..... ##....",
+    "#.#... ...... ...... ...... ...... .#....",
+    "#.#... #..... .#.... .#.... #..#.. ##....",
+    "..##.. #.##.. ##.... #..... ####.. ......",
+  ]
+}
