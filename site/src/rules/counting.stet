@@ -12,7 +12,6 @@ pub proof fn lies_in_a_piece(grid: Grid, filled: [Bool], pieces: [List<Int>], ce
   require cells.size > 0 and is_joined(grid, cells) and is_within(filled, cells)
   claim any piece in pieces { is_part_of(cells, piece) }
 
-  prove any piece in pieces { piece.has(cells[0]) }
   prove every piece in pieces {
     if piece.has(cells[0]) { is_part_of(cells, piece) }
   } by {
@@ -47,11 +46,6 @@ pub proof fn no_more_than_their_parts(
   last = wholes.last() else return
   rest = wholes[..wholes.size - 1]
   if parts.find_where(part => counts_part(part) and is_part_of(part, last)) is some(at) {
-    prove every whole in rest { not is_part_of(parts[at], whole) }
-    prove every i, part in parts {
-      i == at or parts.without(at)[if i < at { i } else { i - 1 }] == part
-    }
-
     no_more_than_their_parts(rest, counts_whole, parts.without(at), counts_part)
   } else {
     no_more_than_their_parts(rest, counts_whole, parts, counts_part)
@@ -77,7 +71,6 @@ pub proof fn counts_by_piece(
   claim pieces.sum(piece => piece.count(counts)) == range_list(0, filled.size).count(counts)
 
   counts_covered(filled.size, pieces, counts)
-  count_same(range_list(0, filled.size), counts, cell => counts(cell) and is_covered(pieces, cell))
 }
 
 proof fn counts_covered(size: Int, pieces: [List<Int>], counts: fn(Int) -> Bool) {
@@ -93,11 +86,6 @@ proof fn counts_covered(size: Int, pieces: [List<Int>], counts: fn(Int) -> Bool)
   rest = pieces[..pieces.size - 1]
   counts_covered(size, rest, counts)
   counts_one_more(size, rest, last, counts)
-  count_same(
-    range_list(0, size),
-    cell => counts(cell) and is_covered(pieces, cell),
-    cell => counts(cell) and (is_covered(rest, cell) or last.has(cell)),
-  )
 }
 
 proof fn counts_one_more(size: Int, pieces: [List<Int>], cells: [Int], counts: fn(Int) -> Bool) {

@@ -44,7 +44,6 @@ pub fn Dig.restore(edit self, marks: [Mark]) {
 pub fn Dig.is_solved(self) -> Bool {
   claim result == (sure_bone(@marks) == @puzzle.bone)
 
-  prove are_true(@puzzle.revealed, sure_bone(@marks))
   @puzzle.scan.is_solved_by(sure_bone(@marks))
 }
 
@@ -112,6 +111,8 @@ pub fn Dig.advice(self) -> Advice? {
   if not mistakes.is_empty() { return :mistakes(mistakes) }
   proof a_solution_is_settled(@puzzle.scan, @puzzle.bone)
   proof true_marks_are_consistent(@puzzle.scan, @marks, @puzzle.bone)
+
+  // So settled marks here would be the whole fossil, and the fossil has whatever is hinted here.
   prove builds_on(@marks, @puzzle.revealed) and builds_on(marks_of(@puzzle.bone), @marks)
   :hint(try next_hint(@puzzle.scan, @marks))
 }

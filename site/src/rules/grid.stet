@@ -39,8 +39,6 @@ pub fn place_of(side: Side, cell: Int) -> Place {
 pub fn cell_at(side: Side, place: Place) -> Int {
   claim if place.is_inside(side) {
     0 <= result < side * side * side and place_of(side, result) == place
-  } by {
-    cases side
   }
 
   place.x + side * (place.y + side * place.z)

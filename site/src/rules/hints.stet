@@ -197,7 +197,6 @@ fn try_both_marks(flat: Grid, reading: [Int], edit marks: [Mark], cell: Int) -> 
 
   for (tried, other) in [(Mark.bone, Mark.rock), (Mark.rock, Mark.bone)] {
     marks[cell] = tried
-    prove marks == (old marks).with_item_at(cell, tried)
     found = fault_in(flat, reading, marks)
     marks[cell] = :open
     if found is some(fault) {
@@ -219,7 +218,6 @@ fn layout_hints(scan: Scan, index: Int, marks: [Mark]) -> List<Hint> {
 
   slice = scan.block.slices[index]
   cells = slice.cut(marks)
-  prove cells == before
   layouts = layouts_of(scan.block.flat, scan.readings[index], cells) else return []
   [Mark.bone, Mark.rock].filter_map(mark => {
     cubes = cubes_in_every_layout(scan, index, cells, layouts, mark)

@@ -2,7 +2,7 @@
 import ./faults { fault_in }
 import ./grid { Grid }
 import ./marks { Mark, builds_on, count_of }
-import ./plausible { can_add_up, counts_add_up, counts_grow, faults_stay, is_plausible }
+import ./plausible { can_add_up, faults_stay, is_plausible }
 
 part lemmas/layouts
 
@@ -46,6 +46,7 @@ fn ways_to_choose(chosen: Int, among: Int) -> Int {
 
   var ways = 1
   for i in 0..chosen {
+    // Each step gives a binomial, so the division is exact.
     invariant ways == binomial(among, i)
 
     proof choosing_one_more(among, i)

@@ -60,7 +60,6 @@ pub fn pieces_of(grid: Grid, filled: [Bool]) -> List<List<Int>> {
   var left: List<Bool> = copy filled
   var pieces = List<List<Int>>()
   for start in 0..filled.size {
-    invariant left.size == filled.size and every cell in 0..start { not left[cell] }
     invariant are_apart(pieces) and pieces.size <= start
     invariant every cell in 0..filled.size {
       left[cell] == (filled[cell] and not any piece in pieces { piece.has(cell) })
@@ -138,9 +137,9 @@ fn lift_piece(grid: Grid, edit left: [Bool], start: Int) -> List<Int> {
   var visited = 0
   left[start] = false
   while visited < piece.size {
-    invariant 0 <= visited <= piece.size and piece.has(start)
-    invariant has_no_repeats(piece) and is_joined(grid, piece)
     invariant is_lifted(piece, old left, left)
+
+    // A cell that's been visited has no neighbor left, so the piece is whole once all have been.
     invariant every i in 0..visited {
       every other in grid.neighbors[piece[i]] { not left[other] }
     }
@@ -148,15 +147,10 @@ fn lift_piece(grid: Grid, edit left: [Bool], start: Int) -> List<Int> {
     decreases left.size - visited
 
     proof pigeonhole_in_range(piece, cell => cell, 0, left.size)
-    spec before = piece
     neighbors = grid.neighbors[piece[visited]]
     for at, next in neighbors {
-      invariant piece.size >= before.size and every i in 0..before.size { piece[i] == before[i] }
       invariant has_no_repeats(piece) and is_joined(grid, piece)
       invariant is_lifted(piece, old left, left)
-      invariant every i in 0..visited {
-        every other in grid.neighbors[before[i]] { not left[other] }
-      }
 
       invariant every i in 0..at { not left[neighbors[i]] }
 

@@ -103,8 +103,6 @@ pub proof fn faults_stay(flat: Grid, reading: [Int], marks: [Mark], more: [Mark]
   require builds_on(more, marks) and is_plausible(flat, reading, more)
   claim is_plausible(flat, reading, marks)
 
-  counts_grow(marks, more, :bone)
-  counts_grow(marks, more, :rock)
   prove every size: Int {
     count_finished(marks, pockets_of(flat, marks), size) <= reading.count_of(size)
   } by {
@@ -140,7 +138,6 @@ pub proof fn true_marks_are_plausible(flat: Grid, marks: [Mark], bone: [Bool]) {
   claim is_plausible(flat, patch_sizes(flat, bone), marks)
 
   full = marks_of(bone)
-  prove sure_bone(full) == bone
   a_full_slice_has_to_match(flat, patch_sizes(flat, bone), full)
   faults_stay(flat, patch_sizes(flat, bone), marks, full)
 }

@@ -26,8 +26,6 @@ pub fn readings_of(block: Block, bone: [Bool]) -> List<List<Int>> {
   claim result.size == block.slices.size
   claim every i, slice in block.slices {
     result[i] == patch_sizes(block.flat, bone_in(slice, bone))
-  } by {
-    prove slice.cut(bone) == bone_in(slice, bone)
   }
 
   block.slices.map(slice => patch_sizes(block.flat, slice.cut(bone)))
@@ -53,7 +51,6 @@ pub fn is_one_body(solid: Grid, bone: [Bool]) -> Bool {
     if is_whole_body(solid, bone, body) { bodies.size == 1 }
   } by {
     stays_on_one_side(solid, bone, bodies[0], body, body.size)
-    prove body.has(bodies[0][0])
     prove if bodies.size > 1 { body.has(bodies[1][0]) }
   }
 

@@ -96,11 +96,9 @@ pub proof fn a_fault_forces_the_other_mark(
   prove every end: List<Mark> {
     if builds_on(end, marks) and is_slice_settled(flat, reading, end) { end[cell] == other }
   } by {
-    a_settled_slice_is_plausible(flat, reading, end)
     prove if end[cell] != other {
       is_plausible(flat, reading, marks.with_item_at(cell, tried))
     } by {
-      prove if end[cell] == tried { end.with_item_at(cell, tried) == end }
       faults_stay(flat, reading, marks.with_item_at(cell, tried), end.with_item_at(cell, tried))
     }
   }
@@ -119,9 +117,7 @@ pub proof fn agreeing_layouts_force_a_mark(
   prove every end: List<Mark> {
     if builds_on(end, marks) and is_slice_settled(flat, reading, end) { end[cell] == mark }
   } by {
-    a_settled_slice_is_plausible(flat, reading, end)
     few_layouts_stay_few(reading, marks, end)
-    prove is_in_every_layout(flat, reading, end, cell, mark)
   }
 }
 
@@ -133,23 +129,6 @@ pub proof fn joins_force_marks(scan: Scan, marks: [Mark]) {
           and (can_join_with(scan.block.solid, marks, cube) or end[cube] == :rock)
       }
     }
-  } by {
-    prove every body: List<Int> {
-      if could_be_fossil(scan.block.solid, end, body) {
-        could_be_fossil(scan.block.solid, marks, body)
-      }
-    }
-  }
-}
-
-proof fn a_settled_slice_is_plausible(flat: Grid, reading: [Int], marks: [Mark]) {
-  require is_slice_settled(flat, reading, marks)
-  claim is_plausible(flat, reading, marks)
-
-  prove every layout: List<Mark> {
-    if is_layout(flat, reading, marks, layout) { is_plausible(flat, reading, marks) }
-  } by {
-    faults_stay(flat, reading, marks, layout)
   }
 }
 
@@ -168,12 +147,6 @@ pub proof fn true_marks_are_consistent(scan: Scan, marks: [Mark], bone: [Bool]) 
   require scan.is_solution(bone) and are_true(marks, bone)
   claim is_consistent(scan, marks)
 
-  prove every body: List<Int> {
-    if is_whole_body(scan.block.solid, bone, body) {
-      could_be_fossil(scan.block.solid, marks, body)
-    }
-  }
-
   prove every i, slice in scan.block.slices {
     is_layout(
       scan.block.flat,
@@ -182,8 +155,6 @@ pub proof fn true_marks_are_consistent(scan: Scan, marks: [Mark], bone: [Bool]) 
       marks_in(slice, marks_of(bone)),
     )
   } by {
-    prove are_true(marks_in(slice, marks_of(bone)), bone_in(slice, bone))
-    prove patch_sizes(scan.block.flat, bone_in(slice, bone)) == scan.readings[i]
     true_marks_are_plausible(scan.block.flat, marks_in(slice, marks_of(bone)), bone_in(slice, bone))
   }
 }

@@ -45,8 +45,6 @@ pub fn Solver.deduce(edit self, start: [Mark]) -> List<Mark> {
 
   var marks: List<Mark> = start
   loop {
-    invariant identical(@scan, old @scan) and leads_to(@scan, start, marks)
-
     marks = @deduce_in_slices(marks)
     hints = skeleton_hints(@scan, marks)
     if hints.is_empty() { return marks }
@@ -63,8 +61,6 @@ fn Solver.deduce_in_slices(edit self, take marks: List<Mark>) -> List<Mark> {
 
     open_before = count_of(marks, :open)
     for index, slice in @scan.block.slices {
-      invariant identical(@scan, old @scan) and leads_to(@scan, old marks, marks)
-
       key = (index, slice.cut(marks))
       if not @remembered.has(key) { @remembered[copy key] = slice_hints(@scan, index, marks) }
       hints = @remembered[key]
@@ -83,9 +79,5 @@ fn follow(scan: Scan, hints: [Hint], edit marks: [Mark]) {
   proved require every hint in hints { hint.follows_from(scan, marks) }
   claim leads_to(scan, old marks, marks)
 
-  for hint in hints {
-    invariant leads_to(scan, old marks, marks)
-
-    hint.apply(edit marks)
-  }
+  for hint in hints { hint.apply(edit marks) }
 }

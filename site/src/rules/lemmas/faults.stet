@@ -26,12 +26,6 @@ spec fn is_tally(reading: [Int], pockets: [Pocket], wanted: [Int], unfinished: [
       == reading.sum() - pockets.sum(pocket => pocket.bone)
 }
 
-proof fn measure_agrees(marks: [Mark], cells: [Int], pocket: Pocket) {
-  require every cell in cells { 0 <= cell < marks.size }
-  require pocket.size == cells.size and pocket.bone == cells.count(cell => marks[cell] == :bone)
-  claim describes(pocket, marks, cells)
-}
-
 spec fn describes(pocket: Pocket, marks: [Mark], cells: [Int]) -> Bool {
   0 <= pocket.bone <= pocket.size
     and pocket.size == cells.size
@@ -50,9 +44,7 @@ proof fn measures_agree(marks: [Mark], cells: [List<Int>], pockets: [Pocket]) {
   claim pockets.count(pocket => pocket.bone > 0) == cells.count(pocket => has_bone(marks, pocket))
   claim pockets.sum(pocket => pocket.bone) == cells.sum(pocket => count_bone(marks, pocket))
 
-  prove every i in 0..cells.size { describes(pockets[i], marks, cells[i]) } by {
-    measure_agrees(marks, cells[i], pockets[i])
-  }
+  prove every i in 0..cells.size { describes(pockets[i], marks, cells[i]) }
 
   if cells.size > 0 {
     measures_agree(marks, cells[..cells.size - 1], pockets[..cells.size - 1])
@@ -70,7 +62,6 @@ proof fn a_run_is_counted(flat: Grid, marks: [Mark], pockets: [Pocket], run: [In
     else return
   a_part_is_no_larger(run, pockets_of(flat, marks)[at].filter(cell => marks.get(cell) == :bone))
   prove run.size <= pockets[at].bone
-  prove pockets.filter(pocket => pocket.bone < pocket.size).has(pockets[at])
 }
 
 proof fn tally_decides(
@@ -158,7 +149,6 @@ proof fn a_run_is_in_a_patch(flat: Grid, marks: [Mark], run: [Int]) {
     else return
   a_part_is_no_larger(run, patch)
   stays_on_one_side(flat, possible_bone(marks), pocket, patch, patch.size)
-  prove is_part_of(patch, pocket)
 }
 
 proof fn growing_runs_are_in_growing_patches(flat: Grid, marks: [Mark]) {

@@ -6,10 +6,6 @@ pub proof fn few_layouts_stay_few(reading: [Int], marks: [Mark], more: [Mark]) {
   require builds_on(more, marks) and can_add_up(reading, more) and has_few_layouts(reading, marks)
   claim has_few_layouts(reading, more)
 
-  counts_grow(marks, more, :bone)
-  counts_grow(marks, more, :rock)
-  counts_add_up(marks)
-  counts_add_up(more)
   binomials_grow(
     count_of(more, :open),
     reading.sum() - count_of(more, :bone),

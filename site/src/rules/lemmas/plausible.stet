@@ -1,15 +1,6 @@
 // Why each fault stays as more is marked. Pockets only ever split, and a finished one can't change.
 part of plausible
 
-pub proof fn counts_grow(marks: [Mark], more: [Mark], mark: Mark) {
-  require builds_on(more, marks) and mark != :open
-  claim count_of(marks, mark) <= count_of(more, mark)
-
-  if marks.size > 0 {
-    counts_grow(marks[..marks.size - 1], more[..more.size - 1], mark)
-  }
-}
-
 proof fn bone_stays_in_a_pocket(
   flat: Grid,
   marks: [Mark],
@@ -268,7 +259,6 @@ proof fn was_already_finished(flat: Grid, marks: [Mark], more: [Mark], inner: Li
   lies_in_a_piece(flat, possible_bone(marks), pockets_of(flat, marks), inner)
   pocket = pockets_of(flat, marks).first_where(it => is_part_of(inner, it)) else return
   a_part_is_no_larger(inner, pocket)
-  prove is_all_bone(marks, pocket)
   stays_on_one_side(flat, possible_bone(more), inner, pocket, pocket.size)
   a_part_is_no_larger(pocket, inner)
 }
@@ -283,12 +273,9 @@ pub proof fn all_bone_is_in_pockets(flat: Grid, marks: [Mark]) {
     pockets_of(flat, marks),
     cell => marks.get(cell) == :bone,
   )
-  prove every n in 0..=marks.size {
-    count_bone(marks, range_list(0, n)) == count_of(marks[..n], :bone)
-  }
 }
 
-pub proof fn counts_add_up(marks: [Mark]) {
+proof fn counts_add_up(marks: [Mark]) {
   claim count_of(marks, :open) + count_of(marks, :bone) + count_of(marks, :rock) == marks.size
 }
 
