@@ -28,34 +28,56 @@ The hint methods see only the scan and the marks. A cube is bone if the skeleton
 
 ### Proved
 
+The proofs cover every size of block, but only calls that return. They don't rule out a panic or an endless loop, except in finding pieces and their sizes.
+
+**The rules**
+
 - Two cells are neighbors just when they share a face. The pieces that are found among them are joined and whole, and have each filled cell exactly once.
 - A slice's reading is the sizes of its patches, largest first.
 - The test for a solution passes just when the bone is one body and every slice matches its reading.
-- Every puzzle's hidden bone passes that test, its revealed cubes are true, and the solver that follows the hints leaves no cube open. For the one body and the solver, that's because the generator checks every puzzle, and tries another if it fails.
-- The search for joining cubes finds only cubes that are in every single body that fits the marks. The search for cubes that are cut off finds only those that are in none.
-- A revealed cube can't be changed, and no new hint is given while a mark is wrong.
-- Writing a dig in the notebook never takes a fossil out of the cabinet.
+
+**The puzzles**
+
+- Every puzzle's hidden bone is a solution, its revealed cubes are true, and the solver that follows the hints leaves no cube open. The one body and the solver's finishing are checked for every puzzle as it's made, and the generator tries another if either fails.
+- That solver never guesses, even with the hints that it remembers. So the hidden bone is the only solution that fits the revealed cubes, and a dig is solved just when its marked bone is the hidden bone.
+
+**The hints**
+
+- Whatever the player has marked, there's advice to give until every cube has its true mark.
+- If any marks are wrong, the advice names them all and no others. None of them is part of any solution.
+- Otherwise it's a hint, which names at least one cube. They're all open, and its mark is the true one for each. It's a join whenever some open cube is needed for one.
+- What's left of the advice after the marks change is still right.
+- The search for joining cubes finds just the open cubes that are in every single body that fits the marks. If some body fits them, the search for cubes that are cut off finds just the open ones that are in none.
+- A slice that can still be finished has no fault, and a full one has a fault unless it matches its reading. More marks never mend a faulty slice.
+
+**The marks**
+
+- A revealed cube can't be changed.
+- A drag changes only cubes of its own slice, all from one mark and all to one mark.
+- Restoring a block's worth of marks sets every cube that isn't revealed, and any other length changes nothing. Filling with rock changes just the open cubes.
+- Writing a dig in the notebook keeps its marks and its count of hints, leaves the other blocks alone, and never takes a fossil out of the cabinet.
 
 ### Only tested
 
-- That a cube's number gives the right place, that each slice has the right cubes, and that no slice is drawn as a mirror image.
-- That hints within a slice are true. So it's also only tested that a puzzle has just one solution, which a separate search confirms for twelve Pebbles.
-- That the Hint button finishes a block, even if the player gets ahead of it.
-- That the generator ends, that its fossils curl, and that it reveals no spare cube.
+- That a block has the right grids and slices, that no slice is a mirror image, and that a press marks the cube under it. Those are tried for every cube of all three sizes. Which cubes a drag crosses, and which marks it uses, have only examples.
+- That each number is always the same puzzle. Pebbles 1 to 60, Cobbles 1 to 30, Boulders 1 to 15 and the last two of each are pinned, and Pebble 1 and Boulder 1 are also dug out in the browser.
+- The reason that a hint gives: which fault, how many layouts, and which bone is stranded. So is the order of the hints other than joins.
+- That the generator ends, that its fossils curl, that it reveals no spare cube, and that its test for needing a join is right.
 - That the sculpted skeleton follows the bone cubes.
-- All that the page does: drawing, gestures, Undo, the hints' words, saving and layout.
+- All that the page does: drawing, gestures, Undo, the hints' words, saving and layout. That includes passing the advice to the Hint button, where a `tested claim` checks in the page's tests that it's never out of date.
 
 ## The code
 
 | In site/src | What it has |
 |-|-|
 | rules/ | The block, the scan, the hints and the generator, with no vars or views |
+| rules/settled.stet, plausible.stet, counting.stet, lemmas/ | Only proofs. The top of settled.stet says why the hints are true and never run out |
 | art/ | The pictures: flat slices, the see-through block, the crumbling and the skeleton |
 | game.stet, cursor.stet, display.stet | The page's state |
 | notebook.stet, specimen.stet | What's saved, and how a puzzle is named |
 | views/, words.stet, commands.stet | The markup, its styles, its sentences and its keys |
 
-Saved marks and links name a puzzle by its size and number. So a change to the generator or to the hint methods changes the puzzles under them.
+Saved marks and links name a puzzle by its size and number. So a change to the generator or to the hint methods can change the puzzles under them, which specimen.tests is there to catch.
 
 The page uses Stet's look, icons, dialog, tooltips, shortcuts, undo and gestures. It leaves out these parts:
 

@@ -30,6 +30,7 @@ pub fn Stroke.begin(edit dig: Dig, slice: Int, spot: Spot, tool: Mark) -> Stroke
 // A quick drag skips cells between its events, so this walks the whole line. A flick can end far
 // off the slice, so a longer line takes more steps.
 pub fn Stroke.extend(edit self, edit dig: Dig, spot: Spot) {
+  claim identical(self, Stroke { ..old self, spot })
   claim dig.marks.size == (old dig).marks.size
   claim every cube, mark in (old dig).marks {
     if dig.marks[cube] != mark {
