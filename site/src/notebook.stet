@@ -27,7 +27,9 @@ pub fn Notebook.write(edit self, entry: Entry) {
 
   // Each block keeps its own marks and count of hints.
   claim @entry(entry.specimen).marks == entry.marks and @entry(entry.specimen).hints == entry.hints
-  claim every other: Specimen { other == entry.specimen or @entry(other) == old @entry(other) }
+  claim every other: Specimen {
+    other == entry.specimen or @entry(other) == old @entry(other)
+  }
 
   if @entries.find_where(other => other.specimen == entry.specimen) is some(at) {
     edit kept = @entries[at]
