@@ -1,5 +1,5 @@
 import test_tabs { css, wait }
-import ../helpers { click_cell, open_game, painted, solve, wait_for_scan }
+import ../helpers { click_cell, open_game, painted, point, solve, wait_for_scan }
 
 with test_tabs
 
@@ -56,6 +56,33 @@ test "two tabs share one block's marks, and Undo in one can't erase the other's"
   click_cell(second, 10, 1)
   wait(200ms)
   expect painted(first, 10) == "##?? ???? ???? ????" and first.is_disabled("Undo")
+}
+
+test "a tab that slept through a save adds its next mark to what was saved" {
+  set_time_limit(120s)
+  tab = open_game()
+  click_cell(tab, 10, 0)
+  saved_elsewhere = tab.stored(:local, "notebook") else panic("the mark was saved")
+  tab.click("Start over")
+  tab.store(:local, "notebook", saved_elsewhere, is_heard: false)
+
+  click_cell(tab, 10, 2)
+  expect painted(tab, 10) == "#?#? ???? ???? ????"
+  tab.reload()
+  wait_for_scan(tab)
+  expect painted(tab, 10) == "#?#? ???? ???? ????"
+}
+
+test "a drag and Undo outlast another tab's opening" {
+  set_time_limit(120s)
+  tab = open_game()
+  click_cell(tab, 10, 15)
+  point(tab, 10, 0)
+  tab.pointer_down()
+  _ = open_game("/?block=pebble-2")
+  point(tab, 10, 3)
+  tab.pointer_up()
+  expect painted(tab, 10) == "#### ???? ???? ???#" and tab.is_enabled("Undo")
 }
 
 test "the game can be played when its save is damaged and no more can be stored" {
