@@ -34,6 +34,13 @@ tested claim if @stroke is none and @advice is some(advice) {
   })
 }
 
+// Between strokes, the marks on show are the ones that a reload would bring back.
+tested claim if @stroke is none and @dig is some(dig) {
+  kept = read_marks(@notebook.entry(@specimen).marks)
+  kept.size != dig.marks.size
+    or every cube, mark in kept { dig.is_revealed(cube) or dig.marks[cube] == mark }
+}
+
 // A stroke that's under way may yet be canceled, so it doesn't finish the dig.
 pub live is_finished = @stroke is none and @dig?.is_solved() == true
 pub live can_undo = @history.can_undo()

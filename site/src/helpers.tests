@@ -32,6 +32,15 @@ pub fn painted(tab: BrowserTab, slice: Int) -> Text {
   rows.join(" ")
 }
 
+// All the block's marks, as the notebook writes them. This reads the canvases' labels, which is
+// much quicker than reading their pixels.
+pub fn shown_marks(tab: BrowserTab) -> Text {
+  side = side_of(tab)
+  labels = List.filled_by(side, depth => tab.name_of(canvas(side + depth))).join("")
+  letters = labels.replace("open", "?").replace("bone", "#").replace("rock", ".")
+  letters.replace(",", "").replace(" ", "")
+}
+
 // The middle of a cell, in pixels from its canvas's corner.
 pub fn middle_of(tab: BrowserTab, cell: Int) -> (F64, F64) {
   side = side_of(tab)
