@@ -79,9 +79,13 @@ fn forget_steps() {
 fn load_marks() {
   entry = @notebook.entry(@specimen)
   @hints_taken = entry.hints
+  marks = read_marks(entry.marks)
+
+  // A stroke isn't saved until it ends, so it's no news that these marks lack it.
+  if @stroke?.before == marks { return }
   edit current = @dig else return
   before = copy current.marks
-  current.restore(read_marks(entry.marks))
+  current.restore(marks)
   if current.marks != before { forget_steps() }
 }
 
@@ -128,6 +132,8 @@ pub fn cancel_stroke(pointer: Int) {
 
 // Every other change ends the stroke first, so that Undo takes them back in order.
 fn settle_stroke() {
+  // A save writes all of the block's marks, so they have to build on any save that this tab missed.
+  @saved.read_again()
   if @stroke.take() is some(ended) { record_step(ended.before) }
 }
 
@@ -175,6 +181,8 @@ pub fn ask_for_help() {
 pub fn start_over() { change((edit it) => it.clear()) }
 
 pub fn dig_again() {
+  settle_stroke()
+  if not @is_finished { return }
   if edit @dig is some(dig) { dig.clear() }
   @hints_taken = 0
   forget_steps()

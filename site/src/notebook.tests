@@ -9,7 +9,7 @@ type Move = click | space | fill | hint
 fn make(tab: BrowserTab, move: Move) {
   match move {
     :click => click_cell(tab, 10, 0)
-    :space => tab.press_in(canvas(9), "space")
+    :space => tab.press_in(canvas(8), "space")
     :fill => tab.click("Fill rock in Top 4")
     :hint => for _ in 0..2 { tab.press("h") }
   }
@@ -75,4 +75,15 @@ test "Dig it again spares the marks of a tab that's already digging it again" {
   tab.store(:local, "notebook", begun, is_heard: false)
   tab.click("Dig it again")
   expect shown_marks(tab) == marks and saved(tab).entry(Specimen {}).marks == marks
+}
+
+test "marks that couldn't be stored stay on show, and are saved once there's room" {
+  set_time_limit(120s)
+  tab = open_game()
+  click_cell(tab, 4, 4)
+  tab.set_storage_full(true)
+  for cell in [5, 6] { click_cell(tab, 4, cell) }
+  tab.set_storage_full(false)
+  click_cell(tab, 4, 7)
+  expect saved(tab).entry(Specimen {}).marks.starts_with("?#?#####")
 }

@@ -95,4 +95,11 @@ test "the game can be played when its save is damaged and no more can be stored"
   click_cell(tab, 4, 0)
   click_cell(tab, 4, 2)
   expect painted(tab, 4) == "#### ???? #??? ????"
+
+  for button in ["Next number", "Previous number"] {
+    tab.click(button)
+    wait_for_scan(tab)
+  }
+
+  expect painted(tab, 4) == "#### ???? #??? ????"
 }
