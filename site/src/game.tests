@@ -77,6 +77,19 @@ test "a touch that's interrupted leaves no mark, and two fingers don't draw a li
   expect painted(tab, 10) == "#??# ???? ???? ????"
 }
 
+test "pinching to zoom in on a slice leaves no mark" {
+  set_time_limit(120s)
+  tab = open_game()
+  (left, top) = middle_of(tab, 5)
+  (right, bottom) = middle_of(tab, 10)
+  tab.finger_down(canvas(10), left, top)
+  tab.finger_down(canvas(10), right, bottom, finger: 2)
+  tab.finger_move(canvas(10), right + 60.0, bottom + 60.0, finger: 2)
+  tab.finger_up(finger: 2)
+  tab.finger_up()
+  expect painted(tab, 10) == "???? ???? ???? ????"
+}
+
 test "the keys move within a slice and mark it" {
   set_time_limit(120s)
   tab = open_game()
