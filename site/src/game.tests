@@ -1,5 +1,7 @@
 import test_tabs { css }
-import ./helpers { canvas, click_cell, drag, message, middle_of, open_game, painted, point }
+import ./helpers {
+  canvas, click_cell, drag, message, middle_of, open_game, painted, point, shown_marks,
+}
 
 with test_tabs
 
@@ -88,6 +90,38 @@ test "pinching to zoom in on a slice leaves no mark" {
   tab.finger_up(finger: 2)
   tab.finger_up()
   expect painted(tab, 10) == "???? ???? ???? ????"
+}
+
+test "any number of fingers leave their marks if all are lifted, and none if any is interrupted" {
+  set_time_limit(240s)
+  tab = open_game()
+  untouched = shown_marks(tab)
+
+  // These cubes are open, and are in Front 1 and Front 2.
+  cubes = [0, 15, 21]
+  for fingers in 1..=cubes.size {
+    for lifted in 0..(1 << fingers) {
+      var expected = copy untouched
+      for i, cube in cubes[..fingers] {
+        (x, y) = middle_of(tab, cube % 16)
+        tab.finger_down(canvas(4 + cube / 16), x, y, finger: i + 1)
+        expected = "{expected[..cube]}#{expected[cube + 1..]}"
+      }
+
+      for i in 0..fingers {
+        if (lifted >> i) & 1 == 1 { tab.finger_up(finger: i + 1) }
+      }
+
+      if lifted == (1 << fingers) - 1 {
+        expect shown_marks(tab) == expected and tab.is_enabled("Undo")
+        tab.press("ctrl+z")
+      } else {
+        tab.cancel_touch()
+      }
+
+      expect shown_marks(tab) == untouched and tab.is_disabled("Undo")
+    }
+  }
 }
 
 test "the keys move within a slice and mark it" {
