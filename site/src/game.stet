@@ -24,8 +24,12 @@ pub var advice: Advice? = none
 pub var hints_taken: Size = 0
 
 var stroke: Stroke? = none
-var stroke_pointer = 0
 var history = versions.History<List<Mark>>.new()
+
+// The last finger to land draws the stroke. It lasts until they've all been lifted, since until
+// then they may turn out to be a pinch.
+var stroke_pointer = 0
+var held_pointers = Set<Int>()
 
 // The advice on show is never out of date: following it changes each cube, and makes none wrong.
 tested claim if @stroke is none and @advice is some(advice) {
@@ -104,28 +108,31 @@ fn save() {
 pub fn choose_tool(mark: Mark) { @tool = mark }
 
 pub fn begin_stroke(pointer: Int, slice: Int, spot: Spot, uses_other_tool: Bool) {
-  settle_stroke()
+  if @stroke is none or @held_pointers.has(pointer) { settle_stroke() }
   if @is_finished { return }
   other_tool = if @tool == :bone { Mark.rock } else { Mark.bone }
+  mark = if uses_other_tool { other_tool } else { @tool }
   edit current = @dig else return
-  @stroke =
-    Stroke.begin(edit current, slice, spot, if uses_other_tool { other_tool } else { @tool })
+  var begun = Stroke.begin(edit current, slice, spot, mark) else return
+  if @stroke is some(earlier) { begun.take_over(earlier) } else { @held_pointers.clear() }
+  @stroke = begun
   @stroke_pointer = pointer
+  @held_pointers.add(pointer)
 }
 
 pub fn extend_stroke(pointer: Int, spot: Spot) {
-  if @stroke is none or pointer != @stroke_pointer { return }
+  if @stroke is none or pointer != @stroke_pointer or not @held_pointers.has(pointer) { return }
   edit current = @dig else return
   if edit @stroke is some(stroke) { stroke.extend(edit current, spot) }
 }
 
 pub fn end_stroke(pointer: Int) {
-  if pointer == @stroke_pointer { settle_stroke() }
+  if @held_pointers.swap_remove(pointer) and @held_pointers.is_empty() { settle_stroke() }
 }
 
-// The browser cancels a touch that turns out to be a scroll, which should leave no mark.
+// The browser cancels a touch that turns out to be a scroll or a pinch, which should leave no mark.
 pub fn cancel_stroke(pointer: Int) {
-  if pointer != @stroke_pointer { return }
+  if not @held_pointers.has(pointer) { return }
   canceled = @stroke.take() else return
   if edit @dig is some(dig) { dig.restore(canceled.before) }
 }

@@ -27,6 +27,9 @@ pub fn Stroke.begin(edit dig: Dig, slice: Int, spot: Spot, tool: Mark) -> Stroke
   stroke
 }
 
+// Undoing or canceling this stroke will now take back the earlier one too.
+pub fn Stroke.take_over(edit self, earlier: Stroke) { @before = earlier.before }
+
 // A quick drag skips cells between its events, so this walks the whole line. A flick can end far
 // off the slice, so a longer line takes more steps.
 pub fn Stroke.extend(edit self, edit dig: Dig, spot: Spot) {
