@@ -1,5 +1,5 @@
-import test_tabs
-import ../helpers { click_cell, open_game, painted, point }
+import test_tabs { BrowserTab }
+import ../helpers { canvas, click_cell, middle_of, open_game, painted, point, shown_marks }
 
 with test_tabs
 
@@ -10,4 +10,45 @@ test "Space marks the framed cube when the mouse has moved it to another slice" 
   point(tab, 5, 5)
   tab.press("space")
   expect painted(tab, 4) == "##?# ???? #??? ????" and painted(tab, 5) == "???? ?#?. ???? ????"
+}
+
+// These move the frame or the focus, within Front 1 and Front 2.
+type Move = arrow | focus | hover | click | tap | leave
+
+fn make(tab: BrowserTab, move: Move) {
+  match move {
+    :arrow => tab.press("down")
+    :focus => tab.focus(canvas(5))
+    :hover => point(tab, 5, 1)
+    :click => click_cell(tab, 4, 2)
+    :tap => tab.tap(canvas(5))
+    :leave => tab.hover("Bone")
+  }
+}
+
+// The cubes of those two slices that have a white frame.
+fn framed(tab: BrowserTab) -> List<Int> {
+  size = middle_of(tab, 0).0 * 2.0
+  List.filled_by(32, cube => cube).filter(cube => {
+    (x, y) = (F64(cube % 4) + 0.07, F64(cube / 4 % 4) + 0.5)
+    tab.color_at(canvas(4 + cube / 16), x * size, y * size).b > 240
+  })
+}
+
+test "however the keys and the pointers are mixed, Space changes just the framed cube" {
+  set_time_limit(240s)
+  tab = open_game()
+  tab.focus(canvas(5))
+  for first in Move.all {
+    for second in Move.all {
+      make(tab, first)
+      make(tab, second)
+      (expected, before) = (framed(tab), shown_marks(tab))
+      tab.press("space")
+      after = shown_marks(tab)
+      expect List.filled_by(64, cube => cube).filter(cube => after[cube] != before[cube])
+        == expected
+      expect second is :focus | :leave or expected.size == 1
+    }
+  }
 }
