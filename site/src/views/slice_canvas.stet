@@ -51,6 +51,11 @@ pub view SliceCanvas(dig: Dig, index: Int) {
     point_at(row * @side + column)
   }
 
+  // The mouse may have taken the frame to another slice, or away altogether.
+  fn mark_framed_cube() {
+    if cursor.position is some(position) { game.toggle(position.cube) } else { point_at(@cell) }
+  }
+
   <canvas
     role="application"
     tabindex="0"
@@ -68,7 +73,7 @@ pub view SliceCanvas(dig: Dig, index: Int) {
     on.keydown.right.prevent={step(1, 0)}
     on.keydown.up.prevent={step(0, -1)}
     on.keydown.down.prevent={step(0, 1)}
-    on.keydown.space.prevent={if not event.repeat { game.toggle(@cubes[@cell]) }}
+    on.keydown.space.prevent={if not event.repeat { mark_framed_cube() }}
   ></canvas>
 }
 
