@@ -1,4 +1,4 @@
-import test_tabs { css, wait }
+import test_tabs { BrowserTab, css, wait }
 import ./helpers { canvas, click_cell, open_game, painted }
 
 with test_tabs
@@ -40,6 +40,31 @@ test "on a phone nothing spills sideways, and a hint's slice is scrolled into th
   (hinted, panel) = (tab.bounding_box(css(".hinted")), tab.bounding_box(css(".panel")))
   expect hinted.y + hinted.height <= panel.y
     and not hinted.overlaps(tab.bounding_box(css("#model")))
+}
+
+// Whether all of this is in the window, with neither the model nor the tools over it.
+fn is_in_the_clear(tab: BrowserTab, target: Str) -> Bool {
+  (box, model) = (tab.bounding_box(target), tab.bounding_box(css("#model")))
+  box.y >= max(model.y + model.height, 0.0)
+    and box.y + box.height <= tab.bounding_box(css(".panel")).y
+}
+
+test "on a phone that's held sideways, a hint's cubes aren't left under the tools" {
+  set_time_limit(120s)
+  tab = open_game()
+  tab.resize(740, 360)
+  tab.click("Hint")
+  wait(1s)
+  expect is_in_the_clear(tab, css(".hinted canvas"))
+}
+
+test "in a narrow window, Tab doesn't stop on a slice that's under the tools" {
+  set_time_limit(120s)
+  tab = open_game()
+  tab.resize(640, 720)
+  tab.press_in(canvas(6), "tab")
+  wait(1s)
+  expect tab.is_focused(canvas(7)) and is_in_the_clear(tab, canvas(7))
 }
 
 test "the largest block's slices and tools fit a laptop's window" {
