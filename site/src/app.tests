@@ -67,6 +67,38 @@ test "in a narrow window, Tab doesn't stop on a slice that's under the tools" {
   expect tab.is_focused(canvas(7)) and is_in_the_clear(tab, canvas(7))
 }
 
+test "in narrow windows of every shape, the slice that has the focus or the hint is in the clear" {
+  set_time_limit(480s)
+  (width, height, block) = each(
+    (320, 568, "pebble-1"),
+    (390, 660, "cobble-1"),
+    (740, 360, "pebble-1"),
+    (900, 600, "pebble-1"),
+  )
+
+  tab = open_game("/?block={block}")
+  tab.resize(width, height)
+  tab.focus(canvas(0))
+  stops = tab.count(css(".slice canvas, .slice button"))
+  for key in ["tab", "shift+tab"] {
+    for _ in 1..stops {
+      tab.press(key)
+      expect is_in_the_clear(tab, css(".slice :focus"))
+    }
+  }
+
+  var slice_hints = 0
+  while slice_hints < 5 {
+    tab.press("h")
+    if tab.count(css(".hinted")) == 1 {
+      expect is_in_the_clear(tab, css(".hinted canvas")) and is_in_the_clear(tab, css(".hinted ul"))
+      slice_hints += 1
+    }
+
+    tab.press("h")
+  }
+}
+
 test "the largest block's slices and tools fit a laptop's window" {
   set_time_limit(120s)
   tab = open_game("/?block=boulder-3")
