@@ -99,5 +99,11 @@ li.found { background: #26292e; color: #9a9da3; font-weight: 400 }
 
 @media (width < 62rem) {
   .strip { grid-template-columns: repeat(auto-fit, minmax(min(9.5rem, 45%), 1fr)) }
-  .slice { scroll-margin: 29svh 0 9rem }
+
+  /* What a hint or the focus scrolls to has to clear the model above and the tools below. */
+  .slice, header button { scroll-margin: var(--model-cover, 0px) 0 9rem }
+}
+
+@media (width < 62rem) and (height > 36rem) {
+  .slices { --model-cover: 29svh }
 }
