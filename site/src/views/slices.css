@@ -49,6 +49,7 @@ header {
   align-items: center;
   justify-content: space-between;
   height: 1.7rem;
+  container-type: inline-size;
 }
 
 h3 { margin: 0; font: 600 0.78rem var(--font-sans); color: var(--axis); white-space: nowrap }
@@ -58,6 +59,7 @@ h3 { margin: 0; font: 600 0.78rem var(--font-sans); color: var(--axis); white-sp
 .done { display: flex; color: var(--axis) }
 
 header button {
+  display: block;
   padding: 0 0.4rem;
   border-radius: 0.3rem;
   background: var(--rock);
@@ -67,6 +69,10 @@ header button {
 }
 
 header button:hover { background: #8c6146 }
+
+@container (width < 6.5rem) {
+  header button span { display: none }
+}
 
 ul {
   display: flex;

@@ -65,7 +65,7 @@ view SliceCard(dig: Dig, index: Int) {
           aria-label="Fill rock in {@slice.title()}"
           on.click={game.mark_all(@open_cubes, :rock)}
         >
-          "Fill rock"
+          "Fill" <span>" rock"</span>
         </button>
       }
     </header>
