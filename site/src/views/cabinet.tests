@@ -30,3 +30,13 @@ test "a fossil stays in the cabinet while it's dug again, and leads back to its 
   wait_for_scan(tab)
   expect tab.is_visible("No. 1") and tab.count(css("dialog")) == 0
 }
+
+test "the cabinet opens when a saved fossil has lost its spine" {
+  set_time_limit(120s)
+  tab = open_game()
+  entry = `{"specimen": {"number": 2}, "find": {"side": 4, "spine": [], "jaw": []}}`
+  tab.store(:local, "notebook", "\{\"entries\": [{entry}]}")
+  tab.click("Cabinet")
+  wait(400ms)
+  expect tab.texts(css(".exhibit small")) == ["Pebble 2"]
+}
