@@ -35,8 +35,9 @@ pub fn draw_ending(
   if melted > 0.0 { paint_bones(pen, camera, skeleton, melted) }
 }
 
-// A still picture of a skeleton, on a square canvas.
+// A still picture of a skeleton, on a square canvas. A damaged one gets no picture.
 pub fn draw_portrait(canvas: HTMLCanvasElement, fossil: Fossil) {
+  if not fossil.is_intact() { return }
   size = 200.0
   pen = fresh_pen(canvas, size) else return
   camera = Camera(best_view(fossil), F64(fossil.side) * 0.88, size, size)

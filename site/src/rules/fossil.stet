@@ -18,6 +18,20 @@ pub fn Fossil.bone(self) -> List<Bool> {
   bone
 }
 
+// A fossil that's read from the notebook may have been damaged.
+pub fn Fossil.is_intact(self) -> Bool {
+  @spine.size > skull_length and (@limbs + [@spine]).all(run => is_unbroken(@side, run))
+}
+
+fn is_unbroken(side: Side, run: [Place]) -> Bool {
+  if run.size < 2 or not run.all(place => place.is_inside(side)) { return false }
+  for i in 1..run.size {
+    if not steps.has(run[i].minus(run[i - 1])) { return false }
+  }
+
+  true
+}
+
 // These grow more slowly than the block does, so that a large skeleton isn't a thicket.
 fn longest_spine(side: Side) -> Int { 6 * side - 10 }
 fn enough_bone(side: Side) -> Int { side * side * 3 / 2 }

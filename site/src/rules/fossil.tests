@@ -17,6 +17,7 @@ test "a fossil is one body that fills a fair share of its block" {
 
 test "the spine and each limb run from face to face" {
   fossil = grown(each(4..=6), each(0..10))
+  expect fossil.is_intact()
   for run in fossil.limbs + [fossil.spine] {
     expect run.size >= 2 and fossil.spine.has(run[0])
     for i in 1..run.size { expect steps.has(run[i].minus(run[i - 1])) }
