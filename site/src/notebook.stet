@@ -25,8 +25,10 @@ pub fn Notebook.write(edit self, entry: Entry) {
       == (old @has_found(specimen) or (entry.specimen == specimen and entry.find is not none))
   }
 
-  // Each block keeps its own marks and count of hints.
+  // Each block keeps its own marks, count of hints and fossil.
   claim @entry(entry.specimen).marks == entry.marks and @entry(entry.specimen).hints == entry.hints
+  claim @entry(entry.specimen).find
+    == if entry.find is none { (old self).entry(entry.specimen).find } else { entry.find }
   claim every other: Specimen {
     other == entry.specimen or @entry(other) == old @entry(other)
   }
@@ -42,6 +44,15 @@ pub fn Notebook.write(edit self, entry: Entry) {
 }
 
 pub fn Notebook.finds(self) -> List<(Specimen, Fossil)> {
+  // The cabinet has every fossil that was found, under its own block's name, and no others.
+  claim every entry in @entries {
+    if entry.find is some(fossil) { result.has((entry.specimen, fossil)) }
+  }
+
+  claim every exhibit in result {
+    any entry in @entries { entry.specimen == exhibit.0 and entry.find == exhibit.1 }
+  }
+
   @entries.filter_map(entry => entry.find.map(fossil => (entry.specimen, fossil)))
 }
 

@@ -17,6 +17,8 @@ pub type Puzzle {
   pub readonly scan: Scan,
   pub readonly revealed: List<Mark>,
 }
+  // The fossil that's put on show is the one that the player dug out.
+  claim @bone == @fossil.bone()
   claim @scan.is_solution(@bone)
   claim are_true(@revealed, @bone)
   claim can_finish(@scan, @revealed) and needs_a_join(@scan, @revealed)
