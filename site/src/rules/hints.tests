@@ -96,3 +96,38 @@ test "a hint within a slice gives a true reason" {
 
   expect faults > 0 and counts > 0
 }
+
+// The marked bone that can be reached from `start` without passing through rock or `closed`.
+fn bone_in_reach(solid: Grid, marks: [Mark], start: Int, closed: Int) -> List<Int> {
+  var reached: List<Int> = [start]
+  var visited = 0
+  while visited < reached.size {
+    for next in solid.neighbors[reached[visited]] {
+      if next != closed and marks[next] != :rock and not reached.has(next) { reached.push(next) }
+    }
+
+    visited += 1
+  }
+
+  reached.filter(cube => marks[cube] == :bone).sorted()
+}
+
+test "a join's green bone is all the bone on one side of its cube, and there's more beyond" {
+  set_time_limit(120s)
+  var rng = random.new(1)
+  block = Block(each(4..=6))
+  var joins = 0
+  for _ in 0..5 {
+    bone = fossil.grow(block.side, edit rng).bone()
+    scan = Scan { block, readings: readings_of(block, bone) }
+    marks = bone.map(is_bone => if rng.chance(0.8) { mark_of(is_bone) } else { Mark.open })
+    for hint in skeleton_hints(scan, marks) {
+      :joins(stranded) = hint.reason else continue
+      expect 0 < stranded.size < marks.count(mark => mark == :bone)
+      expect stranded.sorted() == bone_in_reach(block.solid, marks, stranded[0], hint.cubes[0])
+      joins += 1
+    }
+  }
+
+  expect joins > 0
+}
