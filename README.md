@@ -9,14 +9,22 @@ It's a web page that draws on 2D canvases, written in Stet. Stet's pages are exp
     stet prove
     stet release        # writes the site to site/dist
 
+## Open questions
+
+The spec doesn't settle these.
+
+- **Should saves be sturdier?** The notebook is one value in local storage. A browser that's killed can lose its last minute, and if two tabs save within a few milliseconds, one save may be lost. If any of it can't be read, the page starts an empty one without a word, and the old text is kept under "notebook.unread". A record for each block would avoid most of that, but existing saves would have to be moved.
+- **May two Pebbles have the same bone?** 622 of the 9,999 repeat a lower number's. The first is No. 290, which repeats No. 119. No Cobble or Boulder does. Replacing them would change puzzles that saves and links name.
+
 ## How to play
 
-- Click or drag in a slice to mark bone, and click again to rub it out. The right button or Shift marks rock, and choosing Rock swaps the two. A drag changes only the cubes that are marked like its first. A finger can tap or slide sideways.
+- Click or drag in a slice to mark bone, and click again to rub it out. The right button or Shift marks rock, and choosing Rock swaps the two. A drag changes only the cubes that are marked like its first, or the open ones if that was revealed. A finger can tap or slide sideways, and a touch that turns into a scroll or a pinch leaves no mark.
 - Point at a cube to see it in its three slices and in the model. Drag the model to turn it.
 - Hint points out cubes and says why, and a second press marks them. Cubes that join the skeleton come first. If any marks are wrong, it shows those instead, which counts as a hint too.
-- With a keyboard, Tab goes to a slice, the arrows move and Space marks. B and R choose bone or rock, H is Hint, and Ctrl+Z is Undo.
+- With a keyboard, Tab goes to a slice, the arrows move the white frame, and Space marks the cube in it. If there's no frame, Space brings it back. B and R choose bone or rock, H is Hint, and Ctrl+Z is Undo.
 - The block is finished as soon as the marked bone keeps both rules. You needn't mark all the rock.
 - A Pebble is 4 cubes wide, a Cobble 5 and a Boulder 6. Each number is always the same puzzle, so the page's address can be shared. The browser keeps your marks and your fossils.
+- Tabs share their marks. When another tab marks the same block, this one's Undo starts afresh, and any drag that's under way is dropped.
 
 ## The rules that it keeps
 
@@ -38,15 +46,15 @@ The proofs cover every size of block, but only calls that return. They don't rul
 
 **The puzzles**
 
-- Every puzzle's hidden bone is a solution, its revealed cubes are true, and the solver that follows the hints leaves no cube open. The one body and the solver's finishing are checked for every puzzle as it's made, and the generator tries another if either fails.
+- Every puzzle's hidden bone is its fossil's cubes and is a solution, its revealed cubes are true, and the solver that follows the hints leaves no cube open. The one body and the solver's finishing are checked for every puzzle as it's made, and the generator tries another if either fails.
 - That solver never guesses, even with the hints that it remembers. So the hidden bone is the only solution that fits the revealed cubes, and a dig is solved just when its marked bone is the hidden bone.
 
 **The hints**
 
 - Whatever the player has marked, there's advice to give until every cube has its true mark.
-- If any marks are wrong, the advice names them all and no others. None of them is part of any solution.
+- If any marks are wrong, the advice names them all and no others. None of them is part of any solution that fits the revealed cubes.
 - Otherwise it's a hint, which names at least one cube. They're all open, and its mark is the true one for each. It's a join whenever some open cube is needed for one.
-- What's left of the advice after the marks change is still right.
+- What's left of the advice after the marks change is still right. That any is left is only tested.
 - The search for joining cubes finds just the open cubes that are in every single body that fits the marks. If some body fits them, the search for cubes that are cut off finds just the open ones that are in none.
 - A slice that can still be finished has no fault, and a full one has a fault unless it matches its reading. More marks never mend a faulty slice.
 
@@ -55,16 +63,16 @@ The proofs cover every size of block, but only calls that return. They don't rul
 - A revealed cube can't be changed.
 - A drag changes only cubes of its own slice, all from one mark and all to one mark.
 - Restoring a block's worth of marks sets every cube that isn't revealed, and any other length changes nothing. Filling with rock changes just the open cubes.
-- Writing a dig in the notebook keeps its marks and its count of hints, leaves the other blocks alone, and never takes a fossil out of the cabinet.
+- Writing a dig in the notebook keeps its marks, its count of hints and its fossil, leaves the other blocks alone, and never loses a find. The cabinet's list has every find in the notebook, and no others.
 
 ### Only tested
 
-- That a block has the right grids and slices, that no slice is a mirror image, and that a press marks the cube under it. Those are tried for every cube of all three sizes. Which cubes a drag crosses, and which marks it uses, have only examples.
+- That a block has the right grids and slices, that no slice is a mirror image, and that a press marks the cube under it. Those are tried for every cube of all three sizes. Which cubes a drag crosses is tried on random lines, and which marks it uses has only examples.
 - That each number is always the same puzzle. Pebbles 1 to 60, Cobbles 1 to 30, Boulders 1 to 15 and the last two of each are pinned, and Pebble 1 and Boulder 1 are also dug out in the browser.
 - The reason that a hint gives: which fault, how many layouts, and which bone is stranded. So is the order of the hints other than joins.
 - That the generator ends, that its fossils curl, that it reveals no spare cube, and that its test for needing a join is right.
 - That the sculpted skeleton follows the bone cubes.
-- All that the page does: drawing, gestures, Undo, the hints' words, saving and layout. That includes passing the advice to the Hint button, where a `tested claim` checks in the page's tests that it's never out of date.
+- All that the page does: drawing, gestures, Undo, the hints' words, saving and layout. That includes passing the advice to the Hint button. Two `tested claim`s check in the page's tests that the advice is never out of date, and that the marks on show are the ones in the notebook.
 
 ## The code
 

@@ -38,7 +38,7 @@ tested claim if @stroke is none and @advice is some(advice) {
   })
 }
 
-// Between strokes, the marks on show are the ones that a reload would bring back.
+// Between strokes, the marks on show are the notebook's, unless it has none that fit the block.
 tested claim if @stroke is none and @dig is some(dig) {
   kept = read_marks(@notebook.entry(@specimen).marks)
   kept.size != dig.marks.size
