@@ -114,7 +114,9 @@ pub fn Dig.advice(self) -> Advice? {
 
   // So settled marks here would be the whole fossil, and the fossil has whatever is hinted here.
   prove builds_on(@marks, @puzzle.revealed) and builds_on(marks_of(@puzzle.bone), @marks)
-  :hint(try next_hint(@puzzle.scan, @marks))
+  hint = try next_hint(@puzzle.scan, @marks)
+  prove @marks[hint.cubes[0]] != marks_of(@puzzle.bone)[hint.cubes[0]]
+  :hint(hint)
 }
 
 pub fn Advice.cubes(self) -> List<Int> {
