@@ -9,13 +9,6 @@ It's a web page that draws on 2D canvases, written in Stet. Stet's pages are exp
     stet prove
     stet release        # writes the site to site/dist
 
-## Open questions
-
-The spec doesn't settle these.
-
-- **Should saves be sturdier?** The notebook is one value in local storage. A browser that's killed can lose its last minute, and if two tabs save within a few milliseconds, one save may be lost. If any of it can't be read, the page starts an empty one without a word, and the old text is kept under "notebook.unread". A record for each block would avoid most of that, but existing saves would have to be moved.
-- **May two Pebbles have the same bone?** 622 of the 9,999 repeat a lower number's. The first is No. 290, which repeats No. 119. No Cobble or Boulder does. Replacing them would change puzzles that saves and links name.
-
 ## How to play
 
 - Click or drag in a slice to mark bone, and click again to rub it out. The right button or Shift marks rock, and choosing Rock swaps the two. A drag changes only the cubes that are marked like its first, or the open ones if that was revealed. A finger can tap or slide sideways, and a touch that turns into a scroll or a pinch leaves no mark.
@@ -26,11 +19,34 @@ The spec doesn't settle these.
 - A Pebble is 4 cubes wide, a Cobble 5 and a Boulder 6. Each number is always the same puzzle, so the page's address can be shared. The browser keeps your marks and your fossils.
 - Tabs share their marks. When another tab marks the same block, this one's Undo starts afresh, and any drag that's under way is dropped.
 
+### Trying an idea
+
+Try an idea, or the key T, starts a trial. There's one at a time. Marks that are made outside a trial are called ink.
+
+- In a trial, clicks, drags, Space and Fill rock work in pencil, and treat inked cubes like revealed ones.
+- The idea is the oldest pencil mark still standing, and is flagged in its three slices. A mark that's changed counts as new. A drag's cubes count in the order crossed, and Fill rock's in reading order.
+- Counts, ticks, dimmed sizes and faults read ink and pencil together. If no slice has a fault but the marked bone can't be joined, the page says "Rock has cut the skeleton apart", in a trial or out of one.
+- Keep turns the pencil to ink, and Drop rubs it out. Rule it out rubs it out and inks the idea's cube with the opposite mark, and needs no fault. With no pencil marks, only Drop is enabled.
+- Only ink finishes a block. When ink and pencil bone together keep both rules, the page says "That fits. Keep it to finish the block."
+- Hints look at the ink alone. A second press works in ink, replaces any pencil on those cubes, and leaves the trial on, unless it finishes the block.
+- A hint stays on show for as long as the ink is unchanged, even through Undo, Redo or another tab's pencil. Its words take the place of a fault's, whose slice is red anyway. The two sentences above are said under it.
+- Starting a trial, each pencil move and each ending is one step for Undo. Start over drops the trial too, in the same step.
+- Each block's trial is saved with its order, and tabs share it as they share marks. If a tab missed the end of a trial, its next pencil move only catches it up, so that a guess never lands in ink.
+
+## Limits
+
+- The notebook is one value in local storage. A browser that's killed can lose its last minute, and if two tabs save within a few milliseconds, one save may be lost. If any of it can't be read, the page starts an empty one without a word, and the old text is kept under "notebook.unread".
+- Pebbles may repeat, since a number must always name the same puzzle. 622 of the 9,999 have a lower number's bone. The first is No. 290, which repeats No. 119. No Cobble or Boulder does.
+- Tests pin 111 of the puzzles, so a change that altered only others would go unnoticed.
+
 ## The rules that it keeps
 
 1. All the bone is one body, joined face to face.
 2. Each slice's list of patch sizes matches exactly.
 3. The generator reveals cubes until its hint methods can finish the block without guessing.
+4. Pencil never alters ink, except by Keep or Rule it out. After Drop, the marks, the count of hints and the cabinet are as if nothing had been penciled.
+5. A cube never has both pencil and ink, and there's no pencil outside a trial.
+6. The advice that Hint finds is the same whatever is in pencil.
 
 The hint methods see only the scan and the marks. A cube is bone if the skeleton can't be joined without it, and rock if the skeleton can't reach it. Within a slice, a cube is settled if one mark would plainly contradict the list, or if it's the same in each of the last few ways to finish that slice. The generator hides again any cube that it can spare, and keeps only puzzles in which the slice methods alone get stuck where a join is needed.
 
