@@ -149,6 +149,23 @@ test "a slice that contradicts its reading says how" {
   expect tab.texts(css(".faulty h3")) == ["Top 4"]
 }
 
+test "rock that cuts the skeleton apart is reported, unless a slice has a fault" {
+  set_time_limit(120s)
+  tab = open_game()
+  tab.click("Fill rock in Top 4")
+  tab.click("Rock")
+  click_cell(tab, 6, 9)
+  expect message(tab) == "Rock has cut the skeleton apart." and tab.count(css(".faulty")) == 0
+  tab.click("Hint")
+  expect message(tab) == "The mark in the red frame is wrong. Rock has cut the skeleton apart."
+
+  tab.click("Bone")
+  drag(tab, 5, 0, 3)
+  expect message(tab) == "Front 2 has more bone than its patches add up to."
+  tab.click("Hint")
+  expect message(tab) == "The 4 marks in red frames are wrong."
+}
+
 test "a mark that was undone stays undone after a reload" {
   set_time_limit(120s)
   tab = open_game()

@@ -62,7 +62,7 @@ pub fn drag(tab: BrowserTab, slice: Int, from: Int, to: Int) {
 
 pub fn click_cell(tab: BrowserTab, slice: Int, cell: Int) { drag(tab, slice, cell, cell) }
 
-pub fn message(tab: BrowserTab) -> Text { tab.texts(css(".message p")).join("") }
+pub fn message(tab: BrowserTab) -> Text { tab.texts(css(".message p")).join(" ") }
 
 // Marks Pebble 1's bone in the slices from front to back, except for Front 1's first cube.
 pub fn mark_all_but_one(tab: BrowserTab) {

@@ -2,6 +2,7 @@
 import ./rules/dig { Advice, Dig }
 import ./rules/faults { fault_in }
 import ./rules/hints { Hint }
+import ./rules/joins { is_cut_apart }
 import ./rules/marks { count_of }
 
 const welcome = "The numbers under a slice are the sizes of its separate patches of bone, and all the bone is one body. Click or drag to mark cubes."
@@ -12,8 +13,17 @@ pub fn status(dig: Dig, advice: Advice?) -> Text {
     some(:mistakes([_])) => "The mark in the red frame is wrong."
     some(:mistakes(cubes)) => "The {cubes.size} marks in red frames are wrong."
     none if dig.is_untouched() => welcome
-    none => first_fault(dig) else progress(dig)
+    none => first_fault(dig) else verdict(dig) else progress(dig)
   }
+}
+
+// What the marks come to in the block as a whole. No slice shows it, so it's said under advice too.
+pub fn verdict(dig: Dig) -> Text? {
+  if is_cut_apart(dig.puzzle.scan.block.solid, dig.marks) and first_fault(dig) is none {
+    return "Rock has cut the skeleton apart."
+  }
+
+  none
 }
 
 fn explain(dig: Dig, hint: Hint) -> Text {

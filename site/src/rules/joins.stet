@@ -22,6 +22,14 @@ pub spec fn can_join_with(solid: Grid, marks: [Mark], cube: Int) -> Bool {
   any body: List<Int> { could_be_fossil(solid, marks, body) and body.has(cube) }
 }
 
+// Whether rock leaves no way to join all the marked bone.
+pub fn is_cut_apart(solid: Grid, marks: [Mark]) -> Bool {
+  require marks.size == solid.size()
+  claim result == not any body: List<Int> { could_be_fossil(solid, marks, body) }
+
+  falls_apart_without(solid, marks, 0, 0)
+}
+
 // The open cubes without any one of which the marked bone would fall into parts.
 pub fn needed_to_join(solid: Grid, marks: [Mark]) -> List<Int> {
   require marks.size == solid.size()

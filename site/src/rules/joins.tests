@@ -22,3 +22,10 @@ test "both searches reach the last cubes of the largest block" {
   expect needed_to_join(Grid(6, 6), marks) == [209, 213, 214, 215]
   expect cut_off(Grid(6, 6), marks) == [198, 210]
 }
+
+test "bone is cut apart only when rock blocks every way round" {
+  expect is_cut_apart(Grid(3, 2), read_marks("#.# ... ...  ?.? .?. ..."))
+  expect not is_cut_apart(Grid(3, 2), read_marks("#.# ... ...  ?.? ??? ..."))
+  expect not is_cut_apart(Grid(3, 2), read_marks("#.? ... ...  ... ... ..."))
+  expect not is_cut_apart(Grid(3, 2), read_marks("?.? ... ...  ... ... ..."))
+}

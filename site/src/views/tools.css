@@ -1,7 +1,7 @@
 .tools { display: grid; grid-template-columns: minmax(0, 1fr); gap: 0.6rem }
 
 /* This has room for its longest text, so that the model above it keeps its size. */
-.message { display: flex; align-items: center; min-height: 4.3rem }
+.message { display: grid; align-content: center; min-height: 4.3rem }
 .message p { margin: 0; font-size: 0.95rem; line-height: 1.4 }
 
 .buttons { display: flex; align-items: center }

@@ -6,8 +6,11 @@ import ../words
 
 pub view Tools(dig: Dig) {
   <div class="tools">
-    <div class="message">
-      <p role="status">{words.status(dig, game.advice)}</p>
+    <div class="message" role="status">
+      <p>{words.status(dig, game.advice)}</p>
+      if game.advice is not none and words.verdict(dig) is some(verdict) {
+        <p><strong>{verdict}</strong></p>
+      }
     </div>
     <div class="buttons">
       <div class="segmented" role="group" aria-label="Mark cubes as">
