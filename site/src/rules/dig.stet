@@ -1,14 +1,24 @@
 // A puzzle, with the player's marks on it.
 import ./hints { Hint, next_hint }
 import ./marks { Mark, are_true, builds_on, mark_of, marks_of, open_cells, sure_bone }
+import ./pencil { PencilMark, fits_beside, pencil_at, without }
 import ./pieces { pieces_of }
 import ./puzzle { Puzzle }
 import ./settled { a_solution_is_settled, true_marks_are_consistent }
 
-pub type Dig { pub readonly puzzle: Puzzle, pub readonly marks: List<Mark> }
+// `marks` has the ink, which is all that hints and finishing look at.
+pub type Dig {
+  pub readonly puzzle: Puzzle,
+  pub readonly marks: List<Mark>,
+  pub readonly has_trial: Bool = false,
+  pub readonly pencil: List<PencilMark> = [],
+}
   // A cube that the scanner revealed keeps its mark.
   claim @marks.size == @puzzle.revealed.size
   claim every cube, mark in @puzzle.revealed { mark == :open or @marks[cube] == mark }
+  // No cube has both pencil and ink, and there's no pencil outside a trial.
+  claim fits_beside(@pencil, @marks)
+  claim @has_trial or @pencil.is_empty()
 
 pub type Advice = mistakes(List<Int>) | hint(Hint)
 
@@ -16,18 +26,116 @@ pub fn Dig.new(take puzzle: Puzzle) -> Dig { Dig { marks: puzzle.revealed, puzzl
 
 pub fn Dig.is_revealed(self, cube: Int) -> Bool { @puzzle.revealed[cube] != :open }
 
-pub fn Dig.is_untouched(self) -> Bool { @marks == @puzzle.revealed }
+pub fn Dig.is_untouched(self) -> Bool { @marks == @puzzle.revealed and not @has_trial }
 
+// This works in ink, even in a trial, and replaces any pencil on the cube.
 pub fn Dig.mark(edit self, cube: Int, mark: Mark) {
   require 0 <= cube < @marks.size
   claim @is_revealed(cube) or @marks[cube] == mark
   claim @marks.size == (old @marks).size
   claim every other in 0..@marks.size { other == cube or @marks[other] == (old @marks)[other] }
+  claim @has_trial == old @has_trial and @pencil == (old @pencil).filter(kept => kept.cube != cube)
 
+  @pencil = without(@pencil, cube)
   if not @is_revealed(cube) { @marks[cube] = mark }
 }
 
-pub fn Dig.clear(edit self) { @marks = @puzzle.revealed }
+pub fn Dig.clear(edit self) {
+  claim @marks == @puzzle.revealed and not @has_trial
+
+  @drop_trial()
+  @marks = @puzzle.revealed
+}
+
+// A cube's mark, whether it's in ink or in pencil.
+pub fn Dig.shown_at(self, cube: Int) -> Mark {
+  claim every mark in @pencil {
+    if mark.cube == cube { result == mark_of(mark.is_bone) }
+  }
+
+  claim if @pencil.all(mark => mark.cube != cube) { result == @marks[cube] }
+
+  if @marks[cube] == :open { pencil_at(@pencil, cube) } else { @marks[cube] }
+}
+
+pub fn Dig.shown(self) -> List<Mark> { List.filled_by(@marks.size, cube => @shown_at(cube)) }
+
+// A trial treats inked cubes like revealed ones.
+pub fn Dig.is_locked(self, cube: Int) -> Bool {
+  @is_revealed(cube) or (@has_trial and @marks[cube] != :open)
+}
+
+// The player's own move, which is in pencil if a trial is on.
+pub fn Dig.play(edit self, cube: Int, mark: Mark) {
+  require 0 <= cube < @marks.size
+  claim identical(@puzzle, old @puzzle) and @has_trial == old @has_trial
+  claim every other in 0..@marks.size {
+    @shown_at(other)
+      == if other == cube and not old @is_locked(cube) { mark } else { (old self).shown_at(other) }
+  }
+
+  // Pencil never alters ink.
+  claim if @has_trial { @marks == old @marks }
+
+  // A mark that's changed counts as new, and the others keep their order.
+  claim if @has_trial and @shown_at(cube) != old @shown_at(cube) {
+    others = (old @pencil).filter(kept => kept.cube != cube)
+    if mark == :open {
+      @pencil == others
+    } else {
+      @pencil == others + [PencilMark { cube, is_bone: mark == :bone }]
+    }
+  } else {
+    @pencil == old @pencil
+  }
+
+  if not @has_trial {
+    @mark(cube, mark)
+  } else if not @is_locked(cube) and @shown_at(cube) != mark {
+    @pencil = without(@pencil, cube)
+    if mark != :open { @pencil.push(PencilMark { cube, is_bone: mark == :bone }) }
+  }
+}
+
+pub fn Dig.idea(self) -> PencilMark? { @pencil.first() }
+
+pub fn Dig.start_trial(edit self) {
+  claim identical(self, Dig { ..old self, has_trial: true })
+
+  @has_trial = true
+}
+
+pub fn Dig.drop_trial(edit self) {
+  claim identical(self, Dig { puzzle: old @puzzle, marks: old @marks })
+
+  @pencil = []
+  @has_trial = false
+}
+
+// Like ruling out, this does nothing unless there's an idea.
+pub fn Dig.keep_trial(edit self) {
+  claim @marks == old @shown() and @pencil.is_empty()
+  claim @has_trial == (old @has_trial and old @pencil.is_empty())
+
+  if @pencil.is_empty() { return }
+  kept = @shown()
+  @drop_trial()
+  @marks = kept
+}
+
+pub fn Dig.rule_out_idea(edit self) {
+  claim if (old @pencil).first() is some(idea) {
+    not @has_trial and every cube, mark in old @marks {
+      @marks[cube] == if cube == idea.cube { mark_of(not idea.is_bone) } else { mark }
+    }
+  } else {
+    identical(self, old self)
+  }
+
+  idea = @idea() else return
+  @drop_trial()
+  @mark(idea.cube, mark_of(not idea.is_bone))
+}
 
 // Saved marks may have been damaged, so those of the wrong length are ignored.
 pub fn Dig.restore(edit self, marks: [Mark]) {
@@ -47,12 +155,14 @@ pub fn Dig.is_solved(self) -> Bool {
   @puzzle.scan.is_solved_by(sure_bone(@marks))
 }
 
+// This is for a finished block, so it drops any trial.
 pub fn Dig.fill_with_rock(edit self) {
-  claim identical(@puzzle, old @puzzle)
+  claim identical(@puzzle, old @puzzle) and not @has_trial
   claim every cube, mark in old @marks {
     @marks[cube] == if mark == :open { Mark.rock } else { mark }
   }
 
+  @drop_trial()
   @marks = @marks.map(mark => if mark == :open { Mark.rock } else { mark })
 }
 

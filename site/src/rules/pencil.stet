@@ -1,0 +1,20 @@
+// The marks of a trial, which are kept in a list from the oldest to the newest.
+import ./marks { Mark, mark_of }
+
+pub data PencilMark { cube: Int, is_bone: Bool }
+
+pub fn pencil_at(pencil: [PencilMark], cube: Int) -> Mark {
+  found = pencil.first_where(mark => mark.cube == cube) else return :open
+  mark_of(found.is_bone)
+}
+
+// Each pencil mark has a cube to itself, with no ink on it.
+pub spec fn fits_beside(pencil: [PencilMark], ink: [Mark]) -> Bool {
+  every later, mark in pencil {
+    ink.get(mark.cube) == :open and every earlier in 0..later { pencil[earlier].cube != mark.cube }
+  }
+}
+
+pub fn without(pencil: [PencilMark], cube: Int) -> List<PencilMark> {
+  pencil.filter(mark => mark.cube != cube)
+}
