@@ -10,6 +10,7 @@
   --bone: #f3e7c9;
   --rock: #74503a;
   --open: #27323c;
+  --pencil: #8fdcff;
   --hint: #ffd23f;
   --mistake: #ff6b5e;
   --panel: #1b1d21;

@@ -24,7 +24,9 @@ fn all_tiles() -> List<Tile> {
   dig = game.dig else return []
   List.filled_by(dig.marks.size, cube => Tile {
     cube,
-    mark: dig.marks[cube],
+    mark: dig.shown_at(cube),
+    is_pencil: dig.shown_at(cube) != dig.marks[cube],
+    is_idea: dig.idea()?.cube == cube,
     is_revealed: dig.is_revealed(cube),
     is_pointed_at: cursor.position?.cube == cube,
     accent: accent_of(cube),

@@ -5,7 +5,7 @@ import worker
 import extra/undo as versions
 import ./cursor
 import ./notebook { Entry, Notebook }
-import ./rules/dig { Advice, Dig }
+import ./rules/dig { Advice, Dig, Marking }
 import ./rules/marks { Mark, mark_of, read_marks, write_marks }
 import ./rules/puzzle { Puzzle }
 import ./rules/stroke { Spot, Stroke, toggled }
@@ -24,7 +24,7 @@ pub var advice: Advice? = none
 pub var hints_taken: Size = 0
 
 var stroke: Stroke? = none
-var history = versions.History<List<Mark>>.new()
+var history = versions.History<Marking>.new()
 
 // The last finger to land draws the stroke. It lasts until they've all been lifted, since until
 // then they may turn out to be a pinch.
@@ -83,14 +83,14 @@ fn forget_steps() {
 fn load_marks() {
   entry = @notebook.entry(@specimen)
   @hints_taken = entry.hints
-  marks = read_marks(entry.marks)
+  marking = Marking { ink: read_marks(entry.marks) }
 
   // A stroke isn't saved until it ends, so it's no news that these marks lack it.
-  if @stroke?.before == marks { return }
+  if @stroke?.before == marking { return }
   edit current = @dig else return
-  before = copy current.marks
-  current.restore(marks)
-  if current.marks != before { forget_steps() }
+  before = current.marking()
+  current.restore(marking)
+  if current.marking() != before { forget_steps() }
 }
 
 fn save() {
@@ -144,12 +144,12 @@ fn settle_stroke() {
   if @stroke.take() is some(ended) { record_step(ended.before) }
 }
 
-fn record_step(before: [Mark]) {
+fn record_step(before: Marking) {
   edit current = @dig else return
-  if current.marks == before { return }
+  if current.marking() == before { return }
   if current.is_solved() { current.fill_with_rock() }
   @history.record(before)
-  @advice = @advice?.remainder(before, current.marks)
+  @advice = @advice?.remainder(before.ink, current.marks)
   save()
 }
 
@@ -157,27 +157,37 @@ fn change(make_change: fn(edit Dig)) {
   settle_stroke()
   if @is_finished { return }
   var changed = @dig else return
-  before = copy changed.marks
+  before = changed.marking()
   make_change(edit changed)
   @dig = changed
   record_step(before)
 }
 
 pub fn toggle(cube: Int) {
-  change((edit it) => it.mark(cube, toggled(it.marks[cube], @tool)))
+  change((edit it) => it.play(cube, toggled(it.shown_at(cube), @tool)))
 }
 
-pub fn mark_all(cubes: [Int], mark: Mark) {
+pub fn fill_rock(cubes: [Int]) {
   change((edit it) => {
-    for cube in cubes { it.mark(cube, mark) }
+    for cube in cubes { it.play(cube, :rock) }
   })
 }
 
-// The first press points cubes out, and the second marks them.
+pub fn start_trial() { change((edit it) => it.start_trial()) }
+
+pub fn keep_trial() { change((edit it) => it.keep_trial()) }
+
+pub fn drop_trial() { change((edit it) => it.drop_trial()) }
+
+pub fn rule_out_idea() { change((edit it) => it.rule_out_idea()) }
+
+// The first press points cubes out, and the second marks them in ink.
 pub fn ask_for_help() {
   settle_stroke()
   if @advice is some(advice) {
-    mark_all(advice.cubes(), advice.mark())
+    change((edit it) => {
+      for cube in advice.cubes() { it.mark(cube, advice.mark()) }
+    })
   } else {
     @advice = @dig?.advice()
     if @advice is not none { @hints_taken += 1 }
@@ -196,16 +206,16 @@ pub fn dig_again() {
   save()
 }
 
-pub fn undo() { travel((edit marks) => @history.undo(edit marks)) }
+pub fn undo() { travel((edit marking) => @history.undo(edit marking)) }
 
-pub fn redo() { travel((edit marks) => @history.redo(edit marks)) }
+pub fn redo() { travel((edit marking) => @history.redo(edit marking)) }
 
-fn travel(step: fn(edit List<Mark>) -> Bool) {
+fn travel(step: fn(edit Marking) -> Bool) {
   settle_stroke()
   if @is_finished { return }
-  var marks = copy @dig?.marks else return
-  if not step(edit marks) { return }
-  if edit @dig is some(dig) { dig.restore(marks) }
+  var marking = @dig?.marking() else return
+  if not step(edit marking) { return }
+  if edit @dig is some(dig) { dig.restore(marking) }
   @advice = none
   save()
 }

@@ -1,6 +1,7 @@
 import test_tabs { css }
 import ./helpers {
-  canvas, click_cell, drag, message, middle_of, open_game, painted, point, shown_marks,
+  canvas, click_cell, drag, message, middle_of, open_game, painted, pencil_a_row, point,
+  shown_marks, spoken,
 }
 
 with test_tabs
@@ -224,4 +225,29 @@ test "on a Boulder, a click, a drag and the keys each mark the cubes that they p
   }
 
   expect painted(tab, 9) == "????#? ????#? ????#? ????#? ???.#? ?#??#."
+}
+
+test "Fill rock pencils in reading order, and its pencil earns the tick and dims the sizes" {
+  set_time_limit(120s)
+  tab = open_game()
+  tab.press("t")
+  tab.click("Fill rock in Top 4")
+  expect spoken(tab, 3) == "#Rrr r#rr rrrr rrrr"
+  expect tab.texts(css("li.found")) == ["1", "1"] and tab.count(css(".done")) == 1
+  tab.click("Rock")
+  drag(tab, 3, 1, 3)
+  tab.click("Fill rock in Top 4")
+  expect spoken(tab, 3) == "#rrr R#rr rrrr rrrr"
+}
+
+test "a pencil drag that starts on ink marks the open cubes, and a canceled touch keeps the order" {
+  set_time_limit(120s)
+  tab = open_game()
+  pencil_a_row(tab)
+  drag(tab, 4, 5, 13)
+  (x, y) = middle_of(tab, 6)
+  tab.finger_down(canvas(4), x, y)
+  expect spoken(tab, 4) == "?#?# B.rr #r?? ?r??"
+  tab.cancel_touch()
+  expect spoken(tab, 4) == "?#?# b.Br #r?? ?r??"
 }

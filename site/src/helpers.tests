@@ -78,3 +78,34 @@ pub fn solve(tab: BrowserTab) {
   expect tab.is_disabled("Next block")
   wait(1s)
 }
+
+// A slice's marks as a screen reader gets them. Pencil is "b" or "r", and the idea is in capitals.
+pub fn spoken(tab: BrowserTab, slice: Int) -> Text {
+  var label = tab.name_of(canvas(slice))
+  for (words, letter) in [
+    ("pencil bone (the idea)", "B"),
+    ("pencil rock (the idea)", "R"),
+    ("pencil bone", "b"),
+    ("pencil rock", "r"),
+    ("open", "?"),
+    ("bone", "#"),
+    ("rock", "."),
+  ] {
+    label = label.replace(words, letter)
+  }
+
+  label.replace(" ", "").replace(",", " ")
+}
+
+// Leaves the second row of Front 1 as pencil bone, ink rock, pencil bone (the idea), pencil rock.
+pub fn pencil_a_row(tab: BrowserTab) {
+  tab.click("Rock")
+  click_cell(tab, 4, 5)
+  tab.click("Try an idea")
+  tab.click("Bone")
+  drag(tab, 4, 7, 4)
+  expect spoken(tab, 4) == "?#?# b.bB #??? ????"
+  tab.click("Rock")
+  click_cell(tab, 4, 7)
+  expect spoken(tab, 4) == "?#?# b.Br #??? ????"
+}

@@ -6,6 +6,7 @@ import ./rules/joins { is_cut_apart }
 import ./rules/marks { count_of }
 
 const welcome = "The numbers under a slice are the sizes of its separate patches of bone, and all the bone is one body. Click or drag to mark cubes."
+const invitation = "A trial is on. Pencil a guess, and see what follows from it."
 
 pub fn status(dig: Dig, advice: Advice?) -> Text {
   match advice {
@@ -19,7 +20,7 @@ pub fn status(dig: Dig, advice: Advice?) -> Text {
 
 // What the marks come to in the block as a whole. No slice shows it, so it's said under advice too.
 pub fn verdict(dig: Dig) -> Text? {
-  if is_cut_apart(dig.puzzle.scan.block.solid, dig.marks) and first_fault(dig) is none {
+  if is_cut_apart(dig.puzzle.scan.block.solid, dig.shown()) and first_fault(dig) is none {
     return "Rock has cut the skeleton apart."
   }
 
@@ -51,8 +52,9 @@ fn explain(dig: Dig, hint: Hint) -> Text {
 
 fn first_fault(dig: Dig) -> Text? {
   scan = dig.puzzle.scan
+  marks = dig.shown()
   for index, slice in scan.block.slices {
-    fault = fault_in(scan.block.flat, scan.readings[index], slice.cut(dig.marks)) else continue
+    fault = fault_in(scan.block.flat, scan.readings[index], slice.cut(marks)) else continue
     return "{slice.title()} has {fault.phrase}."
   }
 
@@ -60,7 +62,8 @@ fn first_fault(dig: Dig) -> Text? {
 }
 
 fn progress(dig: Dig) -> Text {
-  (marked, total) = (count_of(dig.marks, :bone), dig.puzzle.bone.count(is_bone => is_bone))
+  if dig.has_trial and dig.idea() is none { return invitation }
+  (marked, total) = (count_of(dig.shown(), :bone), dig.puzzle.bone.count(is_bone => is_bone))
   pieces = dig.count_pieces()
   reminder = if pieces > 1 { " They all have to join up, face to face." } else { "" }
   "{marked} of {total} bone cubes are marked, in {pieces.with_noun("piece", "pieces")}.{reminder}"

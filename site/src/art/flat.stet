@@ -11,6 +11,8 @@ pub type Accent = plain | advised | stranded | wrong
 pub data Tile {
   cube: Int,
   mark: Mark,
+  is_pencil: Bool = false,
+  is_idea: Bool = false,
   is_revealed: Bool = false,
   is_pointed_at: Bool = false,
   accent: Accent = :plain,

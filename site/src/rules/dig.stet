@@ -20,6 +20,9 @@ pub type Dig {
   claim fits_beside(@pencil, @marks)
   claim @has_trial or @pencil.is_empty()
 
+// All that the player has put on a block, for Undo or a save to bring back.
+pub data Marking { ink: List<Mark>, trial: List<PencilMark>? = none }
+
 pub type Advice = mistakes(List<Int>) | hint(Hint)
 
 pub fn Dig.new(take puzzle: Puzzle) -> Dig { Dig { marks: puzzle.revealed, puzzle } }
@@ -137,15 +140,39 @@ pub fn Dig.rule_out_idea(edit self) {
   @mark(idea.cube, mark_of(not idea.is_bone))
 }
 
-// Saved marks may have been damaged, so those of the wrong length are ignored.
-pub fn Dig.restore(edit self, marks: [Mark]) {
+pub fn Dig.marking(self) -> Marking {
+  Marking { ink: @marks, trial: if @has_trial { @pencil } else { none } }
+}
+
+// A saved marking may have been damaged. It's ignored if its ink has the wrong length, and so is
+// any pencil that the player couldn't have put there.
+pub fn Dig.restore(edit self, marking: Marking) {
+  spec fits = marking.ink.size == old @marks.size
   claim identical(@puzzle, old @puzzle)
+  claim fits or identical(self, old self)
   claim every cube, mark in old @marks {
-    @marks[cube] == if marks.size != @marks.size or @is_revealed(cube) { mark } else { marks[cube] }
+    @marks[cube] == if not fits or @is_revealed(cube) { mark } else { marking.ink[cube] }
   }
 
-  if marks.size != @marks.size { return }
-  for cube, mark in marks { @mark(cube, mark) }
+  // A trial comes back with its marks in the same order.
+  claim if fits {
+    @has_trial == (marking.trial is not none and not @is_solved())
+  }
+
+  claim if fits and @has_trial and marking.trial is some(pencil) and fits_beside(pencil, @marks) {
+    @pencil == pencil
+  }
+
+  if marking.ink.size != @marks.size { return }
+  @drop_trial()
+  for cube, mark in marking.ink { @mark(cube, mark) }
+
+  pencil = marking.trial else return
+  if @is_solved() { return }
+  @start_trial()
+  for mark in pencil {
+    if 0 <= mark.cube < @marks.size { @play(mark.cube, mark_of(mark.is_bone)) }
+  }
 }
 
 // This goes by the rules, and not by the hidden fossil. Cubes that are still open count as rock.
@@ -166,7 +193,9 @@ pub fn Dig.fill_with_rock(edit self) {
   @marks = @marks.map(mark => if mark == :open { Mark.rock } else { mark })
 }
 
-pub fn Dig.count_pieces(self) -> Int { pieces_of(@puzzle.scan.block.solid, sure_bone(@marks)).size }
+pub fn Dig.count_pieces(self) -> Int {
+  pieces_of(@puzzle.scan.block.solid, sure_bone(@shown())).size
+}
 
 fn Dig.mistakes(self) -> List<Int> {
   claim result.is_empty() == are_true(@marks, @puzzle.bone)

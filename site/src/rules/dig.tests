@@ -31,9 +31,9 @@ test "wrong marks of either kind are pointed out in place of a hint" {
 
 test "restoring leaves revealed cubes alone, and ignores marks for another size of block" {
   var dig = Dig(Puzzle(4, 1))
-  dig.restore(read_marks("..."))
+  dig.restore(Marking { ink: read_marks("...") })
   expect dig.marks == dig.puzzle.revealed
-  dig.restore(read_marks(".".repeat(64)))
+  dig.restore(Marking { ink: read_marks(".".repeat(64)) })
   expect write_marks(dig.marks).starts_with(".#.#....#...")
 }
 

@@ -17,6 +17,7 @@ fn oldest_first(cells: [Cell]) -> List<Int> {
 test "any run of moves leaves the same ink, pencil and order as a plain model" {
   set_time_limit(120s)
   var dig = Dig(Puzzle(4, 1))
+  var restored = copy dig
   revealed = copy dig.puzzle.revealed
   var cells = revealed.map(ink => Cell { ink })
   var is_on = false
@@ -72,5 +73,8 @@ test "any run of moves leaves the same ink, pencil and order as a plain model" {
       == cells.map(cell => if cell.pencil == :open { cell.ink } else { cell.pencil })
     expect dig.pencil.map(penciled => penciled.cube) == oldest_first(cells)
     expect dig.idea()?.cube == oldest_first(cells).first()
+
+    restored.restore(dig.marking())
+    expect restored == dig
   }
 }

@@ -1,5 +1,5 @@
 // One press and drag across a slice.
-import ./dig { Dig }
+import ./dig { Dig, Marking }
 import ./marks { Mark }
 
 // A position on a slice, in cells from its top left corner.
@@ -12,7 +12,7 @@ pub fn Spot.cell(self, side: Int) -> Int? {
 
 // A stroke changes only the cubes that are marked like its first, so that sweeping rock over a
 // slice spares the bone in it.
-pub type Stroke { slice: Int, from: Mark, to: Mark, spot: Spot, pub readonly before: List<Mark> }
+pub type Stroke { slice: Int, from: Mark, to: Mark, spot: Spot, pub readonly before: Marking }
 
 // Using a tool on its own mark rubs that out.
 pub fn toggled(mark: Mark, tool: Mark) -> Mark {
@@ -21,8 +21,8 @@ pub fn toggled(mark: Mark, tool: Mark) -> Mark {
 
 pub fn Stroke.begin(edit dig: Dig, slice: Int, spot: Spot, tool: Mark) -> Stroke? {
   cube = try cube_at(dig, slice, spot)
-  from = if dig.is_revealed(cube) { Mark.open } else { dig.marks[cube] }
-  var stroke = Stroke { slice, from, to: toggled(from, tool), spot, before: dig.marks }
+  from = if dig.is_locked(cube) { Mark.open } else { dig.shown_at(cube) }
+  var stroke = Stroke { slice, from, to: toggled(from, tool), spot, before: dig.marking() }
   stroke.extend(edit dig, spot)
   stroke
 }
@@ -35,10 +35,12 @@ pub fn Stroke.take_over(edit self, earlier: Stroke) { @before = earlier.before }
 pub fn Stroke.extend(edit self, edit dig: Dig, spot: Spot) {
   claim identical(self, Stroke { ..old self, spot })
   claim dig.marks.size == (old dig).marks.size
-  claim every cube, mark in (old dig).marks {
-    if dig.marks[cube] != mark {
-      mark == @from
-        and dig.marks[cube] == @to
+  claim dig.has_trial == (old dig).has_trial
+  claim if dig.has_trial { dig.marks == (old dig).marks }
+  claim every cube in 0..dig.marks.size {
+    if dig.shown_at(cube) != (old dig).shown_at(cube) {
+      (old dig).shown_at(cube) == @from
+        and dig.shown_at(cube) == @to
         and dig.puzzle.scan.block.slices.get(@slice) is some(slice)
         and slice.cubes.has(cube)
     }
@@ -54,7 +56,7 @@ pub fn Stroke.extend(edit self, edit dig: Dig, spot: Spot) {
     }
 
     cube = cube_at(dig, @slice, passed) else continue
-    if dig.marks[cube] == @from { dig.mark(cube, @to) }
+    if dig.shown_at(cube) == @from { dig.play(cube, @to) }
   }
 
   @spot = spot

@@ -78,5 +78,10 @@ pub view SliceCanvas(dig: Dig, index: Int) {
 }
 
 fn describe(side: Int, tiles: [Tile]) -> Text {
-  tiles.chunks(side).map(row => row.map(tile => tile.mark.name).join(" ")).join(", ")
+  tiles.chunks(side).map(row => row.map(tile => name_of(tile)).join(" ")).join(", ")
+}
+
+fn name_of(tile: Tile) -> Text {
+  if not tile.is_pencil { return tile.mark.name }
+  if tile.is_idea { "pencil {tile.mark.name} (the idea)" } else { "pencil {tile.mark.name}" }
 }

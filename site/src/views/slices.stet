@@ -38,9 +38,9 @@ pub view Slices(dig: Dig) {
 view SliceCard(dig: Dig, index: Int) {
   live slice = dig.puzzle.scan.block.slices[index]
   live reading = dig.puzzle.scan.readings[index]
-  live marks = @slice.cut(dig.marks)
+  live marks = @slice.cubes.map(cube => dig.shown_at(cube))
   live found = found_patches(dig.puzzle.scan.block.flat, @reading, @marks)
-  live open_cubes = @slice.cubes.filter(cube => dig.marks[cube] == :open)
+  live open_cubes = @slice.cubes.filter(cube => dig.shown_at(cube) == :open)
   live has_all_bone = patch_sizes(dig.puzzle.scan.block.flat, sure_bone(@marks)) == @reading
   live fault = fault_in(dig.puzzle.scan.block.flat, @reading, @marks)
 
@@ -63,7 +63,7 @@ view SliceCard(dig: Dig, index: Int) {
         <button
           class="plain"
           aria-label="Fill rock in {@slice.title()}"
-          on.click={game.mark_all(@open_cubes, :rock)}
+          on.click={game.fill_rock(@open_cubes)}
         >
           "Fill" <span>" rock"</span>
         </button>

@@ -1,10 +1,11 @@
-.tools { display: grid; grid-template-columns: minmax(0, 1fr); gap: 0.6rem }
+/* The two groups of buttons share a row where there's room, as on a sideways phone. */
+.tools { display: flex; flex-wrap: wrap; gap: 0.4rem 0.75rem }
 
 /* This has room for its longest text, so that the model above it keeps its size. */
-.message { display: grid; align-content: center; min-height: 4.3rem }
+.message { display: grid; align-content: center; width: 100%; min-height: 4.3rem }
 .message p { margin: 0; font-size: 0.95rem; line-height: 1.4 }
 
-.buttons { display: flex; align-items: center }
+.buttons, .trial { display: flex; flex: 1 1 18.5rem; align-items: center; min-width: 0 }
 .segmented { flex: none }
 .segmented button { padding-inline: 0.5rem }
 
@@ -12,6 +13,11 @@
 .icon { flex: 0 1 2.25rem; min-width: 0; padding-inline: 0 }
 
 .help { flex: none; min-width: 5.8rem; margin-left: auto; padding-inline: 0.5rem }
+
+.trial { gap: 0.3rem; border-radius: var(--radius) }
+.trial b { display: flex; align-items: center; gap: 0.3rem; margin-right: auto; color: var(--pencil) }
+.trial > * { flex: none }
+.trial button { padding-inline: 0.5rem }
 
 i { width: 0.9rem; height: 0.9rem; border-radius: 0.15rem }
 i.bone { background: var(--bone); border-radius: 0.3rem }

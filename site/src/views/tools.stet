@@ -56,5 +56,20 @@ pub view Tools(dig: Dig) {
         }
       </button>
     </div>
+    <TrialButtons dig={dig}/>
+  </div>
+}
+
+// Each of these buttons goes when it's pressed, and the tabindex keeps the focus here.
+view TrialButtons(dig: Dig) {
+  <div class="trial" role="group" aria-label="Trial" tabindex="-1">
+    if dig.has_trial {
+      <b><Icon name={icons.pencil}/>"In pencil"</b>
+      <button disabled={dig.idea() is none} on.click={game.keep_trial()}>"Keep"</button>
+      <button on.click={game.drop_trial()}>"Drop"</button>
+      <button disabled={dig.idea() is none} on.click={game.rule_out_idea()}>"Rule it out"</button>
+    } else {
+      <button on.click={game.start_trial()}><Icon name={icons.pencil}/>"Try an idea"</button>
+    }
   </div>
 }

@@ -1,5 +1,7 @@
 import test_tabs { BrowserTab, css }
-import ../helpers { canvas, click_cell, message, middle_of, open_game, painted }
+import ../helpers {
+  canvas, click_cell, message, middle_of, open_game, painted, pencil_a_row, spoken,
+}
 
 with test_tabs
 
@@ -75,4 +77,91 @@ test "the cursor shows in all of its cube's slices, even on a hinted cube" {
     (x, y) = middle_of(tab, cell)
     expect tab.color_at(canvas(slice), x - half * 0.86, y).b > 240
   }
+}
+
+test "an idea that makes a fault is ruled out, and Undo and Redo go through each step" {
+  set_time_limit(120s)
+  tab = open_game()
+  tab.click("Try an idea")
+  click_cell(tab, 3, 3)
+  expect List.filled_by(12, slice => slice).filter(slice => spoken(tab, slice).has('B'))
+    == [3, 7, 11]
+  expect message(tab) == "Top 4 has more bone than its patches add up to."
+  expect tab.texts(css(".faulty h3")) == ["Top 4"]
+  tab.click("Rule it out")
+  expect spoken(tab, 3) == "#??. ?#?? ???? ????" and not tab.is_visible("In pencil")
+
+  tab.click("Undo")
+  expect spoken(tab, 3) == "#??B ?#?? ???? ????" and tab.is_visible("In pencil")
+  tab.click("Undo")
+  expect spoken(tab, 3) == "#??? ?#?? ???? ????" and message(tab).starts_with("A trial is on.")
+  expect tab.is_disabled("Keep") and tab.is_disabled("Rule it out") and tab.is_enabled("Drop")
+  tab.click("Undo")
+  expect tab.is_visible("Try an idea") and tab.is_disabled("Undo")
+
+  for (row, is_on) in [("#???", true), ("#??B", true), ("#??.", false)] {
+    tab.click("Redo")
+    expect spoken(tab, 3).starts_with(row) and tab.is_visible("In pencil") == is_on
+  }
+}
+
+test "pencil rock that cuts the skeleton apart is ruled out as bone" {
+  set_time_limit(120s)
+  tab = open_game()
+  tab.click("Fill rock in Top 4")
+  for key in ["t", "r"] { tab.press(key) }
+  click_cell(tab, 6, 9)
+  expect message(tab) == "Rock has cut the skeleton apart." and tab.count(css(".faulty")) == 0
+  tab.click("Rule it out")
+  expect spoken(tab, 6) == "???? ???? ?#?? .#.." and message(tab).starts_with("7 of 26 bone")
+}
+
+test "pencil goes round ink and counts with it, and is dropped or kept" {
+  set_time_limit(120s)
+  tab = open_game()
+  pencil_a_row(tab)
+  tab.click("Undo")
+  expect tab.texts(css("#slice-4 .tally")) == ["6/8"]
+  expect message(tab).starts_with("9 of 26 bone cubes are marked, in 6 pieces.")
+  click_cell(tab, 4, 5)
+  expect spoken(tab, 4) == "?#?# b.bB #??? ????"
+  tab.click("Redo")
+
+  tab.click("Drop")
+  expect spoken(tab, 4) == "?#?# ?.?? #??? ????"
+  tab.click("Undo")
+  expect spoken(tab, 4) == "?#?# b.Br #??? ????"
+  tab.click("Keep")
+  expect spoken(tab, 4) == "?#?# #.#. #??? ????" and tab.is_visible("Try an idea")
+}
+
+test "Start over drops the trial in the same step, even an empty one on an untouched block" {
+  set_time_limit(120s)
+  tab = open_game()
+  tab.press("t")
+  tab.click("Start over")
+  pencil_a_row(tab)
+  tab.click("Start over")
+  expect spoken(tab, 4) == "?#?# ???? #??? ????" and tab.is_visible("Try an idea")
+  tab.click("Undo")
+  expect spoken(tab, 4) == "?#?# b.Br #??? ????"
+}
+
+test "a trial can be started, marked and ended by the keys, and a second T changes nothing" {
+  set_time_limit(120s)
+  tab = open_game()
+  tab.press_in("Try an idea", "enter")
+  tab.press("tab")
+  expect tab.is_focused("Drop")
+  tab.focus(canvas(10))
+  for key in ["space", "right", "space", "t", "left", "space"] { tab.press(key) }
+  expect spoken(tab, 10) == "?B?? ???? ???? ????"
+  for _ in 0..2 { tab.press("ctrl+z") }
+  tab.press_in("Keep", "space")
+  tab.press("tab")
+  expect spoken(tab, 10) == "#??? ???? ???? ????" and tab.is_focused("Try an idea")
+
+  tab.press("t")
+  tab.press_in(canvas(10), "space")
+  expect spoken(tab, 10) == "#??? ???? ???? ????"
 }
