@@ -37,6 +37,8 @@ main { display: flex; justify-content: center; gap: 1.25rem }
   background: var(--panel);
 }
 
+.panel.in-trial { border-color: var(--pencil); border-style: dashed; background: #17252e }
+
 .scanning {
   align-self: center;
   font: italic 1.2rem var(--font-heading);

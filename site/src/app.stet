@@ -29,7 +29,7 @@ view Page() {
       if game.dig is some(dig) {
         <div class="bench">
           <Model/>
-          <div class="panel">
+          <div class="panel" class.in-trial={dig.has_trial}>
             if game.is_finished { <Plaque dig={dig}/> } else { <Tools dig={dig}/> }
           </div>
         </div>

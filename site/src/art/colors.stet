@@ -11,6 +11,7 @@ pub const bone = rgb(0xf3e7c9)
 pub const rock = rgb(0x74503a)
 pub const open = rgb(0x27323c)
 pub const speck = rgb(0x7f9db8)
+pub const pencil = rgb(0x8fdcff)
 pub const hint = rgb(0xffd23f)
 pub const stranded = rgb(0x8fe08a)
 pub const mistake = rgb(0xff6b5e)

@@ -52,15 +52,21 @@ pub fn bone_solids(block: Block, tiles: [Tile], scale: F64) -> List<Solid> {
   for cube, tile in tiles {
     if tile.mark != :bone { continue }
     center = center_of(block, cube)
-    solids.push(cube_solid(center, size, tile.bone_color()))
+    solids.push(penciled_if(tile.is_pencil, cube_solid(center, size, tile.bone_color())))
     for other in block.solid.neighbors[cube] {
       if other < cube or tiles[other].mark != :bone { continue }
       step = center_of(block, other) - center
-      solids.push(slab(center + step * 0.5, step, 1.0 - size, size * 0.62, tile.bone_color()))
+      link = slab(center + step * 0.5, step, 1.0 - size, size * 0.62, tile.bone_color())
+      solids.push(penciled_if(tile.is_pencil or tiles[other].is_pencil, link))
     }
   }
 
   solids
+}
+
+// Pencil bone is blue glass.
+fn penciled_if(is_pencil: Bool, take solid: Solid) -> Solid {
+  if is_pencil { Solid { ..solid, color: colors.pencil, opacity: 0.55 } } else { solid }
 }
 
 // A speck stands for each open cube, and a glass box for one that's picked out.

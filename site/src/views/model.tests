@@ -44,6 +44,20 @@ test "bone that's marked in a slice appears in the model" {
   expect sample(tab).count(red => red > 140) >= before + 3
 }
 
+test "pencil bone appears in the model, and looks different once it's kept" {
+  set_time_limit(120s)
+  tab = open_game()
+  tab.click("Stop turning")
+  tab.press("t")
+  before = sample(tab)
+  drag(tab, 1, 4, 7)
+  tab.hover("Bone")
+  penciled = sample(tab)
+  expect penciled != before
+  tab.click("Keep")
+  expect sample(tab).count(red => red > 140) >= penciled.count(red => red > 140) + 3
+}
+
 test "finishing makes the rock solid, and then crumbles it away" {
   set_time_limit(120s)
   tab = open_game()

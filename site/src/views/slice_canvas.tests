@@ -1,5 +1,7 @@
 import test_tabs { BrowserTab }
-import ../helpers { canvas, click_cell, middle_of, open_game, painted, point, shown_marks }
+import ../helpers {
+  canvas, click_cell, drag, middle_of, open_game, painted, pencil_a_row, point, shown_marks,
+}
 
 with test_tabs
 
@@ -51,4 +53,41 @@ test "however the keys and the pointers are mixed, Space changes just the framed
       expect second is :focus | :leave or expected.size == 1
     }
   }
+}
+
+// Which of three points in a cell are lighter than an open cube. That's its shape, since
+// it takes no account of hue.
+fn shape(tab: BrowserTab, slice: Int, cell: Int) -> Text {
+  size = middle_of(tab, 0).0 * 2.0
+  (x, y) = middle_of(tab, cell)
+  [(0.0, 0.0), (0.07, 0.07), (0.0, 0.35)]
+    .map(((across, down)) => tab.color_at(canvas(slice), x + across * size, y + down * size))
+    .map(color => if color.r + color.g + color.b > 175 { "x" } else { "-" })
+    .join("")
+}
+
+test "pencil bone and pencil rock are drawn in lines of their own, where ink is solid" {
+  set_time_limit(120s)
+  tab = open_game()
+  tab.resize(1920, 1200)
+  pencil_a_row(tab)
+  expect [0, 5, 4, 7].map(cell => shape(tab, 4, cell)) == ["---", "xxx", "x-x", "xx-"]
+}
+
+test "the idea is flagged in its three slices, and nothing else is" {
+  set_time_limit(120s)
+  tab = open_game()
+  tab.press("t")
+  drag(tab, 3, 3, 7)
+  size = middle_of(tab, 0).0 * 2.0
+  var flagged = List<(Int, Int)>()
+  for slice in 0..12 {
+    for cell in 0..16 {
+      color =
+        tab.color_at(canvas(slice), (F64(cell % 4) + 0.6) * size, (F64(cell / 4) + 0.24) * size)
+      if color.b > color.r + 80 { flagged.push((slice, cell)) }
+    }
+  }
+
+  expect flagged == [(3, 3), (7, 15), (11, 12)]
 }
