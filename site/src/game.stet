@@ -215,7 +215,9 @@ fn travel(step: fn(edit Marking) -> Bool) {
   if @is_finished { return }
   var marking = @dig?.marking() else return
   if not step(edit marking) { return }
+
+  // Advice rests on the ink alone. If pencil took it away, asking again would cost another hint.
+  if @dig?.marks != marking.ink { @advice = none }
   if edit @dig is some(dig) { dig.restore(marking) }
-  @advice = none
   save()
 }

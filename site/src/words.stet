@@ -20,6 +20,7 @@ pub fn status(dig: Dig, advice: Advice?) -> Text {
 
 // What the marks come to in the block as a whole. No slice shows it, so it's said under advice too.
 pub fn verdict(dig: Dig) -> Text? {
+  if dig.is_solved_in_pencil() { return "That fits. Keep it to finish the block." }
   if is_cut_apart(dig.puzzle.scan.block.solid, dig.shown()) and first_fault(dig) is none {
     return "Rock has cut the skeleton apart."
   }

@@ -182,6 +182,12 @@ pub fn Dig.is_solved(self) -> Bool {
   @puzzle.scan.is_solved_by(sure_bone(@marks))
 }
 
+pub fn Dig.is_solved_in_pencil(self) -> Bool {
+  claim result == (@has_trial and sure_bone(@shown()) == @puzzle.bone)
+
+  @has_trial and @puzzle.scan.is_solved_by(sure_bone(@shown()))
+}
+
 // This is for a finished block, so it drops any trial.
 pub fn Dig.fill_with_rock(edit self) {
   claim identical(@puzzle, old @puzzle) and not @has_trial

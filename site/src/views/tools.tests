@@ -165,3 +165,57 @@ test "a trial can be started, marked and ended by the keys, and a second T chang
   tab.press_in(canvas(10), "space")
   expect spoken(tab, 10) == "#??? ???? ???? ????"
 }
+
+test "a hint ignores wrong pencil, and its second press inks over it and leaves the trial on" {
+  set_time_limit(120s)
+  tab = open_game()
+  tab.press("t")
+  click_cell(tab, 3, 3)
+  click_cell(tab, 4, 5)
+  tab.click("Hint")
+  expect message(tab)
+    == "The 14 gold cubes are rock. If any of them were bone, Top 4 would have more bone than its patches add up to."
+  tab.click("Mark rock")
+  expect spoken(tab, 3) == "#... .#.. .... ...." and spoken(tab, 4) == "?#?# ?B?? #??? ...."
+  tab.click("Drop")
+  expect spoken(tab, 3) == "#... .#.. .... ...." and spoken(tab, 4) == "?#?# ???? #??? ...."
+  helpers.solve(tab)
+  expect tab.is_visible("Pebble 1 solved: 26 bone cubes, 1 hint")
+}
+
+test "a hint stays while its reasoning is tried in pencil, undone and dropped, and counts once" {
+  set_time_limit(120s)
+  tab = open_game()
+  tab.click("Fill rock in Top 4")
+  tab.click("Hint")
+  hint = message(tab)
+  for key in ["t", "r"] { tab.press(key) }
+  click_cell(tab, 6, 9)
+  tried = "{hint} Rock has cut the skeleton apart."
+  expect message(tab) == tried
+  for (button, said) in [("Undo", hint), ("Redo", tried), ("Drop", hint), ("Undo", tried)] {
+    tab.click(button)
+    expect message(tab) == said and framed(tab, 6) == [9]
+  }
+
+  // This inks the gold cube as bone, which uses the hint up.
+  tab.click("Rule it out")
+  expect tab.is_visible("Hint")
+  for button in ["Start over", "Bone"] { tab.click(button) }
+  helpers.solve(tab)
+  expect tab.is_visible("Pebble 1 solved: 26 bone cubes, 1 hint")
+}
+
+test "in a trial only wrong ink is rubbed out, and pencil is called wrong once it's kept" {
+  set_time_limit(120s)
+  tab = open_game()
+  click_cell(tab, 4, 5)
+  tab.press("t")
+  click_cell(tab, 4, 9)
+  tab.click("Hint")
+  expect framed(tab, 4) == [5]
+  tab.click("Rub out")
+  expect spoken(tab, 4) == "?#?# ???? #B?? ????"
+  for button in ["Hint", "Keep", "Hint"] { tab.click(button) }
+  expect message(tab) == "The mark in the red frame is wrong." and framed(tab, 4) == [9]
+}
