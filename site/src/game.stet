@@ -83,14 +83,20 @@ fn forget_steps() {
 fn load_marks() {
   entry = @notebook.entry(@specimen)
   @hints_taken = entry.hints
-  marking = Marking { ink: read_marks(entry.marks) }
+  marking = Marking { ink: read_marks(entry.marks), trial: entry.trial }
 
   // A stroke isn't saved until it ends, so it's no news that these marks lack it.
   if @stroke?.before == marking { return }
   edit current = @dig else return
   before = current.marking()
   current.restore(marking)
-  if current.marking() != before { forget_steps() }
+  if current.marking() == before { return }
+
+  // Another tab's pencil leaves the advice standing, as this tab's does.
+  advised_on = @stroke?.before else before
+  standing = if current.marks == advised_on.ink { @advice } else { none }
+  forget_steps()
+  @advice = standing
 }
 
 fn save() {
@@ -98,6 +104,7 @@ fn save() {
   entry = Entry {
     specimen: @specimen,
     marks: write_marks(current.marks),
+    trial: current.marking().trial,
     hints: @hints_taken,
     find: if current.is_solved() { current.puzzle.fossil } else { none },
   }
@@ -108,6 +115,7 @@ fn save() {
 pub fn choose_tool(mark: Mark) { @tool = mark }
 
 pub fn begin_stroke(pointer: Int, slice: Int, spot: Spot, uses_other_tool: Bool) {
+  if missed_end_of_trial() { return }
   if @stroke is none or @held_pointers.has(pointer) { settle_stroke() }
   if @is_finished { return }
   other_tool = if @tool == :bone { Mark.rock } else { Mark.bone }
@@ -144,6 +152,14 @@ fn settle_stroke() {
   if @stroke.take() is some(ended) { record_step(ended.before) }
 }
 
+// If another tab has ended the trial that this one is showing, a move that was meant for pencil
+// mustn't be made in ink. This catches up with the notebook to find out.
+fn missed_end_of_trial() -> Bool {
+  if @dig?.has_trial != true { return false }
+  @saved.read_again()
+  @dig?.has_trial != true
+}
+
 fn record_step(before: Marking) {
   edit current = @dig else return
   if current.marking() == before { return }
@@ -164,10 +180,12 @@ fn change(make_change: fn(edit Dig)) {
 }
 
 pub fn toggle(cube: Int) {
+  if missed_end_of_trial() { return }
   change((edit it) => it.play(cube, toggled(it.shown_at(cube), @tool)))
 }
 
 pub fn fill_rock(cubes: [Int]) {
+  if missed_end_of_trial() { return }
   change((edit it) => {
     for cube in cubes { it.play(cube, :rock) }
   })

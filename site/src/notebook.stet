@@ -1,10 +1,18 @@
 // What the browser keeps between visits: the marks on each block, and the fossils that were found.
 import json { Json }
 import ./rules/fossil { Fossil }
+import ./rules/pencil { PencilMark }
 import ./specimen { Number, Specimen, Stone }
 
 // The find is kept whole, since making its puzzle again just to draw it would be slow.
-pub data Entry { specimen: Specimen, marks: Text = "", hints: Size = 0, find: Fossil? = none }
+pub data Entry {
+  specimen: Specimen,
+  marks: Text = "",
+  hints: Size = 0,
+  find: Fossil? = none,
+  trial: List<PencilMark>? = none,
+}
+
 pub Entry is Json
 
 pub data Notebook { last_opened: Specimen = Specimen {}, entries: List<Entry> = [] }
@@ -25,8 +33,9 @@ pub fn Notebook.write(edit self, entry: Entry) {
       == (old @has_found(specimen) or (entry.specimen == specimen and entry.find is not none))
   }
 
-  // Each block keeps its own marks, count of hints and fossil.
+  // Each block keeps its own marks, trial, count of hints and fossil.
   claim @entry(entry.specimen).marks == entry.marks and @entry(entry.specimen).hints == entry.hints
+  claim @entry(entry.specimen).trial == entry.trial
   claim @entry(entry.specimen).find
     == if entry.find is none { (old self).entry(entry.specimen).find } else { entry.find }
   claim every other: Specimen {
@@ -36,6 +45,7 @@ pub fn Notebook.write(edit self, entry: Entry) {
   if @entries.find_where(other => other.specimen == entry.specimen) is some(at) {
     edit kept = @entries[at]
     kept.marks = entry.marks
+    kept.trial = entry.trial
     kept.hints = entry.hints
     if entry.find is not none { kept.find = entry.find }
   } else {

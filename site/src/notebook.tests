@@ -1,6 +1,8 @@
 // The notebook is shared by all of the browser's tabs.
-import test_tabs { BrowserTab }
-import ./helpers { canvas, click_cell, open_game, point, shown_marks }
+import test_tabs { BrowserTab, css, wait }
+import ./helpers {
+  canvas, click_cell, open_game, pencil_a_row, point, shown_marks, spoken, wait_for_scan,
+}
 
 with test_tabs
 
@@ -86,4 +88,104 @@ test "marks that couldn't be stored stay on show, and are saved once there's roo
   tab.set_storage_full(false)
   click_cell(tab, 4, 7)
   expect saved(tab).entry(Specimen {}).marks.starts_with("?#?#####")
+}
+
+test "a trial keeps its order through a visit to another block and a reload, and tabs share it" {
+  set_time_limit(240s)
+  first = open_game()
+  pencil_a_row(first)
+  first.click("Next number")
+  wait_for_scan(first)
+  expect first.is_visible("Try an idea") and spoken(first, 4) == "???? ???? ???? ????"
+  first.click("Previous number")
+  wait_for_scan(first)
+  expect spoken(first, 4) == "?#?# b.Br #??? ????"
+  first.reload()
+  wait_for_scan(first)
+  second = open_game()
+  for tab in [first, second] { expect spoken(tab, 4) == "?#?# b.Br #??? ????" }
+
+  click_cell(second, 4, 6)
+  wait(200ms)
+  for tab in [first, second] { expect spoken(tab, 4) == "?#?# B.?r #??? ????" }
+  [first, second][each(0, 1)].click("Drop")
+  wait(200ms)
+  for tab in [first, second] {
+    expect spoken(tab, 4) == "?#?# ?.?? #??? ????" and tab.is_visible("Try an idea")
+  }
+}
+
+test "another tab's pencil drops this one's drag and Undo, but only its ink takes the hint away" {
+  set_time_limit(240s)
+  (first, second) = (open_game(), open_game())
+  for key in ["h", "t"] { first.press(key) }
+  point(first, 10, 0)
+  first.pointer_down()
+  expect second.is_disabled("Keep")
+  click_cell(second, 10, 1)
+  wait(200ms)
+  first.pointer_up()
+  expect spoken(first, 10) == "?B?? ???? ???? ????" and first.is_disabled("Undo")
+  expect first.is_visible("Mark rock")
+  second.click("Keep")
+  wait(200ms)
+  expect first.is_visible("Hint") and saved(first).entry(Specimen {}).hints == 1
+}
+
+test "a tab that missed the end of a trial doesn't put its next guess in ink" {
+  set_time_limit(120s)
+  tab = open_game()
+  click_cell(tab, 4, 0)
+  (ended, marks) = (json.encode(saved(tab)), shown_marks(tab))
+  for move in [Move.click, Move.space, Move.fill] {
+    tab.press("t")
+    tab.store(:local, "notebook", ended, is_heard: false)
+    make(tab, move)
+    expect shown_marks(tab) == marks and tab.is_visible("Try an idea")
+  }
+}
+
+test "a damaged trial keeps only the pencil that could have been put there" {
+  set_time_limit(120s)
+  tab = open_game()
+  click_cell(tab, 4, 0)
+  var notebook = saved(tab)
+  trial = [-1, 0, 1, 5, 64, 4, 5].map(cube => PencilMark { cube, is_bone: false })
+  notebook.write(Entry { ..notebook.entry(Specimen {}), trial })
+  tab.store(:local, "notebook", json.encode(notebook))
+  expect spoken(tab, 4) == "##?# rR?? #??? ????"
+}
+
+// The page saved this before it had trials.
+const notebook_without_trials = [
+  `{"last_opened":{"stone":"pebble","number":2},"entries":[{"specimen":{"stone":"pebble",`,
+  `"number":1},"marks":"#####.###.......#.......#..#....#..#.###.#.#.#..#####...#...#...",`,
+  `"hints":1,"find":{"side":4,"spine":[{"x":3,"y":0,"z":0},{"x":2,"y":0,"z":0},`,
+  `{"x":1,"y":0,"z":0},{"x":0,"y":0,"z":0},{"x":0,"y":0,"z":1},{"x":0,"y":0,"z":2},`,
+  `{"x":0,"y":0,"z":3},{"x":1,"y":0,"z":3},{"x":2,"y":0,"z":3},{"x":3,"y":0,"z":3},`,
+  `{"x":3,"y":0,"z":2},{"x":3,"y":1,"z":2},{"x":3,"y":2,"z":2},{"x":3,"y":2,"z":1}],`,
+  `"jaw":[{"x":3,"y":1,"z":0},{"x":2,"y":1,"z":0}],"limbs":[[{"x":3,"y":1,"z":2},`,
+  `{"x":2,"y":1,"z":2},{"x":1,"y":1,"z":2},{"x":1,"y":2,"z":2},{"x":1,"y":3,"z":2}],`,
+  `[{"x":0,"y":0,"z":3},{"x":0,"y":1,"z":3},{"x":0,"y":2,"z":3},{"x":0,"y":3,"z":3}],`,
+  `[{"x":0,"y":0,"z":0},{"x":0,"y":1,"z":0},{"x":0,"y":2,"z":0},{"x":0,"y":2,"z":1}]]}},`,
+  `{"specimen":{"stone":"pebble","number":2},`,
+  `"marks":"....???.????????..##???#???.????..#......#..#...###.????????????","hints":6}]}`,
+]
+
+test "a notebook from before trials opens with its fossil, its ink and its counts of hints" {
+  set_time_limit(120s)
+  tab = open_game()
+  tab.store(:local, "notebook", notebook_without_trials.join(""), is_heard: false)
+  tab.visit("/")
+  wait_for_scan(tab)
+  expect shown_marks(tab) == "....???.????????..##???#???.????..#......#..#...###.????????????"
+  tab.click("Try an idea")
+  expect saved(tab).entry(Specimen { number: 2 }).hints == 6
+
+  tab.click("Cabinet")
+  wait(400ms)
+  expect tab.texts(css(".exhibit small")) == ["Pebble 1"]
+  tab.click(css(".exhibit"))
+  wait_for_scan(tab)
+  expect tab.is_visible("Pebble 1 solved: 26 bone cubes, 1 hint")
 }

@@ -1,7 +1,9 @@
 // The marks of a trial, which are kept in a list from the oldest to the newest.
+import json { Json }
 import ./marks { Mark, mark_of }
 
 pub data PencilMark { cube: Int, is_bone: Bool }
+pub PencilMark is Json
 
 pub fn pencil_at(pencil: [PencilMark], cube: Int) -> Mark {
   found = pencil.first_where(mark => mark.cube == cube) else return :open

@@ -38,6 +38,9 @@ test "the whole skeleton in pencil finishes nothing until it's kept" {
   expect message(tab).starts_with("25 of 26 bone cubes")
   click_cell(tab, 4, 0)
   expect message(tab) == "That fits. Keep it to finish the block."
+  tab.reload()
+  helpers.wait_for_scan(tab)
+  expect message(tab) == "That fits. Keep it to finish the block."
   tab.click("Cabinet")
   expect tab.has_text(css("dialog"), "The shelves are bare.") and tab.count(css(".finished")) == 0
   tab.click("Close")
