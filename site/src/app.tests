@@ -20,9 +20,10 @@ test "the help keeps the keys from the game, and Shift does what it says" {
   tab = open_game()
   tab.click("How to play")
   expect tab.has_text(css("dialog"), "The right button, or Shift, makes the other mark.")
-  tab.press("h")
+  expect tab.has_text(css("dialog"), "Try an idea starts a trial, in which you mark in pencil")
+  for key in ["h", "t"] { tab.press(key) }
   tab.click("Back to the dig")
-  expect tab.is_visible("Hint")
+  expect tab.is_visible("Hint") and tab.is_visible("Try an idea")
 
   tab.key_down("shift")
   click_cell(tab, 10, 0)
@@ -96,6 +97,22 @@ test "in narrow windows of every shape, the slice that has the focus or the hint
     }
 
     tab.press("h")
+  }
+}
+
+test "a trial's buttons fit narrow windows, and with a long message leave the slice in the clear" {
+  set_time_limit(480s)
+  (width, height) = each((320, 480), (320, 580), (320, 630), (568, 320), (640, 360), (900, 630))
+  tab = open_game()
+  tab.click("Fill rock in Top 4")
+  for key in ["h", "t", "r"] { tab.press(key) }
+  click_cell(tab, 6, 9)
+  tab.resize(width, height)
+  expect tab.count(css(".message p")) == 2
+  for part in ["html", ".buttons", ".trial"] { expect not tab.overflows_horizontally(css(part)) }
+  for slice in [0, 5, 11, 7, 2] {
+    tab.focus(canvas(slice))
+    expect is_in_the_clear(tab, canvas(slice))
   }
 }
 

@@ -124,7 +124,7 @@ fn add_lines(pen: CanvasRenderingContext2D, lines: [(F64, F64, F64, F64)]) {
 
 fn draw_flag(pen: CanvasRenderingContext2D) {
   pen.begin_path()
-  for (x, y) in [(0.5, 0.6), (0.5, 0.1), (0.88, 0.24), (0.5, 0.38)] { pen.line_to(x, y) }
+  for (x, y) in [(0.58, 0.48), (0.58, 0.08), (0.9, 0.19), (0.58, 0.3)] { pen.line_to(x, y) }
   stroke_with_edge(pen, colors.pencil)
   pen.fill_style = colors.pencil.css()
   pen.fill()

@@ -41,6 +41,19 @@ pub view Help(on.close) {
       <li>"A number fades once you've walled in a patch of that size."</li>
       <li>"With a keyboard, Tab goes to a slice, the arrows move in it, and Space marks."</li>
     </ul>
+    <h3>"Trying an idea"</h3>
+    <p>
+      "Try an idea starts a trial, in which you mark in pencil and your ink stays as it is. Pencil bone is hatched, and pencil rock is a cross. The oldest pencil mark has a flag: that's the idea. Follow it through, and then end the trial."
+    </p>
+    <ul>
+      <li><b>"Keep"</b> " turns all the pencil to ink. Only ink finishes a block."</li>
+      <li><b>"Drop"</b> " rubs out all the pencil."</li>
+      <li>
+        <b>"Rule it out"</b>
+        " rubs out all the pencil, and inks the idea's cube with the opposite mark."
+      </li>
+      <li>"Hints look only at ink, and stay on show while you try their reasoning in pencil."</li>
+    </ul>
     <shortcuts.Sheet commands={commands.all}/>
     <footer><button class="primary" on.click={on.close()}>"Back to the dig"</button></footer>
   </dialog.Dialog>

@@ -112,7 +112,7 @@ li.found { background: #26292e; color: #9a9da3; font-weight: 400 }
 }
 
 /* The tools are at their tallest with two rows of buttons, and a verdict under a long hint. */
-@media (width < 40rem) {
+@media (width < 34.5rem) {
   .slices { --tools-cover: 13.5rem }
 }
 

@@ -19,6 +19,12 @@
 .trial > * { flex: none }
 .trial button { padding-inline: 0.5rem }
 
+/* A small phone that's held sideways has no height for a second row. */
+@media (34.5rem <= width < 39rem) {
+  .trial { flex-basis: 14rem }
+  .trial b span { display: none }
+}
+
 i { width: 0.9rem; height: 0.9rem; border-radius: 0.15rem }
 i.bone { background: var(--bone); border-radius: 0.3rem }
 i.rock { background: #946649 }
