@@ -61,7 +61,11 @@ pub fn Dig.shown_at(self, cube: Int) -> Mark {
   if @marks[cube] == :open { pencil_at(@pencil, cube) } else { @marks[cube] }
 }
 
-pub fn Dig.shown(self) -> List<Mark> { List.filled_by(@marks.size, cube => @shown_at(cube)) }
+pub fn Dig.shown(self) -> List<Mark> {
+  claim result.size == @marks.size and every cube, mark in result { mark == @shown_at(cube) }
+
+  List.filled_by(@marks.size, cube => @shown_at(cube))
+}
 
 // A trial treats inked cubes like revealed ones.
 pub fn Dig.is_locked(self, cube: Int) -> Bool {
@@ -170,7 +174,11 @@ pub fn Dig.restore(edit self, marking: Marking) {
   pencil = marking.trial else return
   if @is_solved() { return }
   @start_trial()
-  for mark in pencil {
+  spec ink = @marks
+  for at, mark in pencil {
+    invariant @has_trial and @marks == ink
+    invariant if fits_beside(pencil, ink) { @pencil == pencil[..at] }
+
     if 0 <= mark.cube < @marks.size { @play(mark.cube, mark_of(mark.is_bone)) }
   }
 }
@@ -300,4 +308,34 @@ pub proof fn a_remainder_still_helps(before: Dig, after: Dig, advice: Advice) {
   claim if advice.remainder(before.marks, after.marks) returns some(rest) {
     after.is_helped_by(rest)
   }
+}
+
+// Hint finds the same advice whatever is in pencil.
+pub proof fn advice_ignores_pencil(one: Dig, other: Dig) {
+  require identical(one.puzzle, other.puzzle) and one.marks == other.marks
+  claim if one.advice() returns advice and other.advice() returns same { advice == same }
+}
+
+// Advice stays on show, whole, through any change that leaves the ink alone.
+pub proof fn advice_outlasts_pencil(dig: Dig, advice: Advice) {
+  require dig.is_helped_by(advice)
+  claim if advice.remainder(dig.marks, dig.marks) returns rest { rest == advice }
+}
+
+// Whatever is penciled, Drop leaves the dig as it was before the trial. This is here only for its
+// claim, and isn't a proof fn since it makes the moves.
+pub fn after_a_dropped_trial(before: Dig, moves: [(Int, Mark)]) -> Dig {
+  require not before.has_trial and every move in moves { 0 <= move.0 < before.marks.size }
+  claim identical(result, before)
+
+  var dig = before
+  dig.start_trial()
+  for (cube, mark) in moves {
+    invariant dig.has_trial and dig.marks == before.marks and identical(dig.puzzle, before.puzzle)
+
+    dig.play(cube, mark)
+  }
+
+  dig.drop_trial()
+  dig
 }
