@@ -331,6 +331,7 @@ pub fn after_a_dropped_trial(before: Dig, moves: [(Int, Mark)]) -> Dig {
   var dig = before
   dig.start_trial()
   for (cube, mark) in moves {
+    // A move in a trial changes nothing but the pencil.
     invariant dig.has_trial and dig.marks == before.marks and identical(dig.puzzle, before.puzzle)
 
     dig.play(cube, mark)
