@@ -1,7 +1,7 @@
 // The notebook is shared by all of the browser's tabs.
 import test_tabs { BrowserTab, css, wait }
 import ./helpers {
-  canvas, click_cell, open_game, pencil_a_row, point, shown_marks, spoken, wait_for_scan,
+  canvas, click_cell, drag, open_game, pencil_a_row, point, shown_marks, spoken, wait_for_scan,
 }
 
 with test_tabs
@@ -154,6 +154,21 @@ test "a damaged trial keeps only the pencil that could have been put there" {
   notebook.write(Entry { ..notebook.entry(Specimen {}), trial })
   tab.store(:local, "notebook", json.encode(notebook))
   expect spoken(tab, 4) == "##?# rR?? #??? ????"
+}
+
+test "a Boulder can have every cube in pencil" {
+  set_time_limit(120s)
+  tab = open_game("/?block=boulder-1")
+  var notebook = saved(tab)
+  trial = List.filled_by(216, cube => PencilMark { cube, is_bone: cube % 3 == 0 })
+  notebook.write(Entry { specimen: notebook.last_opened, marks: shown_marks(tab), trial })
+  tab.store(:local, "notebook", json.encode(notebook))
+  drag(tab, 6, 0, 5)
+  expect spoken(tab, 6).starts_with("?R.?rr ")
+  tab.click("Keep")
+  expect spoken(tab, 6).starts_with("?..?.. ") and not shown_marks(tab)[6..].has('?')
+  tab.click("Undo")
+  expect spoken(tab, 6).starts_with("?R.?rr ")
 }
 
 // The page saved this before it had trials.
