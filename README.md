@@ -59,27 +59,38 @@ The proofs cover every size of block, but only calls that return. They don't rul
 - Two cells are neighbors just when they share a face. The pieces that are found among them are joined and whole, and have each filled cell exactly once.
 - A slice's reading is the sizes of its patches, largest first.
 - The test for a solution passes just when the bone is one body and every slice matches its reading.
+- The test for a skeleton that's cut apart passes just when no single body has all the marked bone and none of the rock.
 
 **The puzzles**
 
 - Every puzzle's hidden bone is its fossil's cubes and is a solution, its revealed cubes are true, and the solver that follows the hints leaves no cube open. The one body and the solver's finishing are checked for every puzzle as it's made, and the generator tries another if either fails.
 - That solver never guesses, even with the hints that it remembers. So the hidden bone is the only solution that fits the revealed cubes, and a dig is solved just when its marked bone is the hidden bone.
 
-**The hints**
+**The hints**, for which the marks are the ink
 
 - Whatever the player has marked, there's advice to give until every cube has its true mark.
 - If any marks are wrong, the advice names them all and no others. None of them is part of any solution that fits the revealed cubes.
 - Otherwise it's a hint, which names at least one cube. They're all open, and its mark is the true one for each. It's a join whenever some open cube is needed for one.
 - What's left of the advice after the marks change is still right. That any is left is only tested.
 - The search for joining cubes finds just the open cubes that are in every single body that fits the marks. If some body fits them, the search for cubes that are cut off finds just the open ones that are in none.
+- The advice is the same whatever is in pencil, and all of it is left after a change that leaves the ink alone.
 - A slice that can still be finished has no fault, and a full one has a fault unless it matches its reading. More marks never mend a faulty slice.
 
 **The marks**
 
 - A revealed cube can't be changed.
-- A drag changes only cubes of its own slice, all from one mark and all to one mark.
+- A drag changes only cubes of its own slice, all from one mark and all to one mark. In a trial it changes no ink.
 - Restoring a block's worth of marks sets every cube that isn't revealed, and any other length changes nothing. Filling with rock changes just the open cubes.
-- Writing a dig in the notebook keeps its marks, its count of hints and its fossil, leaves the other blocks alone, and never loses a find. The cabinet's list has every find in the notebook, and no others.
+- Writing a dig in the notebook keeps its marks, its trial, its count of hints and its fossil, leaves the other blocks alone, and never loses a find. The cabinet's list has every find in the notebook, and no others.
+
+**The trials**
+
+- No cube has both pencil and ink, or two pencil marks, and there's no pencil outside a trial.
+- A move in a trial changes no ink, and only its own cube's pencil. A mark that's changed goes to the end of the order, and the others keep theirs.
+- After any run of pencil moves, Drop leaves the dig just as it was before the trial.
+- Keep inks just what was penciled. Rule it out inks just the oldest pencil mark's cube, with the opposite mark. Both end the trial, unless it has no pencil. Start over and finishing leave no trial.
+- A trial fits just when its ink and pencil bone together are the hidden bone. Being solved goes by the ink alone.
+- Restoring an undamaged trial on an unfinished block brings back its marks in the same order.
 
 ### Only tested
 
@@ -88,13 +99,14 @@ The proofs cover every size of block, but only calls that return. They don't rul
 - The reason that a hint gives: which fault, how many layouts, and which bone is stranded. So is the order of the hints other than joins.
 - That the generator ends, that its fossils curl, that it reveals no spare cube, and that its test for needing a join is right.
 - That the sculpted skeleton follows the bone cubes.
+- That pencil leaves the count of hints and the cabinet alone, the order in which a drag and Fill rock pencil their cubes, and that the counts, faults and messages are given ink and pencil together. The moves of a trial are also compared with a plain model, and a save from before trials is opened.
 - All that the page does: drawing, gestures, Undo, the hints' words, saving and layout. That includes passing the advice to the Hint button. Two `tested claim`s check in the page's tests that the advice is never out of date, and that the marks on show are the ones in the notebook.
 
 ## The code
 
 | In site/src | What it has |
 |-|-|
-| rules/ | The block, the scan, the hints and the generator, with no vars or views |
+| rules/ | The block, the scan, the hints, the generator and the ink and pencil, with no vars or views |
 | rules/settled.stet, plausible.stet, counting.stet, lemmas/ | Only proofs. The top of settled.stet says why the hints are true and never run out |
 | art/ | The pictures: flat slices, the see-through block, the crumbling and the skeleton |
 | game.stet, cursor.stet, display.stet | The page's state |
