@@ -33,6 +33,19 @@ Try an idea, or the key T, starts a trial. There's one at a time. Marks that are
 - Starting a trial, each pencil move and each ending is one step for Undo. Start over drops the trial too, in the same step.
 - Each block's trial is saved with its order, and tabs share it as they share marks. If a tab missed the end of a trial, its next pencil move only catches it up, so that a guess never lands in ink.
 
+### Auto rock
+
+Auto rock is a switch in the tools. It's off at first, is one setting for all blocks and tabs, and lasts through a reload.
+
+- While it's on, a move that makes a slice's bone match its list, where it didn't before, fills that slice's open cubes with rock. Matching is what brings up Fill rock, and goes by the marks on show, right or wrong.
+- A move is a click, a drag, Space, a hint's second press or Rule it out. A drag is judged once, when it ends, by how the switch is set then. A canceled touch fills nothing.
+- The fill is ordinary rock, and is part of its move's step for Undo. It doesn't count as a hint.
+- Flipping the switch, opening a block, Undo, Redo, Start over, Keep and Drop fill nothing.
+- A gold hint stays on show through a fill, less any of its cubes that were inked. Red frames go when a fill is inked, as they do after Fill rock, since the new rock may be wrong too.
+- In a trial the fill is in pencil, even after a hint's second press. It comes after the move's own marks, slice by slice in reading order. As with Fill rock, its first cube is the idea if there's no older pencil.
+
+**A question for the owner:** is pencil right for a fill in a trial? The ticket says that Auto rock inks, and doesn't mention trials. But ink there would either depend on the pencil, against rule 4 below, or overwrite it, against rule 8. Drop fills nothing because of rule 4 too.
+
 ## Limits
 
 - The notebook is one value in local storage. A browser that's killed can lose its last minute, and if two tabs save within a few milliseconds, one save may be lost. If any of it can't be read, the page starts an empty one without a word, and the old text is kept under "notebook.unread".
@@ -47,6 +60,9 @@ Try an idea, or the key T, starts a trial. There's one at a time. Marks that are
 4. Pencil never alters ink, except by Keep or Rule it out. After Drop, the marks, the count of hints and the cabinet are as if nothing had been penciled.
 5. A cube never has both pencil and ink, and there's no pencil outside a trial.
 6. The advice that Hint finds is the same whatever is in pencil.
+7. With Auto rock off, no move fills a slice for you.
+8. Auto rock changes only open cubes, and only to rock.
+9. If all the marks are right after a move, so is every cube that Auto rock fills.
 
 The hint methods see only the scan and the marks. A cube is bone if the skeleton can't be joined without it, and rock if the skeleton can't reach it. Within a slice, a cube is settled if one mark would plainly contradict the list, or if it's the same in each of the last few ways to finish that slice. The generator hides again any cube that it can spare, and keeps only puzzles in which the slice methods alone get stuck where a join is needed.
 
