@@ -1,6 +1,7 @@
 // A puzzle, with the player's marks on it.
 import ./hints { Hint, next_hint }
 import ./marks { Mark, are_true, builds_on, mark_of, marks_of, open_cells, sure_bone }
+import ./matching { newly_matched_cubes }
 import ./pencil { PencilMark, fits_beside, pencil_at, without }
 import ./pieces { pieces_of }
 import ./puzzle { Puzzle }
@@ -22,6 +23,13 @@ pub type Dig {
 
 // All that the player has put on a block, for Undo or a save to bring back.
 pub data Marking { ink: List<Mark>, trial: List<PencilMark>? = none }
+
+pub fn Marking.shown(self) -> List<Mark> {
+  pencil = @trial else return @ink
+  List.filled_by(@ink.size, cube => {
+    if @ink[cube] == :open { pencil_at(pencil, cube) } else { @ink[cube] }
+  })
+}
 
 pub type Advice = mistakes(List<Int>) | hint(Hint)
 
@@ -101,6 +109,14 @@ pub fn Dig.play(edit self, cube: Int, mark: Mark) {
   } else if not @is_locked(cube) and @shown_at(cube) != mark {
     @pencil = without(@pencil, cube)
     if mark != :open { @pencil.push(PencilMark { cube, is_bone: mark == :bone }) }
+  }
+}
+
+// Auto rock, for a move that began with these marks on show. Like Fill rock, it's in pencil in a
+// trial, where ink would have to either depend on the pencil or overwrite it.
+pub fn Dig.fill_new_matches(edit self, before: [Mark]) {
+  for cube in newly_matched_cubes(@puzzle.scan, before, @shown()) {
+    if @shown_at(cube) == :open { @play(cube, :rock) }
   }
 }
 

@@ -5,8 +5,8 @@ import ../game
 import ../rules/block { Axis }
 import ../rules/dig { Dig }
 import ../rules/faults { fault_in, found_patches }
-import ../rules/marks { count_of, sure_bone }
-import ../rules/scan { patch_sizes }
+import ../rules/marks { count_of }
+import ../rules/matching
 import ./slice_canvas { SliceCanvas }
 
 pub view Slices(dig: Dig) {
@@ -41,7 +41,7 @@ view SliceCard(dig: Dig, index: Int) {
   live marks = @slice.cubes.map(cube => dig.shown_at(cube))
   live found = found_patches(dig.puzzle.scan.block.flat, @reading, @marks)
   live open_cubes = @slice.cubes.filter(cube => dig.shown_at(cube) == :open)
-  live has_all_bone = patch_sizes(dig.puzzle.scan.block.flat, sure_bone(@marks)) == @reading
+  live has_all_bone = matching.has_all_bone(dig.puzzle.scan.block.flat, @reading, @marks)
   live fault = fault_in(dig.puzzle.scan.block.flat, @reading, @marks)
 
   <div
