@@ -21,6 +21,7 @@ test "the help keeps the keys from the game, and Shift does what it says" {
   tab.click("How to play")
   expect tab.has_text(css("dialog"), "The right button, or Shift, makes the other mark.")
   expect tab.has_text(css("dialog"), "Try an idea starts a trial, in which you mark in pencil")
+  expect tab.has_text(css("dialog"), "Auto rock fills a slice with rock")
   for key in ["h", "t"] { tab.press(key) }
   tab.click("Back to the dig")
   expect tab.is_visible("Hint") and tab.is_visible("Try an idea")

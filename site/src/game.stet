@@ -14,6 +14,10 @@ import ./specimen { Specimen }
 live saved = storage.slot("notebook", Notebook {}, on.outside_change: load_marks())
 pub live notebook = @saved.value
 
+// This is kept apart from the notebook, so that flipping it never rewrites any marks.
+live auto_rock = storage.slot("auto_rock", false)
+pub live has_auto_rock = @auto_rock.value
+
 pub var specimen = Specimen.from_slug(router.query("block") else "") else @notebook.last_opened
 
 // This is none while the block is being scanned.
@@ -114,6 +118,8 @@ fn save() {
 
 pub fn choose_tool(mark: Mark) { @tool = mark }
 
+pub fn set_auto_rock(is_on: Bool) { @auto_rock.set(is_on) }
+
 pub fn begin_stroke(pointer: Int, slice: Int, spot: Spot, uses_other_tool: Bool) {
   if missed_end_of_trial() { return }
   if @stroke is none or @held_pointers.has(pointer) { settle_stroke() }
@@ -149,6 +155,7 @@ pub fn cancel_stroke(pointer: Int) {
 fn settle_stroke() {
   // A save writes all of the block's marks, so they have to build on any save that this tab missed.
   @saved.read_again()
+  @auto_rock.read_again()
   if @stroke.take() is some(ended) { record_step(ended.before) }
 }
 
@@ -160,23 +167,29 @@ fn missed_end_of_trial() -> Bool {
   @dig?.has_trial != true
 }
 
-fn record_step(before: Marking) {
+fn record_step(before: Marking, may_fill: Bool = true) {
   edit current = @dig else return
   if current.marking() == before { return }
   if current.is_solved() { current.fill_with_rock() }
   @history.record(before)
   @advice = @advice?.remainder(before.ink, current.marks)
+  if may_fill and @has_auto_rock {
+    unfilled = copy current.marks
+    current.fill_new_matches(before.shown())
+    @advice = @advice?.remainder(unfilled, current.marks)
+  }
+
   save()
 }
 
-fn change(make_change: fn(edit Dig)) {
+fn change(make_change: fn(edit Dig), may_fill: Bool = true) {
   settle_stroke()
   if @is_finished { return }
   var changed = @dig else return
   before = changed.marking()
   make_change(edit changed)
   @dig = changed
-  record_step(before)
+  record_step(before, may_fill: may_fill)
 }
 
 pub fn toggle(cube: Int) {
@@ -195,7 +208,8 @@ pub fn start_trial() { change((edit it) => it.start_trial()) }
 
 pub fn keep_trial() { change((edit it) => it.keep_trial()) }
 
-pub fn drop_trial() { change((edit it) => it.drop_trial()) }
+// Rubbing out pencil can make a slice match, but a dropped trial has to leave no trace.
+pub fn drop_trial() { change((edit it) => it.drop_trial(), may_fill: false) }
 
 pub fn rule_out_idea() { change((edit it) => it.rule_out_idea()) }
 
@@ -213,7 +227,7 @@ pub fn ask_for_help() {
   }
 }
 
-pub fn start_over() { change((edit it) => it.clear()) }
+pub fn start_over() { change((edit it) => it.clear(), may_fill: false) }
 
 pub fn dig_again() {
   settle_stroke()

@@ -32,6 +32,16 @@ pub fn painted(tab: BrowserTab, slice: Int) -> Text {
   rows.join(" ")
 }
 
+// The cells of a slice that have a gold or a red frame.
+pub fn framed(tab: BrowserTab, slice: Int) -> List<Int> {
+  (half, _) = middle_of(tab, 0)
+  List.filled_by(16, cell => cell).filter(cell => {
+    (x, y) = middle_of(tab, cell)
+    color = tab.color_at(canvas(slice), x - half * 0.86, y)
+    color.r > 200 and color.b < 120
+  })
+}
+
 // All the block's marks, as the notebook writes them. This reads the canvases' labels, which is
 // much quicker than reading their pixels.
 pub fn shown_marks(tab: BrowserTab) -> Text {

@@ -39,6 +39,7 @@ pub view Help(on.close) {
       </li>
       <li>"Cubes with a dot were revealed by the scanner, and can't be changed."</li>
       <li>"A number fades once you've walled in a patch of that size."</li>
+      <li>"Auto rock fills a slice with rock as soon as your move makes it match its numbers."</li>
       <li>"With a keyboard, Tab goes to a slice, the arrows move in it, and Space marks."</li>
     </ul>
     <h3>"Trying an idea"</h3>

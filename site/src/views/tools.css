@@ -1,11 +1,12 @@
 /* The two groups of buttons share a row where there's room, as on a sideways phone. */
-.tools { display: flex; flex-wrap: wrap; gap: 0.4rem 0.75rem }
+.tools { position: relative; display: flex; flex-wrap: wrap; gap: 0.4rem 0.75rem }
 
 /* This has room for its longest text, so that the model above it keeps its size. */
 .message { display: grid; align-content: center; width: 100%; min-height: 4.3rem }
 .message p { margin: 0; font-size: 0.95rem; line-height: 1.4 }
 
-.buttons, .trial { display: flex; flex: 1 1 18.5rem; align-items: center; min-width: 0 }
+.buttons, .modes, .trial { display: flex; flex: 1 1 18.5rem; align-items: center; min-width: 0 }
+.modes { flex-basis: 23rem; gap: 0.3rem }
 .segmented { flex: none }
 .segmented button { padding-inline: 0.5rem }
 
@@ -19,10 +20,35 @@
 .trial > * { flex: none }
 .trial button { padding-inline: 0.5rem }
 
+/* Its words go under the switch, so that it fits beside a trial's buttons. */
+.auto-rock {
+  display: flex;
+  flex: none;
+  flex-direction: column;
+  align-items: center;
+  gap: 0.15rem;
+  font-size: 0.75rem;
+  line-height: 1;
+  white-space: nowrap;
+}
+
+.auto-rock input { margin: 0 }
+
 /* A small phone that's held sideways has no height for a second row. */
+@media (34.5rem <= width < 44rem) {
+  .modes { flex-basis: 14rem }
+  .message { padding-right: 4.25rem }
+  .auto-rock { position: absolute; top: 1rem; right: 0 }
+}
+
 @media (34.5rem <= width < 39rem) {
-  .trial { flex-basis: 14rem }
   .trial b span { display: none }
+}
+
+/* On a small phone, "In pencil" is stacked as the switch is. */
+@media (width < 24rem) or (34.5rem <= width < 44rem) {
+  .trial button { padding-inline: 0.3rem }
+  .trial b { flex-direction: column; gap: 0.15rem; font-size: 0.75rem; font-weight: 400; line-height: 1 }
 }
 
 i { width: 0.9rem; height: 0.9rem; border-radius: 0.15rem }

@@ -56,7 +56,18 @@ pub view Tools(dig: Dig) {
         }
       </button>
     </div>
-    <TrialButtons dig={dig}/>
+    <div class="modes">
+      <TrialButtons dig={dig}/>
+      <label class="auto-rock">
+        <input
+          type="checkbox"
+          role="switch"
+          checked={game.has_auto_rock}
+          on.change={game.set_auto_rock(checked)}
+        />
+        "Auto rock"
+      </label>
+    </div>
   </div>
 }
 

@@ -1,19 +1,9 @@
-import test_tabs { BrowserTab, css }
+import test_tabs { css }
 import ../helpers {
-  canvas, click_cell, message, middle_of, open_game, painted, pencil_a_row, spoken,
+  canvas, click_cell, framed, message, middle_of, open_game, painted, pencil_a_row, spoken,
 }
 
 with test_tabs
-
-// The cells of a slice that have a gold or a red frame.
-fn framed(tab: BrowserTab, slice: Int) -> List<Int> {
-  (half, _) = middle_of(tab, 0)
-  List.filled_by(16, cell => cell).filter(cell => {
-    (x, y) = middle_of(tab, cell)
-    color = tab.color_at(canvas(slice), x - half * 0.86, y)
-    color.r > 200 and color.b < 120
-  })
-}
 
 test "a hint frames its cubes, shrinks as they're marked by hand, and can mark the rest" {
   set_time_limit(120s)

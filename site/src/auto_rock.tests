@@ -1,0 +1,170 @@
+// Slices 0 to 3 of a Pebble are Top 1 to 4, and slices 4 to 7 are Front 1 to 4.
+import test_tabs { BrowserTab, css, open_blank_tab, role }
+import ./helpers {
+  canvas, click_cell, framed, message, middle_of, open_game, painted, point, shown_marks, spoken,
+  wait_for_scan,
+}
+
+with test_tabs
+
+fn open_with_auto_rock(address: Str = "/") -> BrowserTab {
+  tab = open_game(address)
+  tab.click("Auto rock")
+  tab
+}
+
+fn click_cells(tab: BrowserTab, slice: Int, cells: [Int]) {
+  for cell in cells { click_cell(tab, slice, cell) }
+}
+
+fn count_rock(tab: BrowserTab) -> Int { shown_marks(tab).bytes.count(letter => letter == '.') }
+
+test "the move that makes a slice match fills it, in one step that's saved" {
+  set_time_limit(120s)
+  tab = open_with_auto_rock()
+  click_cells(tab, 5, [0, 8])
+  before = shown_marks(tab)
+  expect spoken(tab, 5) == "#??? ???. #??? ????" and count_rock(tab) == 1
+  click_cell(tab, 5, 11)
+  after = shown_marks(tab)
+  expect painted(tab, 5) == "#... .... #..# ...." and count_rock(tab) == 13
+  expect tab.count(css("#slice-5 .done")) == 1
+  expect spoken(tab, 3) == "#??? ?#?? .... ????" and tab.is_visible("Fill rock in Top 4")
+  tab.click("Undo")
+  expect shown_marks(tab) == before
+  tab.click("Redo")
+  expect shown_marks(tab) == after
+  tab.reload()
+  wait_for_scan(tab)
+  expect shown_marks(tab) == after
+}
+
+test "filled rock that's rubbed out stays out" {
+  set_time_limit(120s)
+  tab = open_with_auto_rock()
+  click_cells(tab, 5, [0, 8, 11])
+  tab.click("Rock")
+  click_cell(tab, 5, 5)
+  expect spoken(tab, 5) == "#... .?.. #..# ...." and tab.is_visible("Fill rock in Front 2")
+  tab.click("Bone")
+  click_cell(tab, 4, 0)
+  expect spoken(tab, 4) == "##?# ???? #??? ????" and spoken(tab, 5) == "#... .?.. #..# ...."
+}
+
+test "nothing is filled while it's off, nor by the switch, Undo, Redo or a reload" {
+  set_time_limit(120s)
+  tab = open_game()
+  click_cells(tab, 5, [0, 8, 11])
+  marked = shown_marks(tab)
+  expect count_rock(tab) == 1 and tab.is_visible("Fill rock in Front 2")
+  tab.click("Auto rock")
+  expect shown_marks(tab) == marked
+  tab.click("Undo")
+  expect spoken(tab, 5) == "#??? ???. #??? ????" and tab.is_checked("Auto rock")
+  tab.click("Redo")
+  expect shown_marks(tab) == marked
+  tab.reload()
+  wait_for_scan(tab)
+  expect shown_marks(tab) == marked and tab.is_checked("Auto rock")
+}
+
+test "Start over fills nothing, though it makes Top 4 match again" {
+  set_time_limit(120s)
+  tab = open_with_auto_rock()
+  untouched = shown_marks(tab)
+  click_cell(tab, 3, 15)
+  tab.click("Start over")
+  expect shown_marks(tab) == untouched
+}
+
+test "a wrong match is filled too" {
+  set_time_limit(120s)
+  tab = open_with_auto_rock()
+  click_cells(tab, 5, [0, 2, 8])
+  expect spoken(tab, 5) == "#.#. .... #... ...."
+  tab.click("Hint")
+  expect message(tab).starts_with("The 2 marks in red frames are wrong.")
+  expect framed(tab, 5) == [2, 11]
+}
+
+test "a drag is judged when it ends, and rubbing out can make a match" {
+  set_time_limit(120s)
+  tab = open_with_auto_rock()
+  click_cells(tab, 7, [0, 2, 3, 4])
+  point(tab, 7, 8)
+  tab.pointer_down()
+  expect tab.is_visible("Fill rock in Front 4") and count_rock(tab) == 1
+  point(tab, 7, 9)
+  tab.pointer_up()
+  expect tab.texts(css("#slice-7 .tally")) == ["8/7"] and count_rock(tab) == 1
+  click_cell(tab, 7, 9)
+  expect spoken(tab, 7) == "#### #... #... #..." and count_rock(tab) == 10
+}
+
+test "a canceled touch fills nothing, and a lifted one or Space does" {
+  set_time_limit(120s)
+  tab = open_with_auto_rock()
+  click_cells(tab, 5, [8, 11])
+  (x, y) = middle_of(tab, 0)
+  tab.finger_down(canvas(5), x, y)
+  tab.cancel_touch()
+  expect spoken(tab, 5) == "???? ???. #??# ????"
+  tab.finger_down(canvas(5), x, y)
+  tab.finger_up()
+  expect spoken(tab, 5) == "#... .... #..# ...."
+  tab.click("Undo")
+  tab.press_in(canvas(5), "space")
+  expect spoken(tab, 5) == "#... .... #..# ...."
+}
+
+test "one move fills every slice that it makes match" {
+  set_time_limit(120s)
+  tab = open_with_auto_rock()
+  click_cell(tab, 5, 0)
+  click_cells(tab, 2, [0, 5, 7, 8])
+  before = shown_marks(tab)
+  expect count_rock(tab) == 1
+  click_cell(tab, 2, 11)
+  expect spoken(tab, 2) == "#... .#.# #..# #..." and spoken(tab, 5) == "#... .... #..# ...."
+  expect count_rock(tab) == 21
+  tab.click("Undo")
+  expect shown_marks(tab) == before
+}
+
+test "the switch works by keyboard, says whether it's on, and leaves the shortcuts working" {
+  set_time_limit(120s)
+  tab = open_game()
+  tab.press_in("Try an idea", "tab")
+  expect tab.is_focused(role(:switch, "Auto rock")) and not tab.is_checked("Auto rock")
+  tab.press("space")
+  expect tab.is_checked("Auto rock") and tab.is_disabled("Undo")
+  for _ in 0..2 { tab.press("h") }
+  expect count_rock(tab) == 15
+  tab.press("ctrl+z")
+  tab.press("space")
+  expect count_rock(tab) == 1 and not tab.is_checked("Auto rock")
+}
+
+test "the switch fits beside a trial's buttons and a hint, from 320 pixels up" {
+  set_time_limit(240s)
+  tab = open_blank_tab()
+  if each(false, true) { tab.add_touch_screen() }
+  tab.visit("/")
+  tab.set_frame_rate(5)
+  wait_for_scan(tab)
+  for key in ["h", "t"] { tab.press(key) }
+
+  // These are the narrowest widths of each layout.
+  for width in [320, 384, 552, 624, 704, 992] {
+    tab.resize(width, 600)
+    for part in ["html", ".trial", ".auto-rock"] {
+      expect not tab.overflows_horizontally(css(part))
+    }
+
+    switch = tab.bounding_box(css(".auto-rock"))
+    expect switch.x + switch.width <= F64(width) and switch.y + switch.height <= 600.0
+    for part in [".message p", ".buttons", ".trial"] {
+      expect not switch.overlaps(tab.bounding_box(css(part)))
+    }
+  }
+}
