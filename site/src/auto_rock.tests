@@ -1,9 +1,11 @@
 // Slices 0 to 3 of a Pebble are Top 1 to 4, and slices 4 to 7 are Front 1 to 4.
+import json
 import test_tabs { BrowserTab, css, open_blank_tab, role }
 import ./helpers {
   canvas, click_cell, framed, message, middle_of, open_game, painted, point, shown_marks, spoken,
   wait_for_scan,
 }
+import ./notebook { Notebook }
 
 with test_tabs
 
@@ -167,4 +169,50 @@ test "the switch fits beside a trial's buttons and a hint, from 320 pixels up" {
       expect not switch.overlaps(tab.bounding_box(css(part)))
     }
   }
+}
+
+fn hints_counted(tab: BrowserTab) -> Int {
+  notebook = json.decode<Notebook>(tab.stored(:local, "notebook") else panic("opening saves"))
+  notebook.entry(notebook.last_opened).hints
+}
+
+test "a gold hint stays on show through a fill, which isn't counted, and Mark bone fills too" {
+  set_time_limit(240s)
+  tab = open_game()
+  for _ in 0..25 { tab.press("h") }
+  expect message(tab).starts_with("The 3 gold cubes are bone.")
+  tab.click("Auto rock")
+  rock = count_rock(tab)
+  expect spoken(tab, 7)[7] == '?'
+  if each(true, false) {
+    click_cell(tab, 7, 3)
+    expect message(tab).starts_with("The 2 gold cubes are bone.")
+  } else {
+    tab.click("Mark bone")
+  }
+
+  expect spoken(tab, 7)[7] == '.' and count_rock(tab) == rock + 1 and hints_counted(tab) == 13
+}
+
+test "red frames shrink as they're rubbed out by hand, but go when that brings a fill" {
+  set_time_limit(120s)
+  tab = open_game()
+  click_cells(tab, 5, [0, 2, 5, 8, 10])
+  for control in ["Auto rock", "Hint"] { tab.click(control) }
+  click_cell(tab, 5, 5)
+  expect framed(tab, 5) == [2, 10]
+
+  // This fills a cube that's really bone, so one red frame would no longer be all the mistakes.
+  click_cell(tab, 5, 10)
+  expect spoken(tab, 5) == "#.#. .... #... ...." and framed(tab, 5).is_empty()
+  tab.click("Hint")
+  expect framed(tab, 5) == [2, 11]
+}
+
+test "Rub out fills a slice that it leaves matching" {
+  set_time_limit(120s)
+  tab = open_with_auto_rock()
+  click_cell(tab, 3, 15)
+  for button in ["Hint", "Rub out"] { tab.click(button) }
+  expect spoken(tab, 3) == "#... .#.. .... ...." and tab.is_visible("Hint")
 }

@@ -176,7 +176,7 @@ fn record_step(before: Marking, may_fill: Bool = true) {
   if may_fill and @has_auto_rock {
     unfilled = copy current.marks
     current.fill_new_matches(before.shown())
-    @advice = @advice?.remainder(unfilled, current.marks)
+    @advice = @advice?.after_fill(unfilled, current.marks)
   }
 
   save()

@@ -318,6 +318,13 @@ pub fn Advice.remainder(self, before: [Mark], after: [Mark]) -> Advice? {
   }
 }
 
+// A hint outlasts Auto rock. A list of mistakes doesn't, since the new rock may be wrong too.
+pub fn Advice.after_fill(self, before: [Mark], after: [Mark]) -> Advice? {
+  :hint(hint) = self else return @remainder(before, after)
+  cubes = hint.cubes.filter(cube => after[cube] == :open)
+  if cubes.is_empty() { none } else { :hint(Hint { ..hint, cubes }) }
+}
+
 // Advice that stays on show after a change is still right.
 pub proof fn a_remainder_still_helps(before: Dig, after: Dig, advice: Advice) {
   require before.is_helped_by(advice) and after.puzzle.bone == before.puzzle.bone
