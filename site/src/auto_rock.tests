@@ -216,3 +216,49 @@ test "Rub out fills a slice that it leaves matching" {
   for button in ["Hint", "Rub out"] { tab.click(button) }
   expect spoken(tab, 3) == "#... .#.. .... ...." and tab.is_visible("Hint")
 }
+
+test "in a trial the fill is in pencil, after the idea, and is dropped or kept with it" {
+  set_time_limit(120s)
+  tab = open_with_auto_rock()
+  click_cells(tab, 5, [0, 8])
+  inked = shown_marks(tab)
+  tab.press("t")
+  click_cell(tab, 5, 11)
+  expect spoken(tab, 5) == "#rrr rrr. #rrB rrrr"
+  tab.click("Drop")
+  expect shown_marks(tab) == inked
+  for button in ["Undo", "Rock"] { tab.click(button) }
+  click_cell(tab, 5, 5)
+  tab.click("Keep")
+  expect spoken(tab, 5) == "#... .?.. #..# ...."
+}
+
+test "when ending a trial makes a slice match, Rule it out fills it and Drop doesn't" {
+  set_time_limit(120s)
+  tab = open_with_auto_rock()
+  untouched = shown_marks(tab)
+  for key in ["h", "t"] { tab.press(key) }
+  click_cell(tab, 3, 3)
+  tab.click("Drop")
+  expect shown_marks(tab) == untouched and tab.is_visible("Mark rock")
+
+  // This fill inks all the gold cubes, which uses the hint up.
+  for button in ["Undo", "Rule it out"] { tab.click(button) }
+  expect spoken(tab, 3) == "#... .#.. .... ...." and tab.is_visible("Hint")
+  tab.click("Undo")
+  expect spoken(tab, 3) == "#??B ?#?? ???? ????"
+}
+
+test "in a trial a hint's fill spares the pencil, and leaves the same ink whatever was penciled" {
+  set_time_limit(120s)
+  tab = open_with_auto_rock()
+  untouched = shown_marks(tab)
+  click_cell(tab, 3, 15)
+  for key in ["t", "r"] { tab.press(key) }
+  has_pencil = each(false, true)
+  if has_pencil { click_cell(tab, 3, 3) }
+  for button in ["Hint", "Rub out"] { tab.click(button) }
+  expect spoken(tab, 3) == if has_pencil { "#rrR r#rr rrrr rrrr" } else { "#Rrr r#rr rrrr rrrr" }
+  tab.click("Drop")
+  expect shown_marks(tab) == untouched
+}
