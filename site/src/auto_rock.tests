@@ -262,3 +262,22 @@ test "in a trial a hint's fill spares the pencil, and leaves the same ink whatev
   tab.click("Drop")
   expect shown_marks(tab) == untouched
 }
+
+test "hints and Auto rock dig out a Boulder, and leave no slice that a move matched to fill" {
+  set_time_limit(240s)
+  tab = open_with_auto_rock("/?block=boulder-1")
+  tab.click("Stop turning")
+
+  // One slice matches from the start.
+  tab.click(css(".slice button"))
+  var hints = 0
+  while tab.is_visible("Hint") and hints < 216 {
+    expect tab.count(css(".slice button")) == 0
+    tab.press("h")
+    expect message(tab).contains("gold cube")
+    tab.press("h")
+    hints += 1
+  }
+
+  expect tab.has_text(css(".plaque"), "bone cubes, {hints} hints")
+}

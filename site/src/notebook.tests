@@ -204,3 +204,58 @@ test "a notebook from before trials opens with its fossil, its ink and its count
   wait_for_scan(tab)
   expect tab.is_visible("Pebble 1 solved: 26 bone cubes, 1 hint")
 }
+
+// The page saved this before it had Auto rock.
+const notebook_without_auto_rock = [
+  `{"last_opened":{"stone":"pebble","number":2},"entries":[{"specimen":{"stone":"pebble",`,
+  `"number":1},"marks":"#####.###.......#.......#..#....#..#.###.#.#.#..#####...#...#...",`,
+  `"hints":0,"find":{"side":4,"spine":[{"x":3,"y":0,"z":0},{"x":2,"y":0,"z":0},`,
+  `{"x":1,"y":0,"z":0},{"x":0,"y":0,"z":0},{"x":0,"y":0,"z":1},{"x":0,"y":0,"z":2},`,
+  `{"x":0,"y":0,"z":3},{"x":1,"y":0,"z":3},{"x":2,"y":0,"z":3},{"x":3,"y":0,"z":3},`,
+  `{"x":3,"y":0,"z":2},{"x":3,"y":1,"z":2},{"x":3,"y":2,"z":2},{"x":3,"y":2,"z":1}],`,
+  `"jaw":[{"x":3,"y":1,"z":0},{"x":2,"y":1,"z":0}],"limbs":[[{"x":3,"y":1,"z":2},`,
+  `{"x":2,"y":1,"z":2},{"x":1,"y":1,"z":2},{"x":1,"y":2,"z":2},{"x":1,"y":3,"z":2}],`,
+  `[{"x":0,"y":0,"z":3},{"x":0,"y":1,"z":3},{"x":0,"y":2,"z":3},{"x":0,"y":3,"z":3}],`,
+  `[{"x":0,"y":0,"z":0},{"x":0,"y":1,"z":0},{"x":0,"y":2,"z":0},{"x":0,"y":2,"z":1}]]}},`,
+  `{"specimen":{"stone":"pebble","number":2},`,
+  `"marks":"???.???.??????????##???#???.???????.?.?..#.?#.??###?????????????","hints":3,`,
+  `"trial":[{"cube":1,"is_bone":true},{"cube":0,"is_bone":true},{"cube":2,"is_bone":false}]}]}`,
+]
+
+test "an older notebook opens whole with Auto rock off, which is one setting for blocks and tabs" {
+  set_time_limit(240s)
+  first = open_game()
+  first.store(:local, "notebook", notebook_without_auto_rock.join(""), is_heard: false)
+  first.visit("/")
+  wait_for_scan(first)
+  expect spoken(first, 4) == "bBr. ???. ???? ????" and not first.is_checked("Auto rock")
+  first.click("Auto rock")
+  expect first.stored(:local, "notebook") == notebook_without_auto_rock.join("")
+
+  first.click("Boulder")
+  wait_for_scan(first)
+  expect first.address() == "/?block=boulder-1" and first.is_checked("Auto rock")
+  first.reload()
+  wait_for_scan(first)
+  second = open_game()
+  expect first.is_checked("Auto rock") and second.is_checked("Auto rock")
+  second.click("Auto rock")
+  wait(200ms)
+  expect not first.is_checked("Auto rock") and not second.is_checked("Auto rock")
+}
+
+test "a drag goes by Auto rock as another tab has set it by the end, heard or not" {
+  set_time_limit(120s)
+  tab = open_game()
+  for cell in [0, 8] { click_cell(tab, 5, cell) }
+  for (is_on, is_heard) in [(true, true), (false, true), (true, false), (false, false)] {
+    point(tab, 5, 11)
+    tab.pointer_down()
+    tab.store(:local, "auto_rock", json.encode(is_on), is_heard: is_heard)
+    expect spoken(tab, 5) == "#??? ???. #??# ????"
+    tab.pointer_up()
+    expect spoken(tab, 5) == if is_on { "#... .... #..# ...." } else { "#??? ???. #??# ????" }
+    expect tab.is_checked("Auto rock") == is_on
+    tab.click("Undo")
+  }
+}
