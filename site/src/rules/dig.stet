@@ -1,7 +1,7 @@
 // A puzzle, with the player's marks on it.
 import ./hints { Hint, next_hint }
 import ./marks { Mark, are_true, builds_on, mark_of, marks_of, open_cells, sure_bone }
-import ./matching { newly_matched_cubes }
+import ./matching { is_newly_matched, newly_matched_cubes, slice_matches, the_rest_is_rock }
 import ./pencil { PencilMark, fits_beside, pencil_at, without }
 import ./pieces { pieces_of }
 import ./puzzle { Puzzle }
@@ -115,7 +115,56 @@ pub fn Dig.play(edit self, cube: Int, mark: Mark) {
 // Auto rock, for a move that began with these marks on show. Like Fill rock, it's in pencil in a
 // trial, where ink would have to either depend on the pencil or overwrite it.
 pub fn Dig.fill_new_matches(edit self, before: [Mark]) {
-  for cube in newly_matched_cubes(@puzzle.scan, before, @shown()) {
+  require before.size == @marks.size
+  spec moved = old @shown()
+  claim identical(@puzzle, old @puzzle) and @has_trial == old @has_trial
+  claim every cube, mark in moved {
+    is_filled = mark == :open and is_newly_matched(@puzzle.scan, before, moved, cube)
+    @shown_at(cube) == if is_filled { Mark.rock } else { mark }
+  }
+
+  // It never spoils marks that were right.
+  claim if are_true(moved, @puzzle.bone) { are_true(@shown(), @puzzle.bone) }
+
+  // Pencil never alters ink, and the player's own pencil stays first, so the idea is the same.
+  claim if @has_trial { @marks == old @marks }
+  claim every at, mark in old @pencil { @pencil.get(at) == mark }
+
+  cubes = newly_matched_cubes(@puzzle.scan, before, @shown())
+  prove if are_true(moved, @puzzle.bone) {
+    every cube in cubes { moved[cube] == :bone or not @puzzle.bone[cube] }
+  } by {
+    prove every index, slice in @puzzle.scan.block.slices {
+      if slice_matches(@puzzle.scan, index, moved) {
+        every cube in slice.cubes { moved[cube] == :bone or not @puzzle.bone[cube] }
+      }
+    } by {
+      the_rest_is_rock(@puzzle.scan, moved, @puzzle.bone, index)
+    }
+  }
+
+  @fill_open(cubes)
+}
+
+fn Dig.fill_open(edit self, cubes: [Int]) {
+  require every cube in cubes { 0 <= cube < @marks.size }
+  claim identical(@puzzle, old @puzzle) and @has_trial == old @has_trial
+  claim every cube, mark in old @shown() {
+    @shown_at(cube) == if mark == :open and cubes.has(cube) { Mark.rock } else { mark }
+  }
+
+  claim if @has_trial { @marks == old @marks }
+  claim every at, mark in old @pencil { @pencil.get(at) == mark }
+
+  for done, cube in cubes {
+    invariant identical(@puzzle, old @puzzle) and @has_trial == old @has_trial
+    invariant every other, mark in old @shown() {
+      @shown_at(other) == if mark == :open and cubes[..done].has(other) { Mark.rock } else { mark }
+    }
+
+    invariant if @has_trial { @marks == old @marks }
+    invariant every at, mark in old @pencil { @pencil.get(at) == mark }
+
     if @shown_at(cube) == :open { @play(cube, :rock) }
   }
 }
@@ -161,6 +210,8 @@ pub fn Dig.rule_out_idea(edit self) {
 }
 
 pub fn Dig.marking(self) -> Marking {
+  claim result.shown() == @shown()
+
   Marking { ink: @marks, trial: if @has_trial { @pencil } else { none } }
 }
 
@@ -320,6 +371,12 @@ pub fn Advice.remainder(self, before: [Mark], after: [Mark]) -> Advice? {
 
 // A hint outlasts Auto rock. A list of mistakes doesn't, since the new rock may be wrong too.
 pub fn Advice.after_fill(self, before: [Mark], after: [Mark]) -> Advice? {
+  claim if self is :hint(hint) {
+    every cube in hint.cubes {
+      if after[cube] == :open { result is some(:hint(rest)) and rest.cubes.has(cube) }
+    }
+  }
+
   :hint(hint) = self else return @remainder(before, after)
   cubes = hint.cubes.filter(cube => after[cube] == :open)
   if cubes.is_empty() { none } else { :hint(Hint { ..hint, cubes }) }
@@ -329,6 +386,14 @@ pub fn Advice.after_fill(self, before: [Mark], after: [Mark]) -> Advice? {
 pub proof fn a_remainder_still_helps(before: Dig, after: Dig, advice: Advice) {
   require before.is_helped_by(advice) and after.puzzle.bone == before.puzzle.bone
   claim if advice.remainder(before.marks, after.marks) returns some(rest) {
+    after.is_helped_by(rest)
+  }
+}
+
+// Advice that stays on show after a fill is still right.
+pub proof fn advice_still_helps_after_a_fill(before: Dig, after: Dig, advice: Advice) {
+  require before.is_helped_by(advice) and after.puzzle.bone == before.puzzle.bone
+  claim if advice.after_fill(before.marks, after.marks) returns some(rest) {
     after.is_helped_by(rest)
   }
 }
