@@ -156,13 +156,7 @@ fn Dig.fill_open(edit self, cubes: [Int]) {
   claim if @has_trial { @marks == old @marks }
   claim every at, mark in old @pencil { @pencil.get(at) == mark }
 
-  for done, cube in cubes {
-    invariant identical(@puzzle, old @puzzle) and @has_trial == old @has_trial
-    invariant every other, mark in old @shown() {
-      @shown_at(other) == if mark == :open and cubes[..done].has(other) { Mark.rock } else { mark }
-    }
-
-    invariant if @has_trial { @marks == old @marks }
+  for cube in cubes {
     invariant every at, mark in old @pencil { @pencil.get(at) == mark }
 
     if @shown_at(cube) == :open { @play(cube, :rock) }
