@@ -60,7 +60,7 @@ Auto rock is a switch in the tools. It's off at first, is one setting for all bl
 4. Pencil never alters ink, except by Keep or Rule it out. After Drop, the marks, the count of hints and the cabinet are as if nothing had been penciled.
 5. A cube never has both pencil and ink, and there's no pencil outside a trial.
 6. The advice that Hint finds is the same whatever is in pencil.
-7. With Auto rock off, no move fills a slice for you.
+7. While Auto rock is off, it has no effect on any move.
 8. Auto rock changes only open cubes, and only to rock.
 9. If all the marks are right after a move, so is every cube that Auto rock fills.
 
@@ -92,14 +92,14 @@ The proofs cover every size of block, but only calls that return. They don't rul
 - The advice is the same whatever is in pencil, and all of it is left after a change that leaves the ink alone.
 - A slice that can still be finished has no fault, and a full one has a fault unless it matches its reading. More marks never mend a faulty slice.
 
-**The marks**
+**The marks**, before any fill by Auto rock
 
 - A revealed cube can't be changed.
 - A drag changes only cubes of its own slice, all from one mark and all to one mark. In a trial it changes no ink.
 - Restoring a block's worth of marks sets every cube that isn't revealed, and any other length changes nothing. Filling with rock changes just the open cubes.
 - Writing a dig in the notebook keeps its marks, its trial, its count of hints and its fossil, leaves the other blocks alone, and never loses a find. The cabinet's list has every find in the notebook, and no others.
 
-**The trials**
+**The trials**, before any fill by Auto rock
 
 - No cube has both pencil and ink, or two pencil marks, and there's no pencil outside a trial.
 - A move in a trial changes no ink, and only its own cube's pencil. A mark that's changed goes to the end of the order, and the others keep theirs.
@@ -107,6 +107,13 @@ The proofs cover every size of block, but only calls that return. They don't rul
 - Keep inks just what was penciled. Rule it out inks just the oldest pencil mark's cube, with the opposite mark. Both end the trial, unless it has no pencil. Start over and finishing leave no trial.
 - A trial fits just when its ink and pencil bone together are the hidden bone. Being solved goes by the ink alone.
 - Restoring an undamaged trial on an unfinished block brings back its marks in the same order.
+
+**Auto rock**
+
+- A fill turns to rock just the open cubes of the slices that match now and didn't before, going by ink and pencil together. It changes no other cube.
+- If all the marks on show are right before a fill, they're all right after it.
+- In a trial a fill changes no ink, and the earlier pencil stays first, in its order.
+- A fill leaves a gold hint all of its cubes that are still without ink, and any advice that's left is still right.
 
 ### Only tested
 
@@ -116,13 +123,14 @@ The proofs cover every size of block, but only calls that return. They don't rul
 - That the generator ends, that its fossils curl, that it reveals no spare cube, and that its test for needing a join is right.
 - That the sculpted skeleton follows the bone cubes.
 - That pencil leaves the count of hints and the cabinet alone, the order in which a drag and Fill rock pencil their cubes, and that the counts, faults and messages are given ink and pencil together. The moves of a trial are also compared with a plain model, and a save from before trials is opened.
+- When Auto rock runs: that it's after each move and only while the switch is on, that it's given the marks from before the move, and that Drop and Start over skip it. So are the order of its pencil, and that it leaves the count of hints alone. Its fills are also compared with a plain model on all three sizes, and a save from before it is opened.
 - All that the page does: drawing, gestures, Undo, the hints' words, saving and layout. That includes passing the advice to the Hint button. Two `tested claim`s check in the page's tests that the advice is never out of date, and that the marks on show are the ones in the notebook.
 
 ## The code
 
 | In site/src | What it has |
 |-|-|
-| rules/ | The block, the scan, the hints, the generator and the ink and pencil, with no vars or views |
+| rules/ | The block, the scan, the hints, the generator, the ink and pencil and Auto rock's fill, with no vars or views |
 | rules/settled.stet, plausible.stet, counting.stet, lemmas/ | Only proofs. The top of settled.stet says why the hints are true and never run out |
 | art/ | The pictures: flat slices, the see-through block, the crumbling and the skeleton |
 | game.stet, cursor.stet, display.stet | The page's state |
