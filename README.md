@@ -68,63 +68,69 @@ The hint methods see only the scan and the marks. A cube is bone if the skeleton
 
 ### Proved
 
-The proofs cover every size of block, but only calls that return. They don't rule out a panic or an endless loop, except in finding pieces and their sizes.
+The proofs cover the game's rules, for every size of block. That the page runs the right rule for each press, and shows and saves its answer, is only tested. The proofs don't rule out a crash or an endless loop, except in finding patches and their sizes.
 
-**The rules**
+**The scan**
 
-- Two cells are neighbors just when they share a face. The pieces that are found among them are joined and whole, and have each filled cell exactly once.
-- A slice's reading is the sizes of its patches, largest first.
-- The test for a solution passes just when the bone is one body and every slice matches its reading.
-- The test for a skeleton that's cut apart passes just when no single body has all the marked bone and none of the rock.
+- Cubes are joined only where they share a face. Each bone cube of a slice is counted in exactly one patch, and no patch is split or merged with another.
+- A slice's list is the sizes of its patches, largest first.
+- Bone counts as a solution just when it's one body and every slice matches its list.
+- The skeleton counts as cut apart just when there's no way to join all the marked bone without going through rock.
 
 **The puzzles**
 
-- Every puzzle's hidden bone is its fossil's cubes and is a solution, its revealed cubes are true, and the solver that follows the hints leaves no cube open. The one body and the solver's finishing are checked for every puzzle as it's made, and the generator tries another if either fails.
-- That solver never guesses, even with the hints that it remembers. So the hidden bone is the only solution that fits the revealed cubes, and a dig is solved just when its marked bone is the hidden bone.
+- Every puzzle's hidden bone is a solution, and has the same cubes as the fossil that goes in the cabinet. Its revealed cubes are true.
+- The hint methods can finish every puzzle without guessing. The generator checks this, and that the bone is one body, for each puzzle that it makes, and tries another if either fails.
+- No other solution fits the revealed cubes. So a block is solved just when its inked bone is the hidden bone.
 
-**The hints**, for which the marks are the ink
+**The hints**
 
-- Whatever the player has marked, there's advice to give until every cube has its true mark.
-- If any marks are wrong, the advice names them all and no others. None of them is part of any solution that fits the revealed cubes.
-- Otherwise it's a hint, which names at least one cube. They're all open, and its mark is the true one for each. It's a join whenever some open cube is needed for one.
-- What's left of the advice after the marks change is still right. That any is left is only tested.
-- The search for joining cubes finds just the open cubes that are in every single body that fits the marks. If some body fits them, the search for cubes that are cut off finds just the open ones that are in none.
-- The advice is the same whatever is in pencil, and all of it is left after a change that leaves the ink alone.
-- A slice that can still be finished has no fault, and a full one has a fault unless it matches its reading. More marks never mend a faulty slice.
+These go by the ink alone. They cover which cubes Hint points out and how to mark them, but not the reason that it gives.
+
+- Whatever the player has marked, Hint has something to point out until every cube has its true mark.
+- If any marks are wrong, it points out all of those and no others.
+- Otherwise it points out one or more open cubes, and gives their true mark.
+- Cubes that a hint still points out after a move or an Auto rock fill are still right, and red frames that stay are still just the wrong marks. That a hint stays while it's followed by hand is only tested.
+- The search for a hint offers a join whenever some open cube is needed to join the marked bone.
+- The search for joins finds just the open cubes that the marked bone can't be joined without. Unless the skeleton is cut apart, the search for cubes that are cut off finds just the open ones that it can't reach.
+- Hint finds the same advice whatever is in pencil, and a pencil mark takes none of it away.
+- A slice that can still be finished has no fault, and a full one has a fault unless it matches its list. More marks never mend a faulty slice.
 
 **The marks**, before any fill by Auto rock
 
 - A revealed cube can't be changed.
-- A drag changes only cubes of its own slice, all from one mark and all to one mark. In a trial it changes no ink.
-- Restoring a block's worth of marks sets every cube that isn't revealed, and any other length changes nothing. Filling with rock changes just the open cubes.
-- Writing a dig in the notebook keeps its marks, its trial, its count of hints and its fossil, leaves the other blocks alone, and never loses a find. The cabinet's list has every find in the notebook, and no others.
+- As a drag moves, it changes only cubes of its own slice, all from one mark and all to one mark. In a trial it changes no ink. The press that starts it is only tested.
+- Bringing back earlier marks, for Undo or from a save, sets every cube that isn't revealed. Marks for another size of block are ignored.
+- Finishing a block turns its open cubes to rock, and changes no other ink. Which cubes the Fill rock button changes is only tested.
+- The notebook keeps the marks, trial, count of hints and fossil that it's given for a block. It leaves the other blocks alone, and never loses a find. Getting those into the browser's storage and back is only tested.
+- The cabinet's list has every find in the notebook, and no others.
 
 **The trials**, before any fill by Auto rock
 
 - No cube has both pencil and ink, or two pencil marks, and there's no pencil outside a trial.
-- A move in a trial changes no ink, and only its own cube's pencil. A mark that's changed goes to the end of the order, and the others keep theirs.
-- After any run of pencil moves, Drop leaves the dig just as it was before the trial.
+- Penciling a cube changes no ink and no other cube. A mark that's changed becomes the newest, and the others keep their order.
+- Whatever was penciled, Drop leaves the marks just as they were before the trial.
 - Keep inks just what was penciled. Rule it out inks just the oldest pencil mark's cube, with the opposite mark. Both end the trial, unless it has no pencil. Start over and finishing leave no trial.
-- A trial fits just when its ink and pencil bone together are the hidden bone. Being solved goes by the ink alone.
-- Restoring an undamaged trial on an unfinished block brings back its marks in the same order.
+- A trial fits just when its ink and pencil bone together are the hidden bone.
+- A trial that's brought back has its marks in the same order, unless its save is damaged or its block is finished.
 
 **Auto rock**
 
 - A fill turns to rock just the open cubes of the slices that match now and didn't before, going by ink and pencil together. It changes no other cube.
 - If all the marks on show are right before a fill, they're all right after it.
-- In a trial a fill changes no ink, and the earlier pencil stays first, in its order.
-- A fill leaves a gold hint all of its cubes that are still without ink, and any advice that's left is still right.
+- In a trial a fill changes no ink, and its pencil comes after all the earlier pencil.
+- A gold cube that's still without ink after a fill stays gold.
 
 ### Only tested
 
 - That a block has the right grids and slices, that no slice is a mirror image, and that a press marks the cube under it. Those are tried for every cube of all three sizes. Which cubes a drag crosses is tried on random lines, and which marks it uses has only examples.
 - That each number is always the same puzzle. Pebbles 1 to 60, Cobbles 1 to 30, Boulders 1 to 15 and the last two of each are pinned, and Pebble 1 and Boulder 1 are also dug out in the browser.
-- The reason that a hint gives: which fault, how many layouts, and which bone is stranded. So is the order of the hints other than joins.
+- The reason that a hint gives: which fault, how many ways are left, and which bone is stranded. So is the order of the hints other than joins. After an Auto rock fill, a hint that stays on show can count too many ways (see REVIEWS.md).
 - That the generator ends, that its fossils curl, that it reveals no spare cube, and that its test for needing a join is right.
 - That the sculpted skeleton follows the bone cubes.
 - That pencil leaves the count of hints and the cabinet alone, the order in which a drag and Fill rock pencil their cubes, and that the counts, faults and messages are given ink and pencil together. The moves of a trial are also compared with a plain model, and a save from before trials is opened.
 - When Auto rock runs: that it's after each move and only while the switch is on, that it's given the marks from before the move, and that Drop and Start over skip it. So are the order of its pencil, and that it leaves the count of hints alone. Its fills are also compared with a plain model on all three sizes, and a save from before it is opened.
-- All that the page does: drawing, gestures, Undo, the hints' words, saving and layout. That includes passing the advice to the Hint button. Two `tested claim`s check in the page's tests that the advice is never out of date, and that the marks on show are the ones in the notebook.
+- All that the page does: drawing, gestures, Undo, the hints' words, saving and layout. That includes passing the advice to the Hint button. Two `tested claim`s check in the page's tests that the cubes that Hint points out are never out of date, and that the marks on show are the ones in the notebook.
 
 ## The code
 
