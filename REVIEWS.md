@@ -10,7 +10,7 @@ One small bug, in a hint's words. No cube was wrongly marked, and no work was lo
 - **Input.** On an untouched Cobble 5, switch Auto rock on and press H 57 times. The hint is "The 2 gold cubes are bone. That's so in each of the 2 ways left to fit the patches into Left 3." Mark the gold cube at Left 3 (3, 3) by hand. Top 3 is filled, which makes Left 3 (3, 2) rock.
 - **Right answer.** The hint stays on show, as the ticket asks, with a reason that's true of the slice on show. That reads 4 4 2, and its rows are now `??##.` `?.?.#` `..#.#` `...##` `.....`. Just one way is left: bone at (1, 1), (2, 1) and (2, 3). The other needed bone at (3, 2). README.md says that a hint "says why", and called what's left of it after a fill "still right".
 - **What it did.** It says "The gold cube is bone. That's so in each of the 2 ways left to fit the patches into Left 3." The cube is bone, but a player who checks the reason looks for a second way that isn't there. With Auto rock off, the same move leaves the count right.
-- **Also,** with Auto rock on: Pebble 8, H 51 times, then Top 2 (1, 1), says 3 ways where there are 2. Cobble 1, H 83 times, then Top 3 (1, 2) or (4, 5), says 4 where there are 3. Those were the only three blocks among Pebbles and Cobbles 1 to 39.
+- **Also,** with Auto rock on: Pebble 8, H 51 times, then Top 2 (1, 1), says 3 ways where there are 2. Cobble 1, H 83 times, then Top 3 (1, 2) or (4, 5), says 4 where there are 3. Following the hints through Pebbles and Cobbles 1 to 39 turned up just these three blocks.
 
 ### For the owner to decide
 
