@@ -30,3 +30,36 @@ All of it was on the built site in Chromium, with mouse, key and emulated touch 
 - Scrolling, pinching and a long press with Auto rock on, keys after the focused button has gone, windows from 50 to 1,400 pixels wide, and printing.
 
 Not tried: other browsers, a real phone or screen reader, a killed browser, and two tabs that save in the same instant.
+
+## 2027-01-08, at c44130c
+
+A second look at the same code, in places that the review above left. Two more bugs, both in how the page meets the browser. The bug above is still open.
+
+### Bug: a finger that stops a scroll marks the cube under it
+
+- **Input.** Open Boulder 1 on a touch screen of 390 × 844. Flick upward, from (100, 520) to (100, 280) in pixels, in about 0.1 s, and lift. About 0.2 s later, while the page is still gliding, put a finger on (100, 450) for 80 ms to stop it. This was Chromium's emulated touch, by `Input.dispatchTouchEvent`.
+- **Right answer.** The page stops, and no cube changes. The player was only scrolling, and couldn't choose which cube would be passing. Chromium doesn't count that touch as a tap, and sends no click for it. README.md has the same intent: "a touch that turns into a scroll or a pinch leaves no mark".
+- **What it did.** It inked Front 1 (2, 4) as bone, which is wrong, and saved that. The cube varies with the timing. Of 10 tries, with waits from 0.1 to 0.37 s, 6 marked a cube, and 4 of those marks were wrong. Two of the wrong ones made no fault, so nothing warned of them. The flick alone marks nothing.
+- **Also,** it overwrites work. With Auto rock on and after 80 presses of H, 2 of 8 tries turned right rock into wrong bone. Undo takes the mark back, if the player notices. A Boulder's slices run to several screens on a phone, so there's a lot of scrolling.
+
+### Small bug: the slices go blank when the browser's graphics restart
+
+- **Input.** Open Pebble 1, and have the browser lose its canvases and restore them, as it does when its GPU process ends. This was done by the DevTools command `Browser.crashGpuProcess`.
+- **Right answer.** The slices are drawn again, as the model is. The page carries on, and gets `contextrestored` for its canvases.
+- **What it did.** All 12 slices were empty, with no grid, marks or revealed cubes, and still were 15 s later. Pointing at a cube brings back only its three slices. A reload brings back all of them, and no marks are lost.
+
+### For the owner to decide
+
+1. **Is the gap in saving acceptable?** Limits names it, and both of its cases do lose a mark without a word. A browser that was killed just after a move came back without that move, but with one from 65 s before. When two tabs marked different blocks about 10 ms apart, one mark was lost in 9 of 20 tries, and none at 30 or 100 ms. One player could hardly do the second.
+
+### What was tried
+
+Nothing else went wrong. The first two items ran the project's own rules in a native build, and the rest used the built site in Chromium.
+
+- All 29,997 puzzles were made, and their skeletons sculpted, with no panic or hang. A separate check found that each is one body with true revealed cubes. README.md's count of 622 repeated Pebbles is right. The slowest, Boulder 4876, opens in 4 s in the browser.
+- The 39,379 hints that dig out 600 Pebbles, 300 Cobbles and 100 Boulders, against a separate checker. Every mark was true, and so was every reason that names a fault, a join or a cut-off cube. A named fault still held with one of the gold cubes marked, or all but one.
+- 160 blocks in a row, by Next number. Each had the same revealed cubes as in the native build, and no animation loops or workers piled up.
+- A worker that can't be loaded, Next and Previous pressed while the page is busy, and a save in one tab while another is frozen by its cabinet.
+- A double click on Next block, Enter held on Hint, keys while the cabinet is open, Ctrl+Z on a Russian layout, a broad fingertip beside Fill rock, and forced colors.
+
+Not tried: other browsers, and a real phone or screen reader.
