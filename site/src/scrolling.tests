@@ -1,0 +1,113 @@
+import test_tabs { BrowserTab, css, open_blank_tab, wait }
+import ./helpers { canvas, click_cell, middle_of, shown_marks, spoken, wait_for_scan }
+
+with test_tabs
+
+// Front 1 and Top 4 of Pebble 1 are both in the clear, and stay so through a few nudges.
+fn open_phone() -> BrowserTab {
+  tab = open_blank_tab()
+  tab.add_touch_screen()
+  tab.resize(390, 844)
+  tab.visit("/")
+  wait_for_scan(tab)
+  tab.click("Stop turning")
+  tab.scroll_by(css(".slices"), 0.0, 250.0)
+  wait(1s)
+  tab
+}
+
+fn nudge(tab: BrowserTab) { tab.scroll_by(canvas(4), 0.0, 3.0) }
+
+fn land(tab: BrowserTab, slice: Int, cell: Int) {
+  (x, y) = middle_of(tab, cell)
+  tab.finger_down(canvas(slice), x, y)
+}
+
+fn slide(tab: BrowserTab, slice: Int, cell: Int) {
+  (x, y) = middle_of(tab, cell)
+  tab.finger_move(canvas(slice), x, y)
+}
+
+type Gesture = tap | hold | slide | hold_and_slide | fill_rock
+
+fn make(tab: BrowserTab, gesture: Gesture) {
+  if gesture == :fill_rock { return tab.tap("Fill rock in Top 4") }
+  land(tab, 4, 4)
+  if gesture is :hold | :hold_and_slide { wait(400ms) }
+  if gesture is :slide | :hold_and_slide { slide(tab, 4, 7) }
+  tab.finger_up()
+}
+
+test "no touch that lands in a scroll changes a cube, and each does a quarter of a second after" {
+  set_time_limit(240s)
+  tab = open_phone()
+  is_in_trial = each(false, true)
+  if is_in_trial { tab.press("t") }
+  before = (shown_marks(tab), tab.stored(:local, "notebook"))
+  for gesture in Gesture.all {
+    nudge(tab)
+    make(tab, gesture)
+    wait(1s)
+    expect (shown_marks(tab), tab.stored(:local, "notebook")) == before
+    expect tab.is_enabled("Undo") == is_in_trial
+
+    nudge(tab)
+    wait(250ms)
+    make(tab, gesture)
+    expect shown_marks(tab) != before.0
+    tab.press("ctrl+z")
+  }
+}
+
+test "a finger that the page scrolls under leaves no mark" {
+  set_time_limit(120s)
+  tab = open_phone()
+  land(tab, 4, 4)
+  expect spoken(tab, 4) == "?#?# #??? #??? ????"
+  nudge(tab)
+  wait(400ms)
+  slide(tab, 4, 7)
+  tab.finger_up()
+  expect spoken(tab, 4) == "?#?# ???? #??? ????" and tab.is_disabled("Undo")
+}
+
+test "the mouse and the keys work in a scroll" {
+  set_time_limit(120s)
+  tab = open_phone()
+  nudge(tab)
+  click_cell(tab, 4, 4)
+  nudge(tab)
+  for key in ["right", "space"] { tab.press(key) }
+  helpers.point(tab, 4, 6)
+  tab.pointer_down()
+  nudge(tab)
+  tab.pointer_up()
+  expect spoken(tab, 4) == "?#?# ###? #??? ????"
+
+  nudge(tab)
+  tab.tap("Fill rock in Top 4")
+  if each(true, false) {
+    tab.click("Fill rock in Top 4")
+  } else {
+    tab.press_in("Fill rock in Top 4", "enter")
+  }
+
+  expect spoken(tab, 3) == "#... .#.. .... ...."
+}
+
+test "quick taps all count at the foot of the page, which a shorter message pulls back" {
+  set_time_limit(120s)
+  tab = open_phone()
+  tab.resize(320, 640)
+  tab.scroll_by(css(".panel"), 0.0, 5000.0)
+  wait(1s)
+  top = tab.bounding_box(canvas(10)).y
+  for cell in 0..6 {
+    land(tab, 10, cell)
+    wait(50ms)
+    tab.finger_up()
+    wait(50ms)
+  }
+
+  expect tab.bounding_box(canvas(10)).y > top and spoken(tab, 10) == "#### ##?? ???? ????"
+}
