@@ -5,13 +5,13 @@ A shading puzzle in three dimensions. One curled fossil lies in a block of stone
 It's a web page that draws on 2D canvases, written in Stet. Stet's pages are experimental, and this one has only been tried in Chromium.
 
     stet run --watch    # serves it at http://127.0.0.1:8080
-    stet test           # needs Node 22.15 or later, and Chromium
+    stet test           # needs Node 22.15 or later, and Chromium. --scripts adds those in test/
     stet prove
     stet release        # writes the site to site/dist
 
 ## How to play
 
-- Click or drag in a slice to mark bone, and click again to rub it out. The right button or Shift marks rock, and choosing Rock swaps the two. A drag changes only the cubes that are marked like its first, or the open ones if that was revealed. A finger can tap or slide sideways, and a touch that turns into a scroll or a pinch leaves no mark.
+- Click or drag in a slice to mark bone, and click again to rub it out. The right button or Shift marks rock, and choosing Rock swaps the two. A drag changes only the cubes that are marked like its first, or the open ones if that was revealed. A finger can tap or slide sideways, and a touch that turns into a scroll or a pinch leaves no mark. Nor does one that lands while the page is scrolling, even if it then slides sideways.
 - Point at a cube to see it in its three slices and in the model. Drag the model to turn it.
 - Hint points out cubes and says why, and a second press marks them. Cubes that join the skeleton come first. If any marks are wrong, it shows those instead, which counts as a hint too.
 - With a keyboard, Tab goes to a slice, the arrows move the white frame, and Space marks the cube in it. If there's no frame, Space brings it back. B and R choose bone or rock, H is Hint, and Ctrl+Z is Undo.
@@ -48,6 +48,7 @@ Auto rock is a switch in the tools. It's off at first, is one setting for all bl
 
 ## Limits
 
+- The page counts as scrolling until it has been still for 0.2 s, whatever moved it. So a finger or a pen on a slice is also ignored just after a hint has scrolled to its cubes, and for longer if the page is busy. The tools don't scroll, so it's left to the browser to hold back a touch that stops a glide on one of them, as Chromium does. Touch has only been tried by emulation.
 - The notebook is one value in local storage. A browser that's killed can lose its last minute, and if two tabs save within a few milliseconds, one save may be lost. If any of it can't be read, the page starts an empty one without a word, and the old text is kept under "notebook.unread".
 - Pebbles may repeat, since a number must always name the same puzzle. 622 of the 9,999 have a lower number's bone. The first is No. 290, which repeats No. 119. No Cobble or Boulder does.
 - Tests pin 111 of the puzzles, so a change that altered only others would go unnoticed.
@@ -63,6 +64,7 @@ Auto rock is a switch in the tools. It's off at first, is one setting for all bl
 7. While Auto rock is off, it has no effect on any move.
 8. Auto rock changes only open cubes, and only to rock.
 9. If all the marks are right after a move, so is every cube that Auto rock fills.
+10. Scrolling, or stopping a scroll, never changes a cube. A drag with the mouse does go on if the wheel is turned.
 
 The hint methods see only the scan and the marks. A cube is bone if the skeleton can't be joined without it, and rock if the skeleton can't reach it. Within a slice, a cube is settled if one mark would plainly contradict the list, or if it's the same in each of the last few ways to finish that slice. The generator hides again any cube that it can spare, and keeps only puzzles in which the slice methods alone get stuck where a join is needed.
 
@@ -131,6 +133,7 @@ These go by the ink alone. They cover which cubes Hint points out and how to mar
 - That pencil leaves the count of hints and the cabinet alone, the order in which a drag and Fill rock pencil their cubes, and that the counts, faults and messages are given ink and pencil together. The moves of a trial are also compared with a plain model, and a save from before trials is opened.
 - When Auto rock runs: that it's after each move and only while the switch is on, that it's given the marks from before the move, and that Drop and Start over skip it. So are the order of its pencil, and that it leaves the count of hints alone. Its fills are also compared with a plain model on all three sizes, and a save from before it is opened.
 - All that the page does: drawing, gestures, Undo, the hints' words, saving and layout. That includes passing the advice to the Hint button. Two `tested claim`s check in the page's tests that the cubes that Hint points out are never out of date, and that the marks on show are the ones in the notebook.
+- That a touch in a scroll marks nothing. A script in test/ also stops real glides in Chromium.
 
 ## The code
 
@@ -139,7 +142,7 @@ These go by the ink alone. They cover which cubes Hint points out and how to mar
 | rules/ | The block, the scan, the hints, the generator, the ink and pencil and Auto rock's fill, with no vars or views |
 | rules/settled.stet, plausible.stet, counting.stet, lemmas/ | Only proofs. The top of settled.stet says why the hints are true and never run out |
 | art/ | The pictures: flat slices, the see-through block, the crumbling and the skeleton |
-| game.stet, cursor.stet, display.stet | The page's state |
+| game.stet, cursor.stet, display.stet, scrolling.stet | The page's state |
 | notebook.stet, specimen.stet | What's saved, and how a puzzle is named |
 | views/, words.stet, commands.stet | The markup, its styles, its sentences and its keys |
 

@@ -4,13 +4,17 @@ import assert from "node:assert/strict"
 import { setTimeout as sleep } from "node:timers/promises"
 import { play } from "./lib/chromium.mjs"
 
-await play(async tab => {
+await play(async open => {
+  let tab
   const touch = (type, touchPoints, time = Date.now()) =>
     tab.send("Input.dispatchTouchEvent", { type, touchPoints, timestamp: time / 1000 })
   const labels = () => tab.run(() => [...document.querySelectorAll(".slice canvas")].map(it => it.ariaLabel))
 
   async function open_untouched_boulder() {
-    await tab.open("boulder-1")
+    await tab?.close()
+    tab = await open("boulder-1")
+    await tab.send("Emulation.setDeviceMetricsOverride", { width: 390, height: 844, deviceScaleFactor: 1, mobile: true })
+    await tab.send("Emulation.setTouchEmulationEnabled", { enabled: true })
     await tab.run(() => {
       addEventListener("scroll", event => window.scrolled_at = event.timeStamp)
       addEventListener("pointerdown", event => window.landed = event, true)
@@ -38,9 +42,6 @@ await play(async tab => {
 
   const come_to_rest = () => tab.wait_until(() => performance.now() - (window.scrolled_at ?? 0) > 250)
 
-  await tab.send("Emulation.setDeviceMetricsOverride", { width: 390, height: 844, deviceScaleFactor: 1, mobile: true })
-  await tab.send("Emulation.setTouchEmulationEnabled", { enabled: true })
-
   // A try only counts if the touch lands on a slice before the glide is over.
   let stops = 0
   for (let tries = 0; stops < 4; tries++) {
@@ -61,6 +62,7 @@ await play(async tab => {
   await flick()
   await sleep(1500)
   await come_to_rest()
+  await sleep(250)
 
   // The first six open cubes of a slice that's clear of the model and the tools.
   const { slice, cubes } = await tab.run(() => {

@@ -2,6 +2,7 @@ import icons { Icon }
 import widgets/tooltips
 import ./commands
 import ./game
+import ./scrolling
 import ./views/cabinet { Cabinet }
 import ./views/help { Help }
 import ./views/model { Model }
@@ -14,7 +15,7 @@ view Page() {
   var shows_cabinet = false
   var shows_help = false
 
-  <div class="page dark" on.keydown={commands.press(event)}>
+  <div class="page dark" on.mount={scrolling.watch()} on.keydown={commands.press(event)}>
     <header>
       <h1>"The Fossil in Slices"</h1>
       <Picker/>

@@ -9,6 +9,7 @@ import ./rules/dig { Advice, Dig, Marking }
 import ./rules/marks { Mark, mark_of, read_marks, write_marks }
 import ./rules/puzzle { Puzzle }
 import ./rules/stroke { Spot, Stroke, toggled }
+import ./scrolling
 import ./specimen { Specimen }
 
 live saved = storage.slot("notebook", Notebook {}, on.outside_change: load_marks())
@@ -34,6 +35,7 @@ var history = versions.History<Marking>.new()
 // then they may turn out to be a pinch.
 var stroke_pointer = 0
 var held_pointers = Set<Int>()
+var is_stroke_by_touch = false
 
 // The advice on show is never out of date: following it changes each cube, and makes none wrong.
 tested claim if @stroke is none and @advice is some(advice) {
@@ -120,7 +122,8 @@ pub fn choose_tool(mark: Mark) { @tool = mark }
 
 pub fn set_auto_rock(is_on: Bool) { @auto_rock.set(is_on) }
 
-pub fn begin_stroke(pointer: Int, slice: Int, spot: Spot, uses_other_tool: Bool) {
+pub fn begin_stroke(pointer: Int, slice: Int, spot: Spot, uses_other_tool: Bool, is_touch: Bool) {
+  if is_touch and scrolling.is_moving { return }
   if missed_end_of_trial() { return }
   if @stroke is none or @held_pointers.has(pointer) { settle_stroke() }
   if @is_finished { return }
@@ -131,6 +134,7 @@ pub fn begin_stroke(pointer: Int, slice: Int, spot: Spot, uses_other_tool: Bool)
   if @stroke is some(earlier) { begun.take_over(earlier) } else { @held_pointers.clear() }
   @stroke = begun
   @stroke_pointer = pointer
+  @is_stroke_by_touch = is_touch
   @held_pointers.add(pointer)
 }
 
@@ -146,7 +150,17 @@ pub fn end_stroke(pointer: Int) {
 
 // The browser cancels a touch that turns out to be a scroll or a pinch, which should leave no mark.
 pub fn cancel_stroke(pointer: Int) {
-  if not @held_pointers.has(pointer) { return }
+  if @held_pointers.has(pointer) { take_back_stroke() }
+}
+
+// The browser lets a touch go on if something else scrolls the page under it.
+task take_back_scrolled_touch {
+  run while scrolling.is_moving
+
+  if @is_stroke_by_touch { take_back_stroke() }
+}
+
+fn take_back_stroke() {
   canceled = @stroke.take() else return
   if edit @dig is some(dig) { dig.restore(canceled.before) }
 }

@@ -3,15 +3,16 @@ import ./helpers { canvas, click_cell, middle_of, shown_marks, spoken, wait_for_
 
 with test_tabs
 
-// Front 1 and Top 4 of Pebble 1 are both in the clear, and stay so through a few nudges.
+// Front 1 and Top 4 of Pebble 1 are both left in the clear, since a step would scroll to one that
+// wasn't.
 fn open_phone() -> BrowserTab {
   tab = open_blank_tab()
   tab.add_touch_screen()
-  tab.resize(390, 844)
+  tab.resize(390, 1100)
   tab.visit("/")
+  tab.set_frame_rate(5)
   wait_for_scan(tab)
-  tab.click("Stop turning")
-  tab.scroll_by(css(".slices"), 0.0, 250.0)
+  tab.scroll_by(css(".panel"), 0.0, tab.bounding_box(canvas(4)).y - 640.0)
   wait(1s)
   tab
 }
@@ -43,8 +44,8 @@ test "no touch that lands in a scroll changes a cube, and each does a quarter of
   tab = open_phone()
   is_in_trial = each(false, true)
   if is_in_trial { tab.press("t") }
-  before = (shown_marks(tab), tab.stored(:local, "notebook"))
   for gesture in Gesture.all {
+    before = (shown_marks(tab), tab.stored(:local, "notebook"))
     nudge(tab)
     make(tab, gesture)
     wait(1s)
@@ -101,7 +102,7 @@ test "quick taps all count at the foot of the page, which a shorter message pull
   tab.resize(320, 640)
   tab.scroll_by(css(".panel"), 0.0, 5000.0)
   wait(1s)
-  top = tab.bounding_box(canvas(10)).y
+  resting_y = tab.bounding_box(canvas(10)).y
   for cell in 0..6 {
     land(tab, 10, cell)
     wait(50ms)
@@ -109,5 +110,5 @@ test "quick taps all count at the foot of the page, which a shorter message pull
     wait(50ms)
   }
 
-  expect tab.bounding_box(canvas(10)).y > top and spoken(tab, 10) == "#### ##?? ???? ????"
+  expect tab.bounding_box(canvas(10)).y > resting_y and spoken(tab, 10) == "#### ##?? ???? ????"
 }

@@ -1,7 +1,8 @@
 // Plays the built site in Chromium, for what a page test can't cause.
 import { spawn } from "node:child_process"
 import { once } from "node:events"
-import { existsSync, mkdtempSync, readFileSync, rmSync } from "node:fs"
+import { existsSync, mkdtempSync, readFileSync } from "node:fs"
+import { rm } from "node:fs/promises"
 import { createServer } from "node:http"
 import { tmpdir } from "node:os"
 import { extname, join } from "node:path"
@@ -38,8 +39,10 @@ function connect(chromium) {
   })
 }
 
-async function open_tab(send_to_browser, origin) {
-  const { targetId } = await send_to_browser("Target.createTarget", { url: "about:blank" })
+// Each tab has its own storage, so it starts with nothing saved.
+async function open_tab(send_to_browser, url) {
+  const { browserContextId } = await send_to_browser("Target.createBrowserContext")
+  const { targetId } = await send_to_browser("Target.createTarget", { url, browserContextId })
   const { sessionId } = await send_to_browser("Target.attachToTarget", { targetId, flatten: true })
   const send = (method, params) => send_to_browser(method, params, sessionId)
 
@@ -59,17 +62,12 @@ async function open_tab(send_to_browser, origin) {
     }
   }
 
-  // Opens a block, with nothing saved.
-  async function open(block) {
-    await send("Page.navigate", { url: "about:blank" })
-    await send("Storage.clearDataForOrigin", { origin, storageTypes: "all" })
-    await send("Page.navigate", { url: `${origin}/?block=${block}` })
-    await wait_until(() => document.querySelector(".slice canvas") != null)
-  }
-
-  return { send, send_to_browser, run, wait_until, open }
+  await wait_until(() => document.querySelector(".slice canvas") != null)
+  const close = () => send_to_browser("Target.disposeBrowserContext", { browserContextId })
+  return { send, send_to_browser, run, wait_until, close }
 }
 
+// `steps` is given a function that opens a block, such as "pebble-1".
 export async function play(steps, flags = []) {
   const server = createServer(serve_site).listen(0, "127.0.0.1")
   await once(server, "listening")
@@ -84,13 +82,15 @@ export async function play(steps, flags = []) {
   const send_to_browser = connect(chromium)
   try {
     await Promise.race([
-      open_tab(send_to_browser, `http://127.0.0.1:${server.address().port}`).then(steps),
+      steps(block => open_tab(send_to_browser, `http://127.0.0.1:${server.address().port}/?block=${block}`)),
       exited.then(() => { throw new Error("Chromium stopped") }),
     ])
   } finally {
     chromium.kill()
     await exited
     server.close()
-    rmSync(profile, { recursive: true, force: true, maxRetries: 10 })
+
+    // Chromium's helpers can go on writing here for a moment.
+    await rm(profile, { recursive: true, force: true, maxRetries: 10 })
   }
 }

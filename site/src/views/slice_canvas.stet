@@ -6,6 +6,7 @@ import ../display
 import ../game
 import ../rules/dig { Dig }
 import ../rules/stroke { Spot }
+import ../scrolling
 
 const main_button = 0
 const right_button = 2
@@ -42,7 +43,8 @@ pub view SliceCanvas(dig: Dig, index: Int) {
 
   fn press(event: PointerEvent) {
     if event.button != main_button and event.button != right_button { return }
-    game.begin_stroke(event.id, index, follow(event), event.button == right_button or event.shift)
+    uses_other_tool = event.button == right_button or event.shift
+    game.begin_stroke(event.id, index, follow(event), uses_other_tool, scrolling.is_touch(event))
   }
 
   fn step(across: Int, down: Int) {

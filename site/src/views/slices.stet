@@ -7,6 +7,7 @@ import ../rules/dig { Dig }
 import ../rules/faults { fault_in, found_patches }
 import ../rules/marks { count_of }
 import ../rules/matching
+import ../scrolling
 import ./slice_canvas { SliceCanvas }
 
 pub view Slices(dig: Dig) {
@@ -36,6 +37,7 @@ pub view Slices(dig: Dig) {
 }
 
 view SliceCard(dig: Dig, index: Int) {
+  var was_pressed_in_scroll = false
   live slice = dig.puzzle.scan.block.slices[index]
   live reading = dig.puzzle.scan.readings[index]
   live marks = @slice.cubes.map(cube => dig.shown_at(cube))
@@ -63,7 +65,10 @@ view SliceCard(dig: Dig, index: Int) {
         <button
           class="plain"
           aria-label="Fill rock in {@slice.title()}"
-          on.click={game.fill_rock(@open_cubes)}
+          on.pointerdown={@was_pressed_in_scroll = scrolling.is_moving}
+          on.click={
+            if not (scrolling.is_touch(event) and @was_pressed_in_scroll) { game.fill_rock(@open_cubes) }
+          }
         >
           "Fill" <span>" rock"</span>
         </button>
