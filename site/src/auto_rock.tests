@@ -1,6 +1,6 @@
 // Slices 0 to 3 of a Pebble are Top 1 to 4, and slices 4 to 7 are Front 1 to 4.
 import json
-import test_tabs { BrowserTab, css, open_blank_tab, role }
+import test_tabs { BrowserTab, css, open_blank_tab, role, wait }
 import ./helpers {
   canvas, click_cell, framed, message, middle_of, open_game, painted, point, shown_marks, spoken,
   wait_for_scan,
@@ -261,6 +261,61 @@ test "in a trial a hint's fill spares the pencil, and leaves the same ink whatev
   expect spoken(tab, 3) == if has_pencil { "#rrR r#rr rrrr rrrr" } else { "#Rrr r#rr rrrr rrrr" }
   tab.click("Drop")
   expect shown_marks(tab) == untouched
+}
+
+fn count_flags(tab: BrowserTab) -> Int { tab.count(css(`.slice canvas[aria-label*="the idea"]`)) }
+
+test "the flag skips a fill for the player's own guess, through Undo, a reload and a second tab" {
+  set_time_limit(240s)
+  first = open_with_auto_rock()
+  untouched = shown_marks(first)
+  first.press("t")
+  click_cells(first, 3, [15, 15])
+  expect spoken(first, 3) == "#rrr r#rr rrrr rrrr" and count_flags(first) == 0
+  expect first.is_disabled("Rule it out") and first.is_enabled("Keep") and first.is_enabled("Drop")
+  click_cell(first, 4, 5)
+  expect spoken(first, 4) == "?#?# ?B?? #??? rrrr" and count_flags(first) == 3
+  first.click("Undo")
+  expect count_flags(first) == 0 and first.is_disabled("Rule it out")
+  first.click("Redo")
+  expect spoken(first, 4) == "?#?# ?B?? #??? rrrr"
+  first.reload()
+  wait_for_scan(first)
+  second = open_game()
+  for tab in [first, second] { expect spoken(tab, 4) == "?#?# ?B?? #??? rrrr" }
+
+  second.click("Rule it out")
+  wait(200ms)
+  for tab in [first, second] {
+    expect shown_marks(tab) == "{untouched[..5]}.{untouched[6..]}"
+  }
+}
+
+test "a fill that follows a hint in a trial has no flag, and Keep inks it" {
+  set_time_limit(240s)
+  tab = open_game()
+  for _ in 0..25 { tab.press("h") }
+  tab.click("Auto rock")
+  for key in ["t", "h"] { tab.press(key) }
+  expect spoken(tab, 7)[7] == 'r' and count_flags(tab) == 0 and tab.is_disabled("Rule it out")
+  tab.click("Keep")
+  expect spoken(tab, 7)[7] == '.' and tab.is_visible("Try an idea")
+}
+
+test "the flag passes among the player's marks, and to a filled cube only once it's changed" {
+  set_time_limit(120s)
+  tab = open_with_auto_rock()
+  tab.press("t")
+  click_cells(tab, 5, [0, 2, 8])
+  expect spoken(tab, 5) == "Brbr rrr. brrr rrrr"
+  click_cell(tab, 5, 0)
+  expect spoken(tab, 5) == "?rBr rrr. brrr rrrr"
+  click_cells(tab, 5, [2, 8])
+  expect spoken(tab, 5) == "?r?r rrr. ?rrr rrrr" and count_flags(tab) == 0
+  click_cell(tab, 5, 11)
+  expect spoken(tab, 5) == "?r?r rrr. ?rrB rrrr"
+  for button in ["Drop", "Try an idea", "Fill rock in Top 4"] { tab.click(button) }
+  expect spoken(tab, 3) == "#Rrr r#rr rrrr rrrr"
 }
 
 test "hints and Auto rock dig out a Boulder, and leave no slice that a move matched to fill" {
