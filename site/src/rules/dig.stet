@@ -126,9 +126,12 @@ pub fn Dig.fill_new_matches(edit self, before: [Mark]) {
   // It never spoils marks that were right.
   claim if are_true(moved, @puzzle.bone) { are_true(@shown(), @puzzle.bone) }
 
-  // Pencil never alters ink, and the player's own pencil stays first, so the idea is the same.
+  // Pencil never alters ink, and the earlier pencil stays first.
   claim if @has_trial { @marks == old @marks }
   claim every at, mark in old @pencil { @pencil.get(at) == mark }
+
+  // The player didn't choose these cubes, so they give the trial no idea.
+  claim @idea() == old @idea()
 
   cubes = newly_matched_cubes(@puzzle.scan, before, @shown())
   prove if are_true(moved, @puzzle.bone) {

@@ -78,3 +78,50 @@ test "any run of moves leaves the same ink, pencil and order as a plain model" {
     expect restored == dig
   }
 }
+
+test "whatever is filled, the idea is the oldest mark that the player made and still has" {
+  set_time_limit(120s)
+  var dig = Dig(Puzzle(4, 1))
+  var restored = copy dig
+  var rng = random.new(1)
+  var fills_passed_over = 0, fills_alone = 0
+  for _ in 0..100 {
+    dig.clear()
+    dig.start_trial()
+    var made = List<Int>()
+    for _ in 0..20 {
+      // Top 4 matches whenever these have no bone, and three marks can make Front 2 match.
+      cube = [12, 13, 15, 16, 24, 27][rng.below(6)]
+      mark = Mark.all[rng.below(3)]
+      before = dig.shown()
+      if rng.below(20) == 0 {
+        dig.mark(cube, mark)
+        made.retain(other => other != cube)
+      } else {
+        dig.play(cube, mark)
+        if dig.shown_at(cube) != before[cube] {
+          made.retain(other => other != cube)
+          if mark != :open { made.push(cube) }
+        }
+      }
+
+      dig.fill_new_matches(before)
+      expect dig.idea()?.cube == made.first()
+      restored.restore(dig.marking())
+      expect restored == dig
+
+      var ink = copy dig.marks
+      if made.first() is some(idea) {
+        ink[idea] = if dig.shown_at(idea) == :bone { :rock } else { :bone }
+      }
+
+      restored.rule_out_idea()
+      expect restored.marks == ink and restored.has_trial == made.is_empty()
+      if dig.pencil.first()?.cube != made.first() {
+        if made.is_empty() { fills_alone += 1 } else { fills_passed_over += 1 }
+      }
+    }
+  }
+
+  expect fills_passed_over >= 10 and fills_alone >= 10
+}
