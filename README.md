@@ -24,14 +24,14 @@ It's a web page that draws on 2D canvases, written in Stet. Stet's pages are exp
 Try an idea, or the key T, starts a trial. There's one at a time. Marks that are made outside a trial are called ink.
 
 - In a trial, clicks, drags, Space and Fill rock work in pencil, and treat inked cubes like revealed ones.
-- The idea is the oldest pencil mark still standing, and is flagged in its three slices. A mark that's changed counts as new. A drag's cubes count in the order crossed, and Fill rock's in reading order.
+- The idea is the oldest pencil mark still standing that you made, by a click, a drag, Space or Fill rock. It's flagged in its three slices. A mark that's changed counts as new, and as yours. A drag's cubes count in the order crossed, and Fill rock's in reading order.
 - Counts, ticks, dimmed sizes and faults read ink and pencil together. If no slice has a fault but the marked bone can't be joined, the page says "Rock has cut the skeleton apart", in a trial or out of one.
-- Keep turns the pencil to ink, and Drop rubs it out. Rule it out rubs it out and inks the idea's cube with the opposite mark, and needs no fault. With no pencil marks, only Drop is enabled.
+- Keep turns the pencil to ink, and Drop rubs it out. Rule it out rubs it out and inks the idea's cube with the opposite mark, and needs no fault. With no pencil marks, only Drop is enabled. If all the pencil is Auto rock's, nothing is flagged and Rule it out is disabled.
 - Only ink finishes a block. When ink and pencil bone together keep both rules, the page says "That fits. Keep it to finish the block."
 - Hints look at the ink alone. A second press works in ink, replaces any pencil on those cubes, and leaves the trial on, unless it finishes the block.
 - A hint stays on show for as long as the ink is unchanged, even through Undo, Redo or another tab's pencil. Its words take the place of a fault's, whose slice is red anyway. The two sentences above are said under it.
 - Starting a trial, each pencil move and each ending is one step for Undo. Start over drops the trial too, in the same step.
-- Each block's trial is saved with its order, and tabs share it as they share marks. If a tab missed the end of a trial, its next pencil move only catches it up, so that a guess never lands in ink.
+- Each block's trial is saved with its order and who made each mark, and tabs share it as they share marks. In a save that doesn't say, all the pencil is yours. If a tab missed the end of a trial, its next pencil move only catches it up, so that a guess never lands in ink.
 
 ### Auto rock
 
@@ -42,9 +42,7 @@ Auto rock is a switch in the tools. It's off at first, is one setting for all bl
 - The fill is ordinary rock, and is part of its move's step for Undo. It doesn't count as a hint.
 - Flipping the switch, opening a block, Undo, Redo, Start over, Keep and Drop fill nothing.
 - A gold hint stays on show through a fill, less any of its cubes that were inked. Red frames go when a fill is inked, as they do after Fill rock, since the new rock may be wrong too.
-- In a trial the fill is in pencil, even after a hint's second press. It comes after the move's own marks, slice by slice in reading order. As with Fill rock, its first cube is the idea if there's no older pencil.
-
-**A question for the owner:** is pencil right for a fill in a trial? The ticket says that Auto rock inks, and doesn't mention trials. But ink there would either depend on the pencil, against rule 4 below, or overwrite it, against rule 8. Drop fills nothing because of rule 4 too.
+- In a trial the fill is in pencil, even after a hint's second press. It comes after the move's own marks, slice by slice in reading order. It's never the idea.
 
 ## Limits
 
@@ -65,6 +63,7 @@ Auto rock is a switch in the tools. It's off at first, is one setting for all bl
 8. Auto rock changes only open cubes, and only to rock.
 9. If all the marks are right after a move, so is every cube that Auto rock fills.
 10. Scrolling, or stopping a scroll, never changes a cube. A drag with the mouse does go on if the wheel is turned.
+11. The idea is always a mark that the player made.
 
 The hint methods see only the scan and the marks. A cube is bone if the skeleton can't be joined without it, and rock if the skeleton can't reach it. Within a slice, a cube is settled if one mark would plainly contradict the list, or if it's the same in each of the last few ways to finish that slice. The generator hides again any cube that it can spare, and keeps only puzzles in which the slice methods alone get stuck where a join is needed.
 
@@ -112,15 +111,16 @@ These go by the ink alone. They cover which cubes Hint points out and how to mar
 - No cube has both pencil and ink, or two pencil marks, and there's no pencil outside a trial.
 - Penciling a cube changes no ink and no other cube. A mark that's changed becomes the newest, and the others keep their order.
 - Whatever was penciled, Drop leaves the marks just as they were before the trial.
-- Keep inks just what was penciled. Rule it out inks just the oldest pencil mark's cube, with the opposite mark. Both end the trial, unless it has no pencil. Start over and finishing leave no trial.
+- The idea is the oldest pencil mark that isn't Auto rock's, and there's none if they all are. That clicks, drags, Space and Fill rock make their marks as the player's is only tested.
+- Keep inks just what was penciled. Rule it out inks just the idea's cube, with the opposite mark. Both end the trial, unless Keep has no pencil or Rule it out has no idea. Start over and finishing leave no trial.
 - A trial fits just when its ink and pencil bone together are the hidden bone.
-- A trial that's brought back has its marks in the same order, unless its save is damaged or its block is finished.
+- A trial that's brought back has its marks in the same order, each with its maker, unless its save is damaged or its block is finished.
 
 **Auto rock**
 
 - A fill turns to rock just the open cubes of the slices that match now and didn't before, going by ink and pencil together. It changes no other cube.
 - If all the marks on show are right before a fill, they're all right after it.
-- In a trial a fill changes no ink, and its pencil comes after all the earlier pencil.
+- In a trial a fill changes no ink, and its pencil comes after all the earlier pencil. All of it is recorded as Auto rock's, and the idea stays as it was.
 - A gold cube that's still without ink after a fill stays gold.
 
 ### Only tested

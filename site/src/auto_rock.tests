@@ -258,7 +258,7 @@ test "in a trial a hint's fill spares the pencil, and leaves the same ink whatev
   has_pencil = each(false, true)
   if has_pencil { click_cell(tab, 3, 3) }
   for button in ["Hint", "Rub out"] { tab.click(button) }
-  expect spoken(tab, 3) == if has_pencil { "#rrR r#rr rrrr rrrr" } else { "#Rrr r#rr rrrr rrrr" }
+  expect spoken(tab, 3) == if has_pencil { "#rrR r#rr rrrr rrrr" } else { "#rrr r#rr rrrr rrrr" }
   tab.click("Drop")
   expect shown_marks(tab) == untouched
 }

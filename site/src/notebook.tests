@@ -259,3 +259,22 @@ test "a drag goes by Auto rock as another tab has set it by the end, heard or no
     tab.click("Undo")
   }
 }
+
+// A trial as it was saved before Auto rock's pencil was told from the player's.
+const notebook_without_makers = [
+  `{"last_opened":{"stone":"pebble","number":1},"entries":[{"specimen":{"stone":"pebble",`,
+  `"number":1},"marks":"?#?#????#??????????????.?????????????????????#???#??????????#???",`,
+  `"hints":0,"trial":[{"cube":61,"is_bone":false},{"cube":62,"is_bone":false}]}]}`,
+]
+
+test "in an older notebook's trial, all the pencil is the player's" {
+  set_time_limit(120s)
+  tab = open_game()
+  tab.store(:local, "notebook", notebook_without_makers.join(""), is_heard: false)
+  tab.visit("/")
+  wait_for_scan(tab)
+  expect spoken(tab, 3) == "#Rr? ?#?? ???? ????"
+  tab.click("Rock")
+  click_cell(tab, 3, 1)
+  expect spoken(tab, 3) == "#?R? ?#?? ???? ????" and tab.is_enabled("Rule it out")
+}

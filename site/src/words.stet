@@ -63,7 +63,7 @@ fn first_fault(dig: Dig) -> Text? {
 }
 
 fn progress(dig: Dig) -> Text {
-  if dig.has_trial and dig.idea() is none { return invitation }
+  if dig.has_trial and dig.pencil.is_empty() { return invitation }
   (marked, total) = (count_of(dig.shown(), :bone), dig.puzzle.bone.count(is_bone => is_bone))
   pieces = dig.count_pieces()
   reminder = if pieces > 1 { " They all have to join up, face to face." } else { "" }

@@ -80,8 +80,8 @@ pub fn Dig.is_locked(self, cube: Int) -> Bool {
   @is_revealed(cube) or (@has_trial and @marks[cube] != :open)
 }
 
-// The player's own move, which is in pencil if a trial is on.
-pub fn Dig.play(edit self, cube: Int, mark: Mark) {
+// A move, which is in pencil if a trial is on. It's the player's own unless it's Auto rock's.
+pub fn Dig.play(edit self, cube: Int, mark: Mark, is_auto: Bool = false) {
   require 0 <= cube < @marks.size
   claim identical(@puzzle, old @puzzle) and @has_trial == old @has_trial
   claim every other in 0..@marks.size {
@@ -98,7 +98,7 @@ pub fn Dig.play(edit self, cube: Int, mark: Mark) {
     if mark == :open {
       @pencil == others
     } else {
-      @pencil == others + [PencilMark { cube, is_bone: mark == :bone }]
+      @pencil == others + [PencilMark { cube, is_bone: mark == :bone, is_auto }]
     }
   } else {
     @pencil == old @pencil
@@ -108,7 +108,9 @@ pub fn Dig.play(edit self, cube: Int, mark: Mark) {
     @mark(cube, mark)
   } else if not @is_locked(cube) and @shown_at(cube) != mark {
     @pencil = without(@pencil, cube)
-    if mark != :open { @pencil.push(PencilMark { cube, is_bone: mark == :bone }) }
+    if mark != :open {
+      @pencil.push(PencilMark { cube, is_bone: mark == :bone, is_auto })
+    }
   }
 }
 
@@ -130,8 +132,9 @@ pub fn Dig.fill_new_matches(edit self, before: [Mark]) {
   claim if @has_trial { @marks == old @marks }
   claim every at, mark in old @pencil { @pencil.get(at) == mark }
 
-  // The player didn't choose these cubes, so they give the trial no idea.
+  // The player didn't choose these cubes, so none of them is the idea, now or later.
   claim @idea() == old @idea()
+  claim every at in (old @pencil).size..@pencil.size { @pencil[at].is_auto }
 
   cubes = newly_matched_cubes(@puzzle.scan, before, @shown())
   prove if are_true(moved, @puzzle.bone) {
@@ -158,15 +161,26 @@ fn Dig.fill_open(edit self, cubes: [Int]) {
 
   claim if @has_trial { @marks == old @marks }
   claim every at, mark in old @pencil { @pencil.get(at) == mark }
+  claim every at in (old @pencil).size..@pencil.size { @pencil[at].is_auto }
 
   for cube in cubes {
     invariant every at, mark in old @pencil { @pencil.get(at) == mark }
 
-    if @shown_at(cube) == :open { @play(cube, :rock) }
+    if @shown_at(cube) == :open { @play(cube, :rock, is_auto: true) }
   }
 }
 
-pub fn Dig.idea(self) -> PencilMark? { @pencil.first() }
+pub fn Dig.idea(self) -> PencilMark? {
+  // It's the oldest of the player's own marks.
+  claim (result is none) == every mark in @pencil { mark.is_auto }
+  claim if result is some(idea) {
+    not idea.is_auto and any at, mark in @pencil {
+      mark == idea and every earlier in 0..at { @pencil[earlier].is_auto }
+    }
+  }
+
+  @pencil.first_where(mark => not mark.is_auto)
+}
 
 pub fn Dig.start_trial(edit self) {
   claim identical(self, Dig { ..old self, has_trial: true })
@@ -181,7 +195,7 @@ pub fn Dig.drop_trial(edit self) {
   @has_trial = false
 }
 
-// Like ruling out, this does nothing unless there's an idea.
+// This does nothing unless there's some pencil.
 pub fn Dig.keep_trial(edit self) {
   claim @marks == old @shown() and @pencil.is_empty()
   claim @has_trial == (old @has_trial and old @pencil.is_empty())
@@ -193,7 +207,7 @@ pub fn Dig.keep_trial(edit self) {
 }
 
 pub fn Dig.rule_out_idea(edit self) {
-  claim if (old @pencil).first() is some(idea) {
+  claim if (old @idea()) is some(idea) {
     not @has_trial and every cube, mark in old @marks {
       @marks[cube] == if cube == idea.cube { mark_of(not idea.is_bone) } else { mark }
     }
@@ -222,7 +236,7 @@ pub fn Dig.restore(edit self, marking: Marking) {
     @marks[cube] == if not fits or @is_revealed(cube) { mark } else { marking.ink[cube] }
   }
 
-  // A trial comes back with its marks in the same order.
+  // A trial comes back with its marks in the same order, and with who made each.
   claim if fits {
     @has_trial == (marking.trial is not none and not @is_solved())
   }
@@ -243,7 +257,9 @@ pub fn Dig.restore(edit self, marking: Marking) {
     invariant @has_trial and @marks == ink
     invariant if fits_beside(pencil, ink) { @pencil == pencil[..at] }
 
-    if 0 <= mark.cube < @marks.size { @play(mark.cube, mark_of(mark.is_bone)) }
+    if 0 <= mark.cube < @marks.size {
+      @play(mark.cube, mark_of(mark.is_bone), is_auto: mark.is_auto)
+    }
   }
 }
 

@@ -2,7 +2,8 @@
 import json { Json }
 import ./marks { Mark, mark_of }
 
-pub data PencilMark { cube: Int, is_bone: Bool }
+// A mark is the player's own unless Auto rock made it.
+pub data PencilMark { cube: Int, is_bone: Bool, is_auto: Bool = false }
 pub PencilMark is Json
 
 pub fn pencil_at(pencil: [PencilMark], cube: Int) -> Mark {

@@ -44,7 +44,7 @@ pub view Help(on.close) {
     </ul>
     <h3>"Trying an idea"</h3>
     <p>
-      "Try an idea starts a trial, in which you mark in pencil and your ink stays as it is. Pencil bone is hatched, and pencil rock is a cross. The oldest pencil mark has a flag: that's the idea. Follow it through, and then end the trial."
+      "Try an idea starts a trial, in which you mark in pencil and your ink stays as it is. Pencil bone is hatched, and pencil rock is a cross. Your oldest pencil mark has a flag: that's the idea. Auto rock's never do. Follow it through, and then end the trial."
     </p>
     <ul>
       <li><b>"Keep"</b> " turns all the pencil to ink. Only ink finishes a block."</li>

@@ -67,7 +67,9 @@ view SliceCard(dig: Dig, index: Int) {
           aria-label="Fill rock in {@slice.title()}"
           on.pointerdown={@was_pressed_in_scroll = scrolling.is_moving}
           on.click={
-            if not (scrolling.is_touch(event) and @was_pressed_in_scroll) { game.fill_rock(@open_cubes) }
+            if not (scrolling.is_touch(event) and @was_pressed_in_scroll) {
+              game.fill_rock(@open_cubes)
+            }
           }
         >
           "Fill" <span>" rock"</span>

@@ -76,7 +76,7 @@ view TrialButtons(dig: Dig) {
   <div class="trial" role="group" aria-label="Trial" tabindex="-1">
     if dig.has_trial {
       <b><Icon name={icons.pencil}/><span>"In pencil"</span></b>
-      <button disabled={dig.idea() is none} on.click={game.keep_trial()}>"Keep"</button>
+      <button disabled={dig.pencil.is_empty()} on.click={game.keep_trial()}>"Keep"</button>
       <button on.click={game.drop_trial()}>"Drop"</button>
       <button disabled={dig.idea() is none} on.click={game.rule_out_idea()}>"Rule it out"</button>
     } else {
