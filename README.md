@@ -106,11 +106,11 @@ These go by the ink alone. They cover which cubes Hint points out and how to mar
 - The notebook keeps the marks, trial, count of hints and fossil that it's given for a block. It leaves the other blocks alone, and never loses a find. Getting those into the browser's storage and back is only tested.
 - The cabinet's list has every find in the notebook, and no others.
 
-**The trials**, before any fill by Auto rock
+**The trials**
 
 - No cube has both pencil and ink, or two pencil marks, and there's no pencil outside a trial.
 - Penciling a cube changes no ink and no other cube. A mark that's changed becomes the newest, and the others keep their order.
-- Whatever was penciled, Drop leaves the marks just as they were before the trial.
+- Whatever was penciled, by the player or by Auto rock, Drop leaves the marks just as they were before the trial.
 - The idea is the oldest pencil mark that isn't Auto rock's, and there's none if they all are. That clicks, drags, Space and Fill rock make their marks as the player's is only tested.
 - Keep inks just what was penciled. Rule it out inks just the idea's cube, with the opposite mark. Both end the trial, unless Keep has no pencil or Rule it out has no idea. Start over and finishing leave no trial.
 - A trial fits just when its ink and pencil bone together are the hidden bone.

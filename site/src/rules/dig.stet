@@ -423,19 +423,31 @@ pub proof fn advice_outlasts_pencil(dig: Dig, advice: Advice) {
   claim if advice.remainder(dig.marks, dig.marks) returns rest { rest == advice }
 }
 
-// Whatever is penciled, Drop leaves the dig as it was before the trial. This is here only for its
-// claim, and isn't a proof fn since it makes the moves.
-pub fn after_a_dropped_trial(before: Dig, moves: [(Int, Mark)]) -> Dig {
-  require not before.has_trial and every move in moves { 0 <= move.0 < before.marks.size }
+// A fill may come at any point, and may be told of any earlier marks.
+pub type TrialMove = play(cube: Int, mark: Mark) | fill(earlier: List<Mark>)
+
+// Whatever is penciled or filled, Drop leaves the dig as it was before the trial. This is here only
+// for its claim, and isn't a proof fn since it makes the moves.
+pub fn after_a_dropped_trial(before: Dig, moves: [TrialMove]) -> Dig {
+  require not before.has_trial and every move in moves {
+    match move {
+      :play(cube, _) => 0 <= cube < before.marks.size
+      :fill(earlier) => earlier.size == before.marks.size
+    }
+  }
+
   claim identical(result, before)
 
   var dig = before
   dig.start_trial()
-  for (cube, mark) in moves {
+  for move in moves {
     // A move in a trial changes nothing but the pencil.
     invariant dig.has_trial and dig.marks == before.marks and identical(dig.puzzle, before.puzzle)
 
-    dig.play(cube, mark)
+    match move {
+      :play(cube, mark) => dig.play(cube, mark)
+      :fill(earlier) => dig.fill_new_matches(earlier)
+    }
   }
 
   dig.drop_trial()
