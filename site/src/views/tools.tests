@@ -1,6 +1,7 @@
-import test_tabs { css }
+import test_tabs { BrowserTab, css, open_blank_tab, role, wait }
 import ../helpers {
-  canvas, click_cell, framed, message, middle_of, open_game, painted, pencil_a_row, spoken,
+  canvas, click_cell, framed, message, middle_of, open_game, painted, pencil_a_row, shown_marks,
+  spoken, wait_for_scan,
 }
 
 with test_tabs
@@ -208,4 +209,27 @@ test "in a trial only wrong ink is rubbed out, and pencil is called wrong once i
   expect spoken(tab, 4) == "?#?# ???? #B?? ????"
   for button in ["Hint", "Keep", "Hint"] { tab.click(button) }
   expect message(tab) == "The mark in the red frame is wrong." and framed(tab, 4) == [9]
+}
+
+test "Start over asks first, declining changes nothing, and agreeing is one step to undo" {
+  set_time_limit(240s)
+  tab = open_game()
+  untouched = shown_marks(tab)
+  for _ in 0..21 { tab.press("h") }
+  before = (shown_marks(tab), message(tab), tab.stored(:local, "notebook"))
+  for is_by_key in [false, true] {
+    tab.click("Start over")
+    expect tab.has_text(css("dialog"), "Start over?")
+    expect tab.stored(:local, "notebook") == before.2
+    for key in ["h", "ctrl+z"] { tab.press(key) }
+    if is_by_key { tab.press("escape") } else { tab.click("Cancel") }
+    expect tab.count(css("dialog")) == 0 and tab.is_enabled("Undo") and tab.is_disabled("Redo")
+    expect (shown_marks(tab), message(tab), tab.stored(:local, "notebook")) == before
+  }
+
+  tab.click("Start over")
+  tab.click(css("dialog button", text: "Start over"))
+  expect shown_marks(tab) == untouched and tab.is_visible("Hint")
+  tab.click("Undo")
+  expect shown_marks(tab) == before.0
 }
