@@ -1,4 +1,5 @@
 import icons { Icon }
+import widgets/dialog
 import widgets/tooltips
 import ./commands
 import ./game
@@ -10,6 +11,9 @@ import ./views/picker { Picker }
 import ./views/plaque { Plaque }
 import ./views/slices { Slices }
 import ./views/tools { Tools }
+
+// Nothing on the page clears a block that's being dug unless the player has agreed to it.
+claim before game.start_over() { dialog.confirm returned true }
 
 view Page() {
   var shows_cabinet = false

@@ -233,3 +233,62 @@ test "Start over asks first, declining changes nothing, and agreeing is one step
   tab.click("Undo")
   expect shown_marks(tab) == before.0
 }
+
+fn open_touch_screen() -> BrowserTab {
+  tab = open_blank_tab()
+  tab.add_touch_screen()
+  tab.visit("/")
+  tab.set_frame_rate(5)
+  wait_for_scan(tab)
+  tab
+}
+
+// The narrowest and shortest windows of each layout.
+const windows = [(320, 480), (384, 480), (480, 320), (552, 320), (624, 320), (704, 320), (992, 480)]
+
+test "on any touch screen, each tool is whole and 24 pixels wide, and Start over is clear of Hint" {
+  set_time_limit(480s)
+  tab = open_touch_screen()
+  if each(false, true) { tab.press("t") }
+
+  // The button reads Hint, Mark rock, Hint and Mark bone.
+  for _ in 0..4 {
+    for (width, height) in windows {
+      tab.resize(width, height)
+      expect not tab.overflows_horizontally(css("html, .buttons, .modes, .trial, .tools button"))
+      for box in tab.bounding_boxes(css(".tools button")) {
+        expect box.width >= 24.0 and box.x >= 0.0 and box.x + box.width <= F64(width)
+      }
+
+      start_over = tab.bounding_box("Start over")
+      expect start_over.x + start_over.width + 4.0 <= tab.bounding_box(css("button.help")).x
+    }
+
+    tab.press("h")
+  }
+}
+
+test "on any touch screen, a second tap on Start over doesn't answer its question" {
+  set_time_limit(480s)
+  tab = open_touch_screen()
+  click_cell(tab, 4, 0)
+  if each(false, true) { tab.press("t") }
+  marks = shown_marks(tab)
+  for (width, height) in windows {
+    tab.resize(width, height)
+    start_over = tab.bounding_box("Start over")
+    tab.tap("Start over")
+
+    // The question slides in.
+    for _ in 0..3 {
+      expect not tab.bounding_boxes(css("dialog button")).any(box => box.overlaps(start_over))
+      wait(200ms)
+    }
+
+    tab.press("escape")
+    tab.double_click("Start over")
+    expect tab.count(css("dialog")) == 1
+    tab.press("escape")
+    expect shown_marks(tab) == marks
+  }
+}
