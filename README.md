@@ -15,6 +15,7 @@ It's a web page that draws on 2D canvases, written in Stet. Stet's pages are exp
 - Point at a cube to see it in its three slices and in the model. Drag the model to turn it.
 - Hint points out cubes and says why, and a second press marks them. Cubes that join the skeleton come first. If any marks are wrong, it shows those instead, which counts as a hint too.
 - With a keyboard, Tab goes to a slice, the arrows move the white frame, and Space marks the cube in it. If there's no frame, Space brings it back. B and R choose bone or rock, H is Hint, and Ctrl+Z is Undo.
+- Start over asks first. It leaves only the revealed cubes, and Undo brings the marks back until the page is reloaded or the block is left.
 - The block is finished as soon as the marked bone keeps both rules. You needn't mark all the rock.
 - A Pebble is 4 cubes wide, a Cobble 5 and a Boulder 6. Each number is always the same puzzle, so the page's address can be shared. The browser keeps your marks and your fossils.
 - Tabs share their marks. When another tab marks the same block, this one's Undo starts afresh, and any drag that's under way is dropped.
@@ -69,7 +70,7 @@ The hint methods see only the scan and the marks. A cube is bone if the skeleton
 
 ### Proved
 
-The proofs cover the game's rules, for every size of block. That the page runs the right rule for each press, and shows and saves its answer, is only tested. The proofs don't rule out a crash or an endless loop, except in finding patches and their sizes.
+The proofs cover the game's rules, for every size of block, and that the page never runs Start over without a yes to its question. That it runs the right rule for each press, and shows and saves its answer, is only tested. The proofs don't rule out a crash or an endless loop, except in finding patches and their sizes.
 
 **The scan**
 

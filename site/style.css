@@ -18,6 +18,11 @@
 
 body { background: #111316 }
 
+/* In the middle of a short window, the answers would be under a finger that taps Start over twice. */
+@media (height < 36rem) {
+  dialog.confirm { margin-top: 0.25rem }
+}
+
 .axis-top { --axis: #5fd4c4 }
 .axis-front { --axis: #7fb2ff }
 .axis-left { --axis: #d79bf0 }

@@ -45,6 +45,7 @@ view Page() {
     </main>
     if @shows_cabinet { <Cabinet on.close={@shows_cabinet = false}/> }
     if @shows_help { <Help on.close={@shows_help = false}/> }
+    <dialog.ConfirmDialog/>
     <tooltips.Tooltips/>
   </div>
 }

@@ -3,7 +3,7 @@ import json
 import test_tabs { BrowserTab, css, open_blank_tab, role, wait }
 import ./helpers {
   canvas, click_cell, framed, message, middle_of, open_game, painted, point, shown_marks, spoken,
-  wait_for_scan,
+  start_over, wait_for_scan,
 }
 import ./notebook { Notebook }
 
@@ -75,7 +75,7 @@ test "Start over fills nothing, though it makes Top 4 match again" {
   tab = open_with_auto_rock()
   untouched = shown_marks(tab)
   click_cell(tab, 3, 15)
-  tab.click("Start over")
+  start_over(tab)
   expect shown_marks(tab) == untouched
 }
 

@@ -39,7 +39,7 @@ test "a quick drag of rock spares the bone, and is one step to undo and redo" {
   tab.click("Undo")
   expect painted(tab, 10) == "???? ?#?? ???? ????"
   tab.click("Redo")
-  tab.click("Start over")
+  helpers.start_over(tab)
   expect painted(tab, 10) == "???? ???? ???? ????"
   tab.press("ctrl+z")
   expect painted(tab, 10) == "???? .#.. ???? ????"

@@ -119,3 +119,8 @@ pub fn pencil_a_row(tab: BrowserTab) {
   click_cell(tab, 4, 7)
   expect spoken(tab, 4) == "?#?# b.Br #??? ????"
 }
+
+pub fn start_over(tab: BrowserTab) {
+  tab.click("Start over")
+  tab.click(css("dialog button", text: "Start over"))
+}

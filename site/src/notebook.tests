@@ -1,7 +1,8 @@
 // The notebook is shared by all of the browser's tabs.
 import test_tabs { BrowserTab, css, wait }
 import ./helpers {
-  canvas, click_cell, drag, open_game, pencil_a_row, point, shown_marks, spoken, wait_for_scan,
+  canvas, click_cell, drag, open_game, pencil_a_row, point, shown_marks, spoken, start_over,
+  wait_for_scan,
 }
 
 with test_tabs
@@ -35,14 +36,14 @@ test "every move adds to what another tab saved, whether or not this one heard o
   for move in Move.all {
     make(tab, move)
     alone = shown_marks(tab)
-    tab.click("Start over")
+    start_over(tab)
     for (number, is_heard) in [(1, true), (1, false), (2, true), (2, false)] {
       mark_elsewhere(tab, number, is_heard)
       make(tab, move)
       expected = if number == 1 { "#" + alone[1..] } else { alone }
       expect shown_marks(tab) == expected and saved(tab).entry(Specimen {}).marks == expected
       expect saved(tab).entry(Specimen { number }).marks.starts_with("#") and tab.is_enabled("Undo")
-      tab.click("Start over")
+      start_over(tab)
     }
   }
 }

@@ -1,5 +1,5 @@
 import test_tabs { css, wait }
-import ../helpers { click_cell, open_game, painted, point, solve, wait_for_scan }
+import ../helpers { click_cell, open_game, painted, point, solve, start_over, wait_for_scan }
 
 with test_tabs
 
@@ -63,7 +63,7 @@ test "a tab that slept through a save adds its next mark to what was saved" {
   tab = open_game()
   click_cell(tab, 10, 0)
   saved_elsewhere = tab.stored(:local, "notebook") else panic("the mark was saved")
-  tab.click("Start over")
+  start_over(tab)
   tab.store(:local, "notebook", saved_elsewhere, is_heard: false)
 
   click_cell(tab, 10, 2)

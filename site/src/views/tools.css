@@ -7,13 +7,20 @@
 
 .buttons, .modes, .trial { display: flex; flex: 1 1 18.5rem; align-items: center; min-width: 0 }
 .modes { flex-basis: 23rem; gap: 0.3rem }
+.buttons { container-type: inline-size }
 .segmented { flex: none }
 .segmented button { padding-inline: 0.5rem }
 
 /* These give up their width first when the row is tight. */
-.icon { flex: 0 1 2.25rem; min-width: 0; padding-inline: 0 }
+.icon { flex: 0 1 2.25rem; min-width: 24px; padding-inline: 0 }
+.start-over { margin-right: 0.3rem }
 
 .help { flex: none; min-width: 5.8rem; margin-left: auto; padding-inline: 0.5rem }
+
+@container (width < 21rem) {
+  .segmented button, .help { gap: 0.2rem; padding-inline: 0.25rem }
+  .help { min-width: 5.3rem }
+}
 
 .trial { gap: 0.3rem; border-radius: var(--radius) }
 .trial b { display: flex; align-items: center; gap: 0.3rem; margin-right: auto; color: var(--pencil) }

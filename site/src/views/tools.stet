@@ -1,10 +1,25 @@
 // The controls under the model, and a line that says how the dig is going.
 import icons { Icon }
+import widgets/dialog
 import ../game
 import ../rules/dig { Dig }
 import ../words
 
 pub view Tools(dig: Dig) {
+  action ask_to_start_over() {
+    skip if running
+
+    detail = "This clears all your marks on this block."
+    if await dialog.confirm(
+      "Start over?",
+      detail: detail,
+      accept: "Start over",
+      is_destructive: true,
+    ) {
+      game.start_over()
+    }
+  }
+
   <div class="tools">
     <div class="message" role="status">
       <p>{words.status(dig, game.advice)}</p>
@@ -40,11 +55,11 @@ pub view Tools(dig: Dig) {
         <Icon name={icons.redo_2}/>
       </button>
       <button
-        class="ghost icon"
+        class="ghost icon start-over"
         aria-label="Start over"
         data-tip="Start over"
         disabled={dig.is_untouched()}
-        on.click={game.start_over()}
+        on.click={ask_to_start_over()}
       >
         <Icon name={icons.eraser}/>
       </button>

@@ -1,7 +1,7 @@
 import test_tabs { BrowserTab, css, open_blank_tab, role, wait }
 import ../helpers {
   canvas, click_cell, framed, message, middle_of, open_game, painted, pencil_a_row, shown_marks,
-  spoken, wait_for_scan,
+  spoken, start_over, wait_for_scan,
 }
 
 with test_tabs
@@ -54,7 +54,7 @@ test "a hint goes when the marks that it rested on are changed" {
   tab = open_game()
   tab.click("Fill rock in Top 4")
   tab.click("Hint")
-  tab.click(each("Undo", "Start over"))
+  if each(true, false) { tab.click("Undo") } else { start_over(tab) }
   expect tab.is_visible("Hint") and framed(tab, 6).is_empty()
 }
 
@@ -130,9 +130,9 @@ test "Start over drops the trial in the same step, even an empty one on an untou
   set_time_limit(120s)
   tab = open_game()
   tab.press("t")
-  tab.click("Start over")
+  start_over(tab)
   pencil_a_row(tab)
-  tab.click("Start over")
+  start_over(tab)
   expect spoken(tab, 4) == "?#?# ???? #??? ????" and tab.is_visible("Try an idea")
   tab.click("Undo")
   expect spoken(tab, 4) == "?#?# b.Br #??? ????"
@@ -192,7 +192,8 @@ test "a hint stays while its reasoning is tried in pencil, undone and dropped, a
   // This inks the gold cube as bone, which uses the hint up.
   tab.click("Rule it out")
   expect tab.is_visible("Hint")
-  for button in ["Start over", "Bone"] { tab.click(button) }
+  start_over(tab)
+  tab.click("Bone")
   helpers.solve(tab)
   expect tab.is_visible("Pebble 1 solved: 26 bone cubes, 1 hint")
 }
@@ -227,8 +228,7 @@ test "Start over asks first, declining changes nothing, and agreeing is one step
     expect (shown_marks(tab), message(tab), tab.stored(:local, "notebook")) == before
   }
 
-  tab.click("Start over")
-  tab.click(css("dialog button", text: "Start over"))
+  start_over(tab)
   expect shown_marks(tab) == untouched and tab.is_visible("Hint")
   tab.click("Undo")
   expect shown_marks(tab) == before.0
@@ -260,8 +260,8 @@ test "on any touch screen, each tool is whole and 24 pixels wide, and Start over
         expect box.width >= 24.0 and box.x >= 0.0 and box.x + box.width <= F64(width)
       }
 
-      start_over = tab.bounding_box("Start over")
-      expect start_over.x + start_over.width + 4.0 <= tab.bounding_box(css("button.help")).x
+      button = tab.bounding_box("Start over")
+      expect button.x + button.width + 4.0 <= tab.bounding_box(css("button.help")).x
     }
 
     tab.press("h")
@@ -276,19 +276,19 @@ test "on any touch screen, a second tap on Start over doesn't answer its questio
   marks = shown_marks(tab)
   for (width, height) in windows {
     tab.resize(width, height)
-    start_over = tab.bounding_box("Start over")
+    button = tab.bounding_box("Start over")
     tab.tap("Start over")
 
     // The question slides in.
     for _ in 0..3 {
-      expect not tab.bounding_boxes(css("dialog button")).any(box => box.overlaps(start_over))
+      expect not tab.bounding_boxes(css("dialog button")).any(box => box.overlaps(button))
       wait(200ms)
     }
 
     tab.press("escape")
     tab.double_click("Start over")
     expect tab.count(css("dialog")) == 1
-    tab.press("escape")
+    for key in ["ctrl+z", "escape"] { tab.press(key) }
     expect shown_marks(tab) == marks
   }
 }
