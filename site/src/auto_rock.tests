@@ -194,6 +194,25 @@ test "a gold hint stays on show through a fill, which isn't counted, and Mark bo
   expect spoken(tab, 7)[7] == '.' and count_rock(tab) == rock + 1 and hints_counted(tab) == 13
 }
 
+test "a hint that stays through a fill counts the ways that are left now" {
+  set_time_limit(480s)
+  (block, presses, slice, cell, reason) = each(
+    ("cobble-5", 57, 12, 12, "There's only one way left to fit the patches into Left 3."),
+    ("pebble-8", 51, 1, 0, "That's so in each of the 2 ways left to fit the patches into Top 2."),
+    ("cobble-1", 83, 2, 1, "That's so in each of the 3 ways left to fit the patches into Top 3."),
+  )
+
+  tab = open_with_auto_rock("/?block={block}")
+  for _ in 0..presses { tab.press("h") }
+  click_cell(tab, slice, cell)
+  expect message(tab).ends_with(" bone. {reason}") and hints_counted(tab) == (presses + 1) / 2
+  if block == "cobble-5" {
+    (x, y) = middle_of(tab, 0)
+    frame = tab.color_at(canvas(slice), x * 0.14, y)
+    expect message(tab) == "The gold cube is bone. {reason}" and frame.r > 200 and frame.b < 120
+  }
+}
+
 test "red frames shrink as they're rubbed out by hand, but go when that brings a fill" {
   set_time_limit(120s)
   tab = open_game()

@@ -58,6 +58,37 @@ test "a hint goes when the marks that it rested on are changed" {
   expect tab.is_visible("Hint") and framed(tab, 6).is_empty()
 }
 
+test "a hint's reason isn't shown while a drag has changed the ink that it rests on" {
+  set_time_limit(120s)
+  tab = open_game()
+  click_cell(tab, 4, 0)
+  tab.click("Hint")
+  hint = message(tab)
+
+  // Cell 12 is in the hint's slice, Top 4, and the others aren't. Pencil doesn't count.
+  for (is_in_trial, cell, said) in [
+    (true, 12, hint),
+    (false, 0, hint),
+    (false, 4, hint),
+    (false, 12, "The 14 gold cubes are rock."),
+  ] {
+    if is_in_trial { tab.press("t") }
+    (x, y) = middle_of(tab, cell)
+    tab.finger_down(canvas(4), x, y)
+    expect message(tab) == said
+    tab.cancel_touch()
+    expect message(tab) == hint
+    if is_in_trial { tab.click("Drop") }
+  }
+
+  // Rubbing out the rock beside the green bone gives it another way to the rest.
+  for key in ["h", "h", "r"] { tab.press(key) }
+  expect message(tab).contains("every way from the green bone to the rest goes through it")
+  helpers.point(tab, 6, 14)
+  tab.pointer_down()
+  expect message(tab) == "The gold cube is bone."
+}
+
 test "the cursor shows in all of its cube's slices, even on a hinted cube" {
   set_time_limit(120s)
   tab = open_game()
