@@ -1,7 +1,9 @@
 import random
 import ./block { Block }
+import ./dig { Advice, Dig }
 import ./fossil
-import ./marks { mark_of, read_marks, sure_bone }
+import ./marks { count_of, mark_of, read_marks, sure_bone }
+import ./puzzle { Puzzle }
 import ./scan { patch_sizes, readings_of }
 
 // An arch stands in the front slice, with a spur behind its left foot.
@@ -130,4 +132,104 @@ test "a join's green bone is all the bone on one side of its cube, and there's m
   }
 
   expect joins > 0
+}
+
+// Every way to put the missing bone in the open cells from `from` on that matches the reading.
+fn ways_left(flat: Grid, reading: [Int], marks: [Mark], from: Int = 0) -> List<List<Bool>> {
+  bone = sure_bone(marks)
+  if count_of(marks, :bone) >= reading.sum() {
+    return if patch_sizes(flat, bone) == reading { [bone] } else { [] }
+  }
+
+  open_cells(marks).filter(cell => cell >= from).flat_map(cell => {
+    var more: List<Mark> = copy marks
+    more[cell] = :bone
+    ways_left(flat, reading, more, from: cell + 1)
+  })
+}
+
+// Whether the fault's phrase is true of a slice, even if some other fault is too.
+fn has_fault(flat: Grid, reading: [Int], marks: [Mark], fault: Fault) -> Bool {
+  pockets = pieces_of(flat, possible_bone(marks))
+  var wanted: List<Int> = copy reading
+  var unlisted = List<List<Int>>(), unfinished = List<List<Int>>()
+  for pocket in pockets {
+    if pocket.any(cell => marks[cell] == :open) {
+      unfinished.push(pocket)
+    } else if wanted.find(pocket.size) is some(at) {
+      _ = wanted.remove(at)
+    } else {
+      unlisted.push(pocket)
+    }
+  }
+
+  unplaced = (unlisted + unfinished).filter(pocket => pocket.any(cell => marks[cell] == :bone))
+  match fault {
+    :too_much_bone => count_of(marks, :bone) > reading.sum()
+    :too_little_bone => marks.size - count_of(marks, :rock) < reading.sum()
+    :unlisted_patch => not unlisted.is_empty()
+    :oversized_patch => pieces_of(flat, sure_bone(marks)).any(patch => {
+      unplaced.any(pocket => pocket.has(patch[0])) and wanted.all(size => patch.size > size)
+    })
+    :cramped_patch => unplaced.any(pocket => wanted.all(size => pocket.size < size))
+    :too_many_patches => unplaced.size > wanted.size
+    :no_room => wanted.any(size => unfinished.all(pocket => pocket.size < size))
+  }
+}
+
+fn is_reason_true(hint: Hint, scan: Scan, marks: [Mark]) -> Bool {
+  block = scan.block
+  match hint.reason {
+    :joins(stranded) => stranded.size < count_of(marks, :bone)
+      and stranded.sorted() == bone_in_reach(block.solid, marks, stranded[0], hint.cubes[0])
+    :cut_off => hint.cubes.all(cube => bone_in_reach(block.solid, marks, cube, -1).is_empty())
+    :avoids(index, fault) => hint.cubes.all(cube => {
+      var wrong: List<Mark> = copy marks
+      wrong[cube] = mark_of(hint.mark == :rock)
+      has_fault(block.flat, scan.readings[index], block.slices[index].cut(wrong), fault)
+    })
+    :every_layout(index, count) => {
+      slice = block.slices[index]
+      ways = ways_left(block.flat, scan.readings[index], slice.cut(marks))
+      ways.size == count and hint.cubes.all(cube => {
+        cell = slice.cubes.find(cube) else return false
+        ways.all(way => mark_of(way[cell]) == hint.mark)
+      })
+    }
+  }
+}
+
+test "a hint's reason stays true as its cubes are marked in any order, whatever rock is filled" {
+  set_time_limit(240s)
+  (side, number) = each((4, 1), (4, 8), (5, 1), (5, 5), (6, 2))
+  var dig = Dig(Puzzle(side, number))
+  puzzle = copy dig.puzzle
+  var rng = random.new(1)
+  var kept_through_fills = 0
+  while dig.advice() is some(:hint(given)) {
+    expect is_reason_true(given, puzzle.scan, dig.marks)
+    for _ in 0..3 {
+      var tried = copy dig
+      var advice: Advice? = :hint(given)
+      while copy advice is some(:hint(hint)) {
+        expect is_reason_true(hint, puzzle.scan, tried.marks)
+        before = copy tried.marks
+        tried.mark(hint.cubes[rng.below(hint.cubes.size)], hint.mark)
+        advice = advice?.remainder(before, tried.marks)
+
+        // Auto rock seldom reaches a hint's cubes, so this fills any of the true rock.
+        unfilled = copy tried.marks
+        for cube in open_cells(unfilled) {
+          if not puzzle.bone[cube] and rng.chance(0.2) { tried.mark(cube, :rock) }
+        }
+
+        advice = advice?.after_fill(unfilled, tried.marks)
+        if advice is not none and tried.marks != unfilled { kept_through_fills += 1 }
+      }
+    }
+
+    for cube in given.cubes { dig.mark(cube, given.mark) }
+  }
+
+  expect kept_through_fills >= 10
 }
