@@ -13,7 +13,7 @@ It's a web page that draws on 2D canvases, written in Stet. Stet's pages are exp
 
 - Click or drag in a slice to mark bone, and click again to rub it out. The right button or Shift marks rock, and choosing Rock swaps the two. A drag changes only the cubes that are marked like its first, or the open ones if that was revealed. A finger can tap or slide sideways, and a touch that turns into a scroll or a pinch leaves no mark. Nor does one that lands while the page is scrolling, even if it then slides sideways.
 - Point at a cube to see it in its three slices and in the model. Drag the model to turn it.
-- Hint points out cubes and says why, and a second press marks them. Cubes that join the skeleton come first. If any marks are wrong, it shows those instead, which counts as a hint too.
+- Hint points out cubes and says why, and a second press marks them. Cubes that join the skeleton come first. If any marks are wrong, it shows those instead, which counts as a hint too. A hint's reason is hidden while a drag that's under way has changed ink that it rests on.
 - With a keyboard, Tab goes to a slice, the arrows move the white frame, and Space marks the cube in it. If there's no frame, Space brings it back. B and R choose bone or rock, H is Hint, and Ctrl+Z is Undo.
 - Start over asks first. It leaves only the revealed cubes, and Undo brings the marks back until the page is reloaded or the block is left.
 - The block is finished as soon as the marked bone keeps both rules. You needn't mark all the rock.
@@ -42,7 +42,7 @@ Auto rock is a switch in the tools. It's off at first, is one setting for all bl
 - A move is a click, a drag, Space, a hint's second press or Rule it out. A drag is judged once, when it ends, by how the switch is set then. A canceled touch fills nothing.
 - The fill is ordinary rock, and is part of its move's step for Undo. It doesn't count as a hint.
 - Flipping the switch, opening a block, Undo, Redo, Start over, Keep and Drop fill nothing.
-- A gold hint stays on show through a fill, less any of its cubes that were inked. Red frames go when a fill is inked, as they do after Fill rock, since the new rock may be wrong too.
+- A gold hint stays on show through a fill, less any of its cubes that were inked, and any ways that it counts are counted again. Red frames go when a fill is inked, as they do after Fill rock, since the new rock may be wrong too.
 - In a trial the fill is in pencil, even after a hint's second press. It comes after the move's own marks, slice by slice in reading order. It's never the idea.
 
 ## Limits
@@ -65,6 +65,7 @@ Auto rock is a switch in the tools. It's off at first, is one setting for all bl
 9. If all the marks are right after a move, so is every cube that Auto rock fills.
 10. Scrolling, or stopping a scroll, never changes a cube. A drag with the mouse does go on if the wheel is turned.
 11. The idea is always a mark that the player made.
+12. The reason that a hint shows is true of the ink on show.
 
 The hint methods see only the scan and the marks. A cube is bone if the skeleton can't be joined without it, and rock if the skeleton can't reach it. Within a slice, a cube is settled if one mark would plainly contradict the list, or if it's the same in each of the last few ways to finish that slice. The generator hides again any cube that it can spare, and keeps only puzzles in which the slice methods alone get stuck where a join is needed.
 
@@ -87,12 +88,13 @@ The proofs cover the game's rules, for every size of block, and that the page ne
 
 **The hints**
 
-These go by the ink alone. They cover which cubes Hint points out and how to mark them, but not the reason that it gives.
+These go by the ink alone. They cover which cubes Hint points out and how to mark them. Of the reason that it gives, they cover only the count of ways.
 
 - Whatever the player has marked, Hint has something to point out until every cube has its true mark.
 - If any marks are wrong, it points out all of those and no others.
 - Otherwise it points out one or more open cubes, and gives their true mark.
 - Cubes that a hint still points out after a move or an Auto rock fill are still right, and red frames that stay are still just the wrong marks. That a hint stays while it's followed by hand is only tested.
+- If a hint that stays through a fill counts a slice's ways, that's just how many different ways the ink now leaves.
 - The search for a hint offers a join whenever some open cube is needed to join the marked bone.
 - The search for joins finds just the open cubes that the marked bone can't be joined without. Unless the skeleton is cut apart, the search for cubes that are cut off finds just the open ones that it can't reach.
 - Hint finds the same advice whatever is in pencil, and a pencil mark takes none of it away.
@@ -128,7 +130,7 @@ These go by the ink alone. They cover which cubes Hint points out and how to mar
 
 - That a block has the right grids and slices, that no slice is a mirror image, and that a press marks the cube under it. Those are tried for every cube of all three sizes. Which cubes a drag crosses is tried on random lines, and which marks it uses has only examples.
 - That each number is always the same puzzle. Pebbles 1 to 60, Cobbles 1 to 30, Boulders 1 to 15 and the last two of each are pinned, and Pebble 1 and Boulder 1 are also dug out in the browser.
-- The reason that a hint gives: which fault, how many ways are left, and which bone is stranded. So is the order of the hints other than joins. After an Auto rock fill, a hint that stays on show can count too many ways (see REVIEWS.md).
+- The rest of the reason that a hint gives: which fault, which bone is stranded, and that the count still holds as the hint is followed by hand. Each kind of reason is compared with a plain model as its cubes are marked and rock is filled. The order of the hints other than joins is only tested too.
 - That the generator ends, that its fossils curl, that it reveals no spare cube, and that its test for needing a join is right.
 - That the sculpted skeleton follows the bone cubes.
 - That pencil leaves the count of hints and the cabinet alone, the order in which a drag and Fill rock pencil their cubes, and that the counts, faults and messages are given ink and pencil together. The moves of a trial are also compared with a plain model, and a save from before trials is opened.

@@ -53,6 +53,10 @@ tested claim if @stroke is none and @dig is some(dig) {
 
 // A stroke that's under way may yet be canceled, so it doesn't finish the dig.
 pub live is_finished = @stroke is none and @dig?.is_solved() == true
+
+// A hint stays through a stroke too, though the ink on show may no longer bear out its reason.
+pub live is_reason_in_doubt = @stroke is some(stroke) and @dig is some(dig) and @advice is some(:hint(hint)) and hint.is_undermined(dig.puzzle.scan, stroke.before.ink, dig.marks)
+
 pub live can_undo = @history.can_undo()
 pub live can_redo = @history.can_redo()
 
@@ -190,7 +194,7 @@ fn record_step(before: Marking, may_fill: Bool = true) {
   if may_fill and @has_auto_rock {
     unfilled = copy current.marks
     current.fill_new_matches(before.shown())
-    @advice = @advice?.after_fill(unfilled, current.marks)
+    @advice = @advice?.after_fill(current.puzzle.scan, unfilled, current.marks)
   }
 
   save()

@@ -10,7 +10,8 @@ const invitation = "A trial is on. Pencil a guess, and see what follows from it.
 
 pub fn status(dig: Dig, advice: Advice?) -> Text {
   match advice {
-    some(:hint(hint)) => explain(dig, hint)
+    some(:hint(hint)) if hint.cubes.size == 1 => "The gold cube is {hint.mark.name}."
+    some(:hint(hint)) => "The {hint.cubes.size} gold cubes are {hint.mark.name}."
     some(:mistakes([_])) => "The mark in the red frame is wrong."
     some(:mistakes(cubes)) => "The {cubes.size} marks in red frames are wrong."
     none if dig.is_untouched() => welcome
@@ -28,16 +29,11 @@ pub fn verdict(dig: Dig) -> Text? {
   none
 }
 
-fn explain(dig: Dig, hint: Hint) -> Text {
+pub fn reason(dig: Dig, hint: Hint) -> Text {
   slices = dig.puzzle.scan.block.slices
-  (these_are, one_of_them) = if hint.cubes.size == 1 {
-    ("The gold cube is", "it")
-  } else {
-    ("The {hint.cubes.size} gold cubes are", "any of them")
-  }
-
+  one_of_them = if hint.cubes.size == 1 { "it" } else { "any of them" }
   other_mark = if hint.mark == :bone { "rock" } else { "bone" }
-  why = match hint.reason {
+  match hint.reason {
     :joins(_) =>
       "It's needed to join the skeleton: every way from the green bone to the rest goes through it."
     :cut_off => "Rock is in the way, so the skeleton can't reach {one_of_them}."
@@ -47,8 +43,6 @@ fn explain(dig: Dig, hint: Hint) -> Text {
       "There's only one way left to fit the patches into {slices[slice].title()}."
     :every_layout(slice, layouts) => "That's so in each of the {layouts} ways left to fit the patches into {slices[slice].title()}."
   }
-
-  "{these_are} {hint.mark.name}. {why}"
 }
 
 fn first_fault(dig: Dig) -> Text? {

@@ -1,6 +1,9 @@
 import ./rules/puzzle { Puzzle }
 
-fn said(hint: Hint) -> Text { status(Dig(Puzzle(4, 1)), :hint(hint)) }
+fn said(hint: Hint) -> Text {
+  dig = Dig(Puzzle(4, 1))
+  "{status(dig, :hint(hint))} {reason(dig, hint)}"
+}
 
 test "a hint for bone says what rock would do" {
   expect said(Hint { cubes: [0], mark: :bone, reason: :avoids(4, :too_little_bone) })

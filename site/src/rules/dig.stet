@@ -5,6 +5,7 @@ import ./matching { is_newly_matched, newly_matched_cubes, slice_matches, the_re
 import ./pencil { PencilMark, fits_beside, pencil_at, without }
 import ./pieces { pieces_of }
 import ./puzzle { Puzzle }
+import ./scan { Scan }
 import ./settled { a_solution_is_settled, true_marks_are_consistent }
 
 // `marks` has the ink, which is all that hints and finishing look at.
@@ -383,16 +384,18 @@ pub fn Advice.remainder(self, before: [Mark], after: [Mark]) -> Advice? {
 }
 
 // A hint outlasts Auto rock. A list of mistakes doesn't, since the new rock may be wrong too.
-pub fn Advice.after_fill(self, before: [Mark], after: [Mark]) -> Advice? {
+pub fn Advice.after_fill(self, scan: Scan, before: [Mark], after: [Mark]) -> Advice? {
   claim if self is :hint(hint) {
     every cube in hint.cubes {
       if after[cube] == :open { result is some(:hint(rest)) and rest.cubes.has(cube) }
     }
   }
 
+  claim if result is some(:hint(rest)) { rest.has_true_count(scan, after) }
+
   :hint(hint) = self else return @remainder(before, after)
   cubes = hint.cubes.filter(cube => after[cube] == :open)
-  if cubes.is_empty() { none } else { :hint(Hint { ..hint, cubes }) }
+  if cubes.is_empty() { none } else { :hint(Hint { ..hint, cubes }.recounted(scan, after)) }
 }
 
 // Advice that stays on show after a change is still right.
@@ -406,7 +409,7 @@ pub proof fn a_remainder_still_helps(before: Dig, after: Dig, advice: Advice) {
 // Advice that stays on show after a fill is still right.
 pub proof fn advice_still_helps_after_a_fill(before: Dig, after: Dig, advice: Advice) {
   require before.is_helped_by(advice) and after.puzzle.bone == before.puzzle.bone
-  claim if advice.after_fill(before.marks, after.marks) returns some(rest) {
+  claim if advice.after_fill(after.puzzle.scan, before.marks, after.marks) returns some(rest) {
     after.is_helped_by(rest)
   }
 }

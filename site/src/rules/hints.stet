@@ -2,7 +2,7 @@
 import ./faults { Fault, fault_in }
 import ./grid { Grid }
 import ./joins { can_join_without, cut_off, needed_to_join }
-import ./layouts { has_few_layouts, is_layout, layouts_of }
+import ./layouts { are_the_layouts, has_few_layouts, is_layout, layouts_of }
 import ./marks { Mark, are_open, builds_on, open_cells, possible_bone }
 import ./pieces { pieces_of }
 import ./scan { Scan }
@@ -77,6 +77,44 @@ pub fn Hint.slice(self) -> Int? {
     :avoids(slice, _) | :every_layout(slice, _) => slice
     :joins(_) | :cut_off => none
   }
+}
+
+// If the reason says how many ways are left, that's how many these marks leave.
+pub spec fn Hint.has_true_count(self, scan: Scan, marks: [Mark]) -> Bool {
+  :every_layout(slice, count) = @reason else return true
+  0 <= slice < min(scan.readings.size, scan.block.slices.size) and any layouts: List<List<Mark>> {
+    layouts.size == count
+      and are_the_layouts(
+        scan.block.flat,
+        scan.readings[slice],
+        marks_in(scan.block.slices[slice], marks),
+        layouts,
+      )
+  }
+}
+
+// More true marks can close some of a slice's ways. They leave every other reason true.
+pub fn Hint.recounted(self, scan: Scan, marks: [Mark]) -> Hint {
+  claim result.cubes == @cubes and result.mark == @mark and result.slice() == @slice()
+  claim result.has_true_count(scan, marks)
+
+  :every_layout(slice, _) = @reason else return self
+  layouts = layouts_of(scan.block.flat, scan.readings[slice], scan.block.slices[slice].cut(marks))
+    else panic("more true marks never leave more ways to try")
+  Hint { ..self, reason: :every_layout(slice, layouts.size) }
+}
+
+// Whether a cube that the reason rests on has been changed, other than as the hint says.
+pub fn Hint.is_undermined(self, scan: Scan, before: [Mark], after: [Mark]) -> Bool {
+  grounds = if @slice() is some(slice) {
+    scan.block.slices[slice].cubes
+  } else {
+    List.filled_by(after.size, cube => cube)
+  }
+
+  grounds.any(
+    cube => after[cube] != before[cube] and not (@cubes.has(cube) and after[cube] == @mark)
+  )
 }
 
 spec fn has_a_join(solid: Grid, marks: [Mark]) -> Bool {

@@ -214,6 +214,13 @@ test "a hint's reason stays true as its cubes are marked in any order, whatever 
       while copy advice is some(:hint(hint)) {
         expect is_reason_true(hint, puzzle.scan, tried.marks)
         before = copy tried.marks
+
+        // A drag that's under way may have put any mark on any cube.
+        var dragged = copy before
+        dragged[rng.below(dragged.size)] = Mark.all[rng.below(3)]
+        expect hint.is_undermined(puzzle.scan, before, dragged)
+          or is_reason_true(hint, puzzle.scan, dragged)
+
         tried.mark(hint.cubes[rng.below(hint.cubes.size)], hint.mark)
         advice = advice?.remainder(before, tried.marks)
 
@@ -223,7 +230,7 @@ test "a hint's reason stays true as its cubes are marked in any order, whatever 
           if not puzzle.bone[cube] and rng.chance(0.2) { tried.mark(cube, :rock) }
         }
 
-        advice = advice?.after_fill(unfilled, tried.marks)
+        advice = advice?.after_fill(puzzle.scan, unfilled, tried.marks)
         if advice is not none and tried.marks != unfilled { kept_through_fills += 1 }
       }
     }

@@ -12,6 +12,19 @@ pub spec fn is_layout(flat: Grid, reading: [Int], marks: [Mark], layout: [Mark])
   builds_on(layout, marks) and not layout.has(:open) and is_plausible(flat, reading, layout)
 }
 
+// These are all the ways to finish the slice, each just once.
+pub spec fn are_the_layouts(flat: Grid, reading: [Int], marks: [Mark], layouts: [List<Mark>]) -> Bool {
+  are_distinct(layouts) and every layout: List<Mark> {
+    layouts.has(layout) == is_layout(flat, reading, marks, layout)
+  }
+}
+
+spec fn are_distinct(layouts: [List<Mark>]) -> Bool {
+  every later in 0..layouts.size {
+    every earlier in 0..later { layouts[earlier] != layouts[later] }
+  }
+}
+
 pub spec fn has_few_layouts(reading: [Int], marks: [Mark]) -> Bool {
   binomial(count_of(marks, :open), reading.sum() - count_of(marks, :bone)) <= most_to_try
 }
@@ -29,11 +42,7 @@ spec fn binomial(among: Int, chosen: Int) -> Int {
 pub fn layouts_of(flat: Grid, reading: [Int], marks: [Mark]) -> List<List<Mark>>? {
   require marks.size == flat.size()
   claim (result is not none) == has_few_layouts(reading, marks)
-  claim if result is some(layouts) {
-    every layout: List<Mark> {
-      layouts.has(layout) == is_layout(flat, reading, marks, layout)
-    }
-  }
+  claim if result is some(layouts) { are_the_layouts(flat, reading, marks, layouts) }
 
   missing = reading.sum() - count_of(marks, :bone)
   if ways_to_choose(missing, count_of(marks, :open)) > most_to_try { return none }
@@ -58,9 +67,7 @@ fn ways_to_choose(chosen: Int, among: Int) -> Int {
 
 fn finish(flat: Grid, reading: [Int], take marks: List<Mark>) -> List<List<Mark>> {
   proved require marks.size == flat.size()
-  claim every layout: List<Mark> {
-    result.has(layout) == is_layout(flat, reading, old marks, layout)
-  }
+  claim are_the_layouts(flat, reading, old marks, result)
 
   prove every layout: List<Mark> {
     if is_layout(flat, reading, marks, layout) { is_plausible(flat, reading, marks) }

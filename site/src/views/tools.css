@@ -5,6 +5,9 @@
 .message { display: grid; align-content: center; width: 100%; min-height: 4.3rem }
 .message p { margin: 0; font-size: 0.95rem; line-height: 1.4 }
 
+/* This keeps its room, or the page could shift under the finger that's down. */
+.withheld { visibility: hidden }
+
 .buttons, .modes, .trial { display: flex; flex: 1 1 18.5rem; align-items: center; min-width: 0 }
 .modes { flex-basis: 23rem; gap: 0.3rem }
 .buttons { container-type: inline-size }

@@ -22,7 +22,12 @@ pub view Tools(dig: Dig) {
 
   <div class="tools">
     <div class="message" role="status">
-      <p>{words.status(dig, game.advice)}</p>
+      <p>
+        {words.status(dig, game.advice)}
+        if game.advice is some(:hint(hint)) {
+          <span class.withheld={game.is_reason_in_doubt}>" {words.reason(dig, hint)}"</span>
+        }
+      </p>
       if game.advice is not none and words.verdict(dig) is some(verdict) {
         <p><strong>{verdict}</strong></p>
       }
