@@ -94,7 +94,7 @@ These go by the ink alone. They cover which cubes Hint points out and how to mar
 - If any marks are wrong, it points out all of those and no others.
 - Otherwise it points out one or more open cubes, and gives their true mark.
 - Cubes that a hint still points out after a move or an Auto rock fill are still right, and red frames that stay are still just the wrong marks. That a hint stays while it's followed by hand is only tested.
-- If a hint that stays through a fill counts a slice's ways, that's just how many different ways the ink now leaves.
+- If a hint counts a slice's ways, that's just how many different ways the ink leaves, both when it's given and after a fill.
 - The search for a hint offers a join whenever some open cube is needed to join the marked bone.
 - The search for joins finds just the open cubes that the marked bone can't be joined without. Unless the skeleton is cut apart, the search for cubes that are cut off finds just the open ones that it can't reach.
 - Hint finds the same advice whatever is in pencil, and a pencil mark takes none of it away.

@@ -328,6 +328,7 @@ pub fn Dig.advice(self) -> Advice? {
   claim if result is some(:hint(_)) { are_true(@marks, @puzzle.bone) }
 
   claim if result is some(advice) { @is_helped_by(advice) }
+  claim if result is some(:hint(hint)) { hint.has_true_count(@puzzle.scan, @marks) }
 
   // The player is never left stuck, whatever they've marked.
   claim (result is none) == (@marks == marks_of(@puzzle.bone))

@@ -126,6 +126,7 @@ spec fn has_a_join(solid: Grid, marks: [Mark]) -> Bool {
 pub fn next_hint(scan: Scan, marks: [Mark]) -> Hint? {
   require marks.size == scan.block.size() and scan.readings.size == scan.block.slices.size
   claim if result is some(hint) { hint.follows_from(scan, marks) }
+  claim if result is some(hint) { hint.has_true_count(scan, marks) }
   claim if result is none and is_consistent(scan, marks) { is_settled(scan, marks) }
   claim (result is some(hint) and hint.reason is :joins(_)) == has_a_join(scan.block.solid, marks)
 
@@ -147,6 +148,7 @@ fn difficulty(hint: Hint) -> (Int, Int, Int) {
 
 pub fn skeleton_hints(scan: Scan, marks: [Mark]) -> List<Hint> {
   claim every hint in result { hint.follows_from(scan, marks) }
+  claim every hint in result { hint.slice() is none }
   claim (any hint in result { hint.reason is :joins(_) }) == has_a_join(scan.block.solid, marks)
   claim if result.is_empty() and is_consistent(scan, marks) {
     is_skeleton_settled(scan.block.solid, marks)
@@ -183,6 +185,7 @@ pub fn slice_hints(scan: Scan, slice: Int, marks: [Mark]) -> List<Hint> {
   require has_slice(scan, slice, marks)
   spec cells = marks_in(scan.block.slices[slice], marks)
   claim every hint in result { hint.follows_in_slice(scan, slice, cells) }
+  claim every hint in result { hint.has_true_count(scan, marks) }
   claim every hint in result { hint.follows_from(scan, marks) } by {
     follows_in_the_block(hint, scan, slice, marks)
   }
@@ -199,6 +202,7 @@ fn fault_hints(scan: Scan, slice: Int, marks: [Mark]) -> List<Hint> {
   proved require has_slice(scan, slice, marks)
   spec cells = marks_in(scan.block.slices[slice], marks)
   claim every hint in result { hint.follows_in_slice(scan, slice, cells) }
+  claim every hint in result { hint.reason is :avoids(_, _) }
   claim if result.is_empty() {
     no_mark_is_a_fault(scan.block.flat, scan.readings[slice], cells)
   }
@@ -250,6 +254,7 @@ fn layout_hints(scan: Scan, index: Int, marks: [Mark]) -> List<Hint> {
   proved require has_slice(scan, index, marks)
   spec before = marks_in(scan.block.slices[index], marks)
   claim every hint in result { hint.follows_in_slice(scan, index, before) }
+  claim every hint in result { hint.has_true_count(scan, marks) }
   claim if result.is_empty() and has_few_layouts(scan.readings[index], before) {
     layouts_disagree(scan.block.flat, scan.readings[index], before)
   }
