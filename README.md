@@ -137,6 +137,7 @@ These go by the ink alone. They cover which cubes Hint points out and how to mar
 - When Auto rock runs: that it's after each move and only while the switch is on, that it's given the marks from before the move, and that Drop and Start over skip it. So are the order of its pencil, and that it leaves the count of hints alone. Its fills are also compared with a plain model on all three sizes, and a save from before it is opened.
 - All that the page does: drawing, gestures, Undo, the hints' words, saving and layout. That includes passing the advice to the Hint button. Two `tested claim`s check in the page's tests that the cubes that Hint points out are never out of date, and that the marks on show are the ones in the notebook.
 - That a touch in a scroll marks nothing. A script in test/ also stops real glides in Chromium.
+- That every picture comes back when the browser's graphics restart. Another script ends Chromium's graphics process to see that.
 
 ## The code
 

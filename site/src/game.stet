@@ -55,7 +55,10 @@ tested claim if @stroke is none and @dig is some(dig) {
 pub live is_finished = @stroke is none and @dig?.is_solved() == true
 
 // A hint stays through a stroke too, though the ink on show may no longer bear out its reason.
-pub live is_reason_in_doubt = @stroke is some(stroke) and @dig is some(dig) and @advice is some(:hint(hint)) and hint.is_undermined(dig.puzzle.scan, stroke.before.ink, dig.marks)
+pub live is_reason_in_doubt = @stroke is some(stroke)
+  and @dig is some(dig)
+  and @advice is some(:hint(hint))
+  and hint.is_undermined(dig.puzzle.scan, stroke.before.ink, dig.marks)
 
 pub live can_undo = @history.can_undo()
 pub live can_redo = @history.can_redo()

@@ -2,7 +2,8 @@
 import browser
 
 // Wipes the canvas, and returns a pen for which it's `width` units wide, at the screen's own
-// sharpness.
+// sharpness. The browser also wipes it if its graphics restart, so a picture that isn't drawn on
+// every frame has to be drawn again in `on_contextrestored`.
 pub fn fresh_pen(canvas: HTMLCanvasElement, width: F64) -> CanvasRenderingContext2D? {
   (across, down) = (device_pixels(canvas.client_width), device_pixels(canvas.client_height))
   if canvas.width != across { canvas.width = across }

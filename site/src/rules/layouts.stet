@@ -13,7 +13,12 @@ pub spec fn is_layout(flat: Grid, reading: [Int], marks: [Mark], layout: [Mark])
 }
 
 // These are all the ways to finish the slice, each just once.
-pub spec fn are_the_layouts(flat: Grid, reading: [Int], marks: [Mark], layouts: [List<Mark>]) -> Bool {
+pub spec fn are_the_layouts(
+  flat: Grid,
+  reading: [Int],
+  marks: [Mark],
+  layouts: [List<Mark>],
+) -> Bool {
   are_distinct(layouts) and every layout: List<Mark> {
     layouts.has(layout) == is_layout(flat, reading, marks, layout)
   }

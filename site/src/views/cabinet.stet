@@ -31,11 +31,13 @@ pub view Cabinet(on.close) {
 }
 
 view Exhibit(specimen: Specimen, fossil: Fossil, on.choose) {
+  fn keep_drawn(canvas: HTMLCanvasElement) {
+    ResizeObserver(_ => draw_portrait(canvas, fossil)).observe(canvas)
+    canvas.on_contextrestored(_ => draw_portrait(canvas, fossil))
+  }
+
   <button class="plain exhibit" on.click={on.choose()}>
-    <canvas
-      aria-hidden="true"
-      on.mount={ResizeObserver(_ => draw_portrait(element, fossil)).observe(element)}
-    ></canvas>
+    <canvas aria-hidden="true" on.mount={keep_drawn(element)}></canvas>
     <i>{specimen.species()}</i>
     <small class="muted">{specimen.title()}</small>
   </button>

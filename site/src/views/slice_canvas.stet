@@ -28,6 +28,7 @@ pub view SliceCanvas(dig: Dig, index: Int) {
   fn watch(element: HTMLCanvasElement) {
     @canvas = element
     ResizeObserver(_ => @width = element.client_width).observe(element)
+    element.on_contextrestored(_ => draw_slice(element, @side, @tiles))
   }
 
   fn point_at(target: Int) {
