@@ -1,5 +1,7 @@
 # Reviews
 
+The bugs below have since been fixed, and the owner has settled the questions. README.md says what holds today.
+
 ## 2027-01-08, at ab8de02
 
 One small bug, in a hint's words. No cube was wrongly marked, and no work was lost.
