@@ -112,3 +112,21 @@ test "quick taps all count at the foot of the page, which a shorter message pull
 
   expect tab.bounding_box(canvas(10)).y > resting_y and spoken(tab, 10) == "#### ##?? ???? ????"
 }
+
+test "a finger stays in its row when its own mark pulls the page back, wherever in a cube it lands" {
+  set_time_limit(240s)
+  tab = open_phone()
+  tab.resize(320, 640)
+  size = middle_of(tab, 0).0 * 2.0
+  for depth in [0.1, 0.3, 0.5, 0.7, 0.9] {
+    tab.scroll_by(css(".panel"), 0.0, 5000.0)
+    wait(1s)
+    resting_y = tab.bounding_box(canvas(10)).y
+    tab.finger_down(canvas(10), size * 0.5, size * (1.0 + depth))
+    shift = tab.bounding_box(canvas(10)).y - resting_y
+    tab.finger_move(canvas(10), size * 2.5, size * (1.0 + depth) - shift)
+    tab.finger_up()
+    expect shift > 0.0 and spoken(tab, 10) == "???? ###? ???? ????"
+    tab.press("ctrl+z")
+  }
+}
