@@ -47,7 +47,7 @@ Auto rock is a switch in the tools. It's off at first, is one setting for all bl
 
 ## Limits
 
-- The page counts as scrolling until it has been still for 0.2 s, whatever moved it. So a finger or a pen on a slice is also ignored just after a hint has scrolled to its cubes, and for longer if the page is busy. The tools don't scroll, so it's left to the browser to hold back a touch that stops a glide on one of them, as Chromium does. Touch has only been tried by emulation.
+- The page counts as scrolling until it has been still for 0.2 s, or longer if it's busy. A finger or a pen on a slice is ignored for that long, even if it was a hint that scrolled to its cubes. The tools don't scroll, so it's left to the browser to hold back a touch that stops a glide on one of them, as Chromium does. Touch has only been tried by emulation.
 - The notebook is one value in local storage. A browser that's killed can lose its last minute, and if two tabs save within a few milliseconds, one save may be lost. If any of it can't be read, the page starts an empty one without a word, and the old text is kept under "notebook.unread".
 - A cabinet with hundreds of fossils takes seconds to open, and to come back if the browser's graphics restart.
 - Pebbles may repeat, since a number must always name the same puzzle. 622 of the 9,999 have a lower number's bone. The first is No. 290, which repeats No. 119. No Cobble or Boulder does.

@@ -15,6 +15,9 @@ pub view SliceCanvas(dig: Dig, index: Int) {
   var canvas: HTMLCanvasElement? = none
   var width = 0
   var cell = 0
+
+  // A finger's own mark can pull the page back, so it goes by where the slice was when it landed.
+  var touched_top: F64? = none
   live side = dig.puzzle.scan.block.side
   live cubes = dig.puzzle.scan.block.slices[index].cubes
   live tiles = @cubes.map(cube => display.tiles[cube])
@@ -37,13 +40,15 @@ pub view SliceCanvas(dig: Dig, index: Int) {
   }
 
   fn follow(event: PointerEvent) -> Spot {
-    spot = Spot { x: event.x / event.width * F64(@side), y: event.y / event.height * F64(@side) }
+    y = if @touched_top is some(top) { event.client_y - top } else { event.y }
+    spot = Spot { x: event.x / event.width * F64(@side), y: y / event.height * F64(@side) }
     if spot.cell(@side) is some(target) { point_at(target) }
     spot
   }
 
   fn press(event: PointerEvent) {
     if event.button != main_button and event.button != right_button { return }
+    @touched_top = if scrolling.is_touch(event) { event.client_y - event.y } else { none }
     uses_other_tool = event.button == right_button or event.shift
     game.begin_stroke(event.id, index, follow(event), uses_other_tool, scrolling.is_touch(event))
   }
@@ -66,8 +71,14 @@ pub view SliceCanvas(dig: Dig, index: Int) {
     on.mount={watch(element)}
     on.pointerdown={press(event)}
     on.pointermove={game.extend_stroke(event.id, follow(event))}
-    on.pointerup={game.end_stroke(event.id)}
-    on.pointercancel={game.cancel_stroke(event.id)}
+    on.pointerup={
+      @touched_top = none
+      game.end_stroke(event.id)
+    }
+    on.pointercancel={
+      @touched_top = none
+      game.cancel_stroke(event.id)
+    }
     on.pointerleave={if not event.touch { cursor.leave(index) }}
     on.contextmenu={event.prevent_default()}
     on.focus={point_at(@cell)}
