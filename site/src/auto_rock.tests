@@ -1,11 +1,9 @@
 // Slices 0 to 3 of a Pebble are Top 1 to 4, and slices 4 to 7 are Front 1 to 4.
-import json
-import test_tabs { BrowserTab, css, open_blank_tab, role, wait }
+import test_tabs { BrowserTab, css, role, wait }
 import ./helpers {
-  canvas, click_cell, framed, message, middle_of, open_game, painted, point, shown_marks, spoken,
-  start_over, wait_for_scan,
+  canvas, click_cell, framed_by_advice, message, middle_of, open_game, painted, point, saved,
+  shown_marks, spoken, start_over, wait_for_scan,
 }
-import ./notebook { Notebook }
 
 with test_tabs
 
@@ -86,7 +84,7 @@ test "a wrong match is filled too" {
   expect spoken(tab, 5) == "#.#. .... #... ...."
   tab.click("Hint")
   expect message(tab).starts_with("The 2 marks in red frames are wrong.")
-  expect framed(tab, 5) == [2, 11]
+  expect framed_by_advice(tab, 5) == [2, 11]
 }
 
 test "a drag is judged when it ends, and rubbing out can make a match" {
@@ -149,11 +147,7 @@ test "the switch works by keyboard, says whether it's on, and leaves the shortcu
 
 test "the switch fits beside a trial's buttons and a hint, from 320 pixels up" {
   set_time_limit(240s)
-  tab = open_blank_tab()
-  if each(false, true) { tab.add_touch_screen() }
-  tab.visit("/")
-  tab.set_frame_rate(5)
-  wait_for_scan(tab)
+  tab = open_game(has_touch_screen: each(false, true))
   for key in ["h", "t"] { tab.press(key) }
 
   // These are the narrowest widths of each layout.
@@ -172,7 +166,7 @@ test "the switch fits beside a trial's buttons and a hint, from 320 pixels up" {
 }
 
 fn hints_counted(tab: BrowserTab) -> Int {
-  notebook = json.decode<Notebook>(tab.stored(:local, "notebook") else panic("opening saves"))
+  notebook = saved(tab)
   notebook.entry(notebook.last_opened).hints
 }
 
@@ -207,9 +201,7 @@ test "a hint that stays through a fill counts the ways that are left now" {
   click_cell(tab, slice, cell)
   expect message(tab).ends_with(" bone. {reason}") and hints_counted(tab) == (presses + 1) / 2
   if block == "cobble-5" {
-    (x, y) = middle_of(tab, 0)
-    frame = tab.color_at(canvas(slice), x * 0.14, y)
-    expect message(tab) == "The gold cube is bone. {reason}" and frame.r > 200 and frame.b < 120
+    expect message(tab) == "The gold cube is bone. {reason}" and framed_by_advice(tab, slice) == [0]
   }
 }
 
@@ -219,13 +211,13 @@ test "red frames shrink as they're rubbed out by hand, but go when that brings a
   click_cells(tab, 5, [0, 2, 5, 8, 10])
   for control in ["Auto rock", "Hint"] { tab.click(control) }
   click_cell(tab, 5, 5)
-  expect framed(tab, 5) == [2, 10]
+  expect framed_by_advice(tab, 5) == [2, 10]
 
   // This fills a cube that's really bone, so one red frame would no longer be all the mistakes.
   click_cell(tab, 5, 10)
-  expect spoken(tab, 5) == "#.#. .... #... ...." and framed(tab, 5).is_empty()
+  expect spoken(tab, 5) == "#.#. .... #... ...." and framed_by_advice(tab, 5).is_empty()
   tab.click("Hint")
-  expect framed(tab, 5) == [2, 11]
+  expect framed_by_advice(tab, 5) == [2, 11]
 }
 
 test "Rub out fills a slice that it leaves matching" {

@@ -1,8 +1,17 @@
 // Steps and questions that the page's tests share. They mostly play Pebble 1.
-import test_tabs { BrowserTab, becomes_true, css, open_tab, wait }
+import json
+import test_tabs { BrowserTab, TestColor, becomes_true, css, open_blank_tab, wait }
+import ./notebook { Notebook }
 
-pub fn open_game(address: Str = "/") -> BrowserTab {
-  tab = open_tab(address)
+pub fn open_game(
+  address: Str = "/",
+  has_touch_screen: Bool = false,
+  window: (Int, Int)? = none,
+) -> BrowserTab {
+  tab = open_blank_tab()
+  if has_touch_screen { tab.add_touch_screen() }
+  if window is some((width, height)) { tab.resize(width, height) }
+  tab.visit(address)
   tab.set_frame_rate(5)
   wait_for_scan(tab)
   tab
@@ -15,31 +24,51 @@ pub fn canvas(slice: Int) -> Text { css("#slice-{slice} canvas") }
 // There are as many slices in each of the three directions as the block is wide.
 pub fn side_of(tab: BrowserTab) -> Int { tab.count(css(".slice")) / 3 }
 
-// Reads a slice's marks from its pixels, as rows such as "?#.?".
-pub fn painted(tab: BrowserTab, slice: Int) -> Text {
+// The color at one spot in each of a slice's cells, in reading order. The spot is given in cells,
+// across and down from a cell's top left corner.
+pub fn colors_at(tab: BrowserTab, slice: Int, spot: (F64, F64)) -> List<TestColor> {
   side = side_of(tab)
-  cell = tab.bounding_box(canvas(slice)).width / F64(side)
-  rows = List.filled_by(
-    side,
-    row => List
-      .filled_by(side, column => {
-        color = tab.color_at(canvas(slice), (F64(column) + 0.3) * cell, (F64(row) + 0.5) * cell)
-        if color.r > 200 { "#" } else if color.r > color.b { "." } else { "?" }
-      })
-      .join(""),
-  )
-
-  rows.join(" ")
+  size = tab.bounding_box(canvas(slice)).width / F64(side)
+  List.filled_by(side * side, cell => {
+    (x, y) = (F64(cell % side) + spot.0, F64(cell / side) + spot.1)
+    tab.color_at(canvas(slice), x * size, y * size)
+  })
 }
 
-// The cells of a slice that have a gold or a red frame.
-pub fn framed(tab: BrowserTab, slice: Int) -> List<Int> {
-  (half, _) = middle_of(tab, 0)
-  List.filled_by(16, cell => cell).filter(cell => {
-    (x, y) = middle_of(tab, cell)
-    color = tab.color_at(canvas(slice), x - half * 0.86, y)
-    color.r > 200 and color.b < 120
-  })
+// This misses a revealed cube's dot, and is inside any frame.
+const beside_the_dot = (0.3, 0.5)
+
+// Reads a slice's marks from its pixels, as rows such as "?#.?".
+pub fn painted(tab: BrowserTab, slice: Int) -> Text {
+  colors_at(tab, slice, beside_the_dot)
+    .map(color => if color.r > 200 { "#" } else if color.r > color.b { "." } else { "?" })
+    .chunks(side_of(tab))
+    .map(row => row.join(""))
+    .join(" ")
+}
+
+// The cells of a slice that have a wanted color at this spot.
+pub fn cells_where(
+  tab: BrowserTab,
+  slice: Int,
+  spot: (F64, F64),
+  is_wanted: fn(TestColor) -> Bool,
+) -> List<Int> {
+  colors = colors_at(tab, slice, spot)
+  List.filled_by(colors.size, cell => cell).filter(cell => is_wanted(colors[cell]))
+}
+
+// This is the middle of a frame's left side, which `draw_frame` puts 0.07 in from the cell's edge.
+const on_the_frame = (0.07, 0.5)
+
+// Advice frames cubes in gold or red.
+pub fn framed_by_advice(tab: BrowserTab, slice: Int) -> List<Int> {
+  cells_where(tab, slice, on_the_frame, color => color.r > 200 and color.b < 120)
+}
+
+// The cursor's frame is white.
+pub fn framed_by_cursor(tab: BrowserTab, slice: Int) -> List<Int> {
+  cells_where(tab, slice, on_the_frame, color => color.b > 240)
 }
 
 // All the block's marks, as the notebook writes them. This reads the canvases' labels, which is
@@ -123,4 +152,8 @@ pub fn pencil_a_row(tab: BrowserTab) {
 pub fn start_over(tab: BrowserTab) {
   tab.click("Start over")
   tab.click(css("dialog button", text: "Start over"))
+}
+
+pub fn saved(tab: BrowserTab) -> Notebook {
+  json.decode<Notebook>(tab.stored(:local, "notebook") else panic("opening a block saves"))
 }

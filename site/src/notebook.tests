@@ -1,7 +1,7 @@
 // The notebook is shared by all of the browser's tabs.
 import test_tabs { BrowserTab, css, wait }
 import ./helpers {
-  canvas, click_cell, drag, open_game, pencil_a_row, point, shown_marks, spoken, start_over,
+  canvas, click_cell, drag, open_game, pencil_a_row, point, saved, shown_marks, spoken, start_over,
   wait_for_scan,
 }
 
@@ -16,10 +16,6 @@ fn make(tab: BrowserTab, move: Move) {
     :fill => tab.click("Fill rock in Top 4")
     :hint => for _ in 0..2 { tab.press("h") }
   }
-}
-
-fn saved(tab: BrowserTab) -> Notebook {
-  json.decode<Notebook>(tab.stored(:local, "notebook") else panic("opening a block saves"))
 }
 
 // Marks a Pebble's first cube as bone, as another tab would.

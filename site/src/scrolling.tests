@@ -1,17 +1,12 @@
-import test_tabs { BrowserTab, css, open_blank_tab, wait }
-import ./helpers { canvas, click_cell, middle_of, shown_marks, spoken, wait_for_scan }
+import test_tabs { BrowserTab, css, wait }
+import ./helpers { canvas, click_cell, middle_of, open_game, shown_marks, spoken }
 
 with test_tabs
 
 // Front 1 and Top 4 of Pebble 1 are both left in the clear, since a step would scroll to one that
 // wasn't.
-fn open_phone() -> BrowserTab {
-  tab = open_blank_tab()
-  tab.add_touch_screen()
-  tab.resize(390, 1100)
-  tab.visit("/")
-  tab.set_frame_rate(5)
-  wait_for_scan(tab)
+fn open_scrolled_down() -> BrowserTab {
+  tab = open_game(has_touch_screen: true, window: (390, 1100))
   tab.scroll_by(css(".panel"), 0.0, tab.bounding_box(canvas(4)).y - 640.0)
   wait(1s)
   tab
@@ -41,7 +36,7 @@ fn make(tab: BrowserTab, gesture: Gesture) {
 
 test "no touch that lands in a scroll changes a cube, and each does a quarter of a second after" {
   set_time_limit(240s)
-  tab = open_phone()
+  tab = open_scrolled_down()
   is_in_trial = each(false, true)
   if is_in_trial { tab.press("t") }
   for gesture in Gesture.all {
@@ -62,7 +57,7 @@ test "no touch that lands in a scroll changes a cube, and each does a quarter of
 
 test "a finger that the page scrolls under leaves no mark" {
   set_time_limit(120s)
-  tab = open_phone()
+  tab = open_scrolled_down()
   land(tab, 4, 4)
   expect spoken(tab, 4) == "?#?# #??? #??? ????"
   nudge(tab)
@@ -74,7 +69,7 @@ test "a finger that the page scrolls under leaves no mark" {
 
 test "the mouse and the keys work in a scroll" {
   set_time_limit(120s)
-  tab = open_phone()
+  tab = open_scrolled_down()
   nudge(tab)
   click_cell(tab, 4, 4)
   nudge(tab)
@@ -98,7 +93,7 @@ test "the mouse and the keys work in a scroll" {
 
 test "quick taps all count at the foot of the page, which a shorter message pulls back" {
   set_time_limit(120s)
-  tab = open_phone()
+  tab = open_scrolled_down()
   tab.resize(320, 640)
   tab.scroll_by(css(".panel"), 0.0, 5000.0)
   wait(1s)
@@ -115,7 +110,7 @@ test "quick taps all count at the foot of the page, which a shorter message pull
 
 test "a finger stays in its row when its own mark pulls the page back, wherever in a cube it lands" {
   set_time_limit(240s)
-  tab = open_phone()
+  tab = open_scrolled_down()
   tab.resize(320, 640)
   size = middle_of(tab, 0).0 * 2.0
   for depth in [0.1, 0.3, 0.5, 0.7, 0.9] {

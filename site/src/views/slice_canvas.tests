@@ -1,6 +1,7 @@
 import test_tabs { BrowserTab }
 import ../helpers {
-  canvas, click_cell, drag, middle_of, open_game, painted, pencil_a_row, point, shown_marks,
+  canvas, cells_where, click_cell, drag, framed_by_cursor, middle_of, open_game, painted,
+  pencil_a_row, point, shown_marks,
 }
 
 with test_tabs
@@ -28,13 +29,9 @@ fn make(tab: BrowserTab, move: Move) {
   }
 }
 
-// The cubes of those two slices that have a white frame.
-fn framed(tab: BrowserTab) -> List<Int> {
-  size = middle_of(tab, 0).0 * 2.0
-  List.filled_by(32, cube => cube).filter(cube => {
-    (x, y) = (F64(cube % 4) + 0.07, F64(cube / 4 % 4) + 0.5)
-    tab.color_at(canvas(4 + cube / 16), x * size, y * size).b > 240
-  })
+// The cubes of those two slices that have the cursor's frame, by their places in `shown_marks`.
+fn cubes_under_cursor(tab: BrowserTab) -> List<Int> {
+  framed_by_cursor(tab, 4) + framed_by_cursor(tab, 5).map(cell => 16 + cell)
 }
 
 test "however the keys and the pointers are mixed, Space changes just the framed cube" {
@@ -45,7 +42,7 @@ test "however the keys and the pointers are mixed, Space changes just the framed
     for second in Move.all {
       make(tab, first)
       make(tab, second)
-      (expected, before) = (framed(tab), shown_marks(tab))
+      (expected, before) = (cubes_under_cursor(tab), shown_marks(tab))
       tab.press("space")
       after = shown_marks(tab)
       expect List.filled_by(64, cube => cube).filter(cube => after[cube] != before[cube])
@@ -79,13 +76,11 @@ test "the idea is flagged in its three slices, and nothing else is" {
   tab = open_game()
   tab.press("t")
   drag(tab, 3, 3, 7)
-  size = middle_of(tab, 0).0 * 2.0
+  on_the_flag = (0.6, 0.24)
   var flagged = List<(Int, Int)>()
   for slice in 0..12 {
-    for cell in 0..16 {
-      color =
-        tab.color_at(canvas(slice), (F64(cell % 4) + 0.6) * size, (F64(cell / 4) + 0.24) * size)
-      if color.b > color.r + 80 { flagged.push((slice, cell)) }
+    for cell in cells_where(tab, slice, on_the_flag, color => color.b > color.r + 80) {
+      flagged.push((slice, cell))
     }
   }
 

@@ -1,7 +1,7 @@
-import test_tabs { BrowserTab, css, open_blank_tab, role, wait }
+import test_tabs { css, role, wait }
 import ../helpers {
-  canvas, click_cell, framed, message, middle_of, open_game, painted, pencil_a_row, shown_marks,
-  spoken, start_over, wait_for_scan,
+  canvas, click_cell, framed_by_advice, framed_by_cursor, message, middle_of, open_game, painted,
+  pencil_a_row, shown_marks, spoken, start_over,
 }
 
 with test_tabs
@@ -13,13 +13,14 @@ test "a hint frames its cubes, shrinks as they're marked by hand, and can mark t
   expect message(tab)
     == "The 14 gold cubes are rock. If any of them were bone, Top 4 would have more bone than its patches add up to."
   expect tab.texts(css(".hinted h3")) == ["Top 4"]
-  expect framed(tab, 6) == [12, 14, 15]
+  expect framed_by_advice(tab, 6) == [12, 14, 15]
 
   tab.click("Rock")
   click_cell(tab, 6, 14)
-  expect message(tab).starts_with("The 13 gold cubes are rock.") and framed(tab, 6) == [12, 15]
+  expect message(tab).starts_with("The 13 gold cubes are rock.")
+    and framed_by_advice(tab, 6) == [12, 15]
   tab.click("Mark rock")
-  expect painted(tab, 3) == "#... .#.. .... ...." and framed(tab, 6).is_empty()
+  expect painted(tab, 3) == "#... .#.. .... ...." and framed_by_advice(tab, 6).is_empty()
 }
 
 test "a hint points out the cube that joins stranded bone to the skeleton" {
@@ -30,7 +31,7 @@ test "a hint points out the cube that joins stranded bone to the skeleton" {
   expect message(tab).starts_with("The gold cube is bone. It's needed to join the skeleton")
 
   // The bone at the bottom of Front 3 can only go up.
-  expect framed(tab, 6) == [9]
+  expect framed_by_advice(tab, 6) == [9]
   (x, y) = middle_of(tab, 13)
   stranded = tab.color_at(canvas(6), x - 8.0, y)
   expect stranded.g > stranded.r + 50
@@ -44,7 +45,7 @@ test "wrong marks are pointed out and rubbed out, and right ones stay" {
   click_cell(tab, 4, 0)
   click_cell(tab, 4, 5)
   tab.click("Hint")
-  expect message(tab) == "The mark in the red frame is wrong." and framed(tab, 4) == [5]
+  expect message(tab) == "The mark in the red frame is wrong." and framed_by_advice(tab, 4) == [5]
   tab.click("Rub out")
   expect painted(tab, 4) == "##?# ???? #??? ????"
 }
@@ -55,7 +56,7 @@ test "a hint goes when the marks that it rested on are changed" {
   tab.click("Fill rock in Top 4")
   tab.click("Hint")
   if each(true, false) { tab.click("Undo") } else { start_over(tab) }
-  expect tab.is_visible("Hint") and framed(tab, 6).is_empty()
+  expect tab.is_visible("Hint") and framed_by_advice(tab, 6).is_empty()
 }
 
 test "a hint's reason isn't shown while a drag has changed the ink that it rests on" {
@@ -94,11 +95,7 @@ test "the cursor shows in all of its cube's slices, even on a hinted cube" {
   tab = open_game()
   tab.click("Hint")
   helpers.point(tab, 3, 6)
-  (half, _) = middle_of(tab, 0)
-  for (slice, cell) in [(3, 6), (6, 14), (10, 13)] {
-    (x, y) = middle_of(tab, cell)
-    expect tab.color_at(canvas(slice), x - half * 0.86, y).b > 240
-  }
+  for (slice, cell) in [(3, 6), (6, 14), (10, 13)] { expect framed_by_cursor(tab, slice) == [cell] }
 }
 
 test "an idea that makes a fault is ruled out, and Undo and Redo go through each step" {
@@ -217,7 +214,7 @@ test "a hint stays while its reasoning is tried in pencil, undone and dropped, a
   expect message(tab) == tried
   for (button, said) in [("Undo", hint), ("Redo", tried), ("Drop", hint), ("Undo", tried)] {
     tab.click(button)
-    expect message(tab) == said and framed(tab, 6) == [9]
+    expect message(tab) == said and framed_by_advice(tab, 6) == [9]
   }
 
   // This inks the gold cube as bone, which uses the hint up.
@@ -236,11 +233,11 @@ test "in a trial only wrong ink is rubbed out, and pencil is called wrong once i
   tab.press("t")
   click_cell(tab, 4, 9)
   tab.click("Hint")
-  expect framed(tab, 4) == [5]
+  expect framed_by_advice(tab, 4) == [5]
   tab.click("Rub out")
   expect spoken(tab, 4) == "?#?# ???? #B?? ????"
   for button in ["Hint", "Keep", "Hint"] { tab.click(button) }
-  expect message(tab) == "The mark in the red frame is wrong." and framed(tab, 4) == [9]
+  expect message(tab) == "The mark in the red frame is wrong." and framed_by_advice(tab, 4) == [9]
 }
 
 test "Start over asks first, declining changes nothing, and agreeing is one step to undo" {
@@ -265,21 +262,12 @@ test "Start over asks first, declining changes nothing, and agreeing is one step
   expect shown_marks(tab) == before.0
 }
 
-fn open_touch_screen() -> BrowserTab {
-  tab = open_blank_tab()
-  tab.add_touch_screen()
-  tab.visit("/")
-  tab.set_frame_rate(5)
-  wait_for_scan(tab)
-  tab
-}
-
 // The narrowest and shortest windows of each layout.
 const windows = [(320, 480), (384, 480), (480, 320), (552, 320), (624, 320), (704, 320), (992, 480)]
 
 test "on any touch screen, each tool is whole and 24 pixels wide, and Start over is clear of Hint" {
   set_time_limit(480s)
-  tab = open_touch_screen()
+  tab = open_game(has_touch_screen: true)
   if each(false, true) { tab.press("t") }
 
   // The button reads Hint, Mark rock, Hint and Mark bone.
@@ -301,7 +289,7 @@ test "on any touch screen, each tool is whole and 24 pixels wide, and Start over
 
 test "on any touch screen, a second tap on Start over doesn't answer its question" {
   set_time_limit(480s)
-  tab = open_touch_screen()
+  tab = open_game(has_touch_screen: true)
   click_cell(tab, 4, 0)
   if each(false, true) { tab.press("t") }
   marks = shown_marks(tab)
