@@ -1,5 +1,5 @@
-import test_tabs { BrowserTab, css, wait }
-import ./helpers { canvas, click_cell, open_game, painted }
+import test_tabs { BrowserTab, css, role, wait }
+import ./helpers { canvas, click_cell, in_card, open_game, painted }
 
 with test_tabs
 
@@ -8,11 +8,11 @@ test "the first screen has each slice's reading and its revealed cubes" {
   tab = open_game()
   expect tab.texts(css(".slice ul"))
     == ["11", "3 2 1 1", "2 2 1 1", "1 1", "8", "1 1 1", "7 1", "7", "10", "3 1 1", "2 1 1", "5 2"]
-  expect painted(tab, 0) == "?#?? ???? ???? ?#?#"
-  expect painted(tab, 5) == "???? ???. ???? ????"
-  expect painted(tab, 8) == "???? ???? ???# #???"
-  expect tab.texts(css("#slice-0 header")) == ["Top 1 3/11"]
-  expect tab.name_of(canvas(5)).starts_with("open open open open, open open open rock,")
+  expect painted(tab, "Top 1") == "?#?? ???? ???? ?#?#"
+  expect painted(tab, "Front 2") == "???? ???. ???? ????"
+  expect painted(tab, "Left 1") == "???? ???? ???# #???"
+  expect tab.texts(in_card("Top 1", "header")) == ["Top 1 3/11"]
+  expect tab.name_of(canvas("Front 2")).starts_with("open open open open, open open open rock,")
 }
 
 test "the help keeps the keys from the game, and Shift does what it says" {
@@ -27,8 +27,8 @@ test "the help keeps the keys from the game, and Shift does what it says" {
   expect tab.is_visible("Hint") and tab.is_visible("Try an idea")
 
   tab.key_down("shift")
-  click_cell(tab, 10, 0)
-  expect painted(tab, 10) == ".??? ???? ???? ????"
+  click_cell(tab, "Left 3", (1, 1))
+  expect painted(tab, "Left 3") == ".??? ???? ???? ????"
 }
 
 test "on a phone nothing spills sideways, and a hint's slice is scrolled into the clear" {
@@ -64,9 +64,9 @@ test "in a narrow window, Tab doesn't stop on a slice that's under the tools" {
   set_time_limit(120s)
   tab = open_game()
   tab.resize(640, 720)
-  tab.press_in(canvas(6), "tab")
+  tab.press_in(canvas("Front 3"), "tab")
   wait(1s)
-  expect tab.is_focused(canvas(7)) and is_in_the_clear(tab, canvas(7))
+  expect tab.is_focused(canvas("Front 4")) and is_in_the_clear(tab, canvas("Front 4"))
 }
 
 test "in narrow windows of every shape, the slice that has the focus or the hint is in the clear" {
@@ -80,7 +80,7 @@ test "in narrow windows of every shape, the slice that has the focus or the hint
 
   tab = open_game("/?block={block}")
   tab.resize(width, height)
-  tab.focus(canvas(0))
+  tab.focus(canvas("Top 1"))
   stops = tab.count(css(".slice canvas, .slice button"))
   for key in ["tab", "shift+tab"] {
     for _ in 1..stops {
@@ -107,11 +107,11 @@ test "a trial's buttons fit narrow windows, and with a long message leave the sl
   tab = open_game()
   tab.click("Fill rock in Top 4")
   for key in ["h", "t", "r"] { tab.press(key) }
-  click_cell(tab, 6, 9)
+  click_cell(tab, "Front 3", (3, 2))
   tab.resize(width, height)
   expect tab.count(css(".message p")) == 2
   for part in ["html", ".buttons", ".trial"] { expect not tab.overflows_horizontally(css(part)) }
-  for slice in [0, 5, 11, 7, 2] {
+  for slice in ["Top 1", "Front 2", "Left 4", "Front 4", "Top 3"] {
     tab.focus(canvas(slice))
     expect is_in_the_clear(tab, canvas(slice))
   }
@@ -123,6 +123,6 @@ test "the largest block's slices and tools fit a laptop's window" {
   tab.click("Hint")
   expect not tab.overflows_horizontally(css("html"))
     and not tab.overflows_horizontally(css(".buttons"))
-  last = tab.bounding_box(css("#slice-17"))
+  last = tab.bounding_box(role(:group, "Left 6"))
   expect last.y + last.height <= 800.0
 }

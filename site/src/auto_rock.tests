@@ -1,8 +1,7 @@
-// Slices 0 to 3 of a Pebble are Top 1 to 4, and slices 4 to 7 are Front 1 to 4.
 import test_tabs { BrowserTab, css, role, wait }
 import ./helpers {
-  canvas, click_cell, framed_by_advice, message, middle_of, open_game, painted, point, saved,
-  shown_marks, spoken, start_over, wait_for_scan,
+  Cell, canvas, click_cell, click_cells, framed_by_advice, in_card, message, middle_of, open_game,
+  painted, place_in_marks, point, saved, shown_marks, spoken, start_over, wait_for_scan,
 }
 
 with test_tabs
@@ -13,8 +12,8 @@ fn open_with_auto_rock(address: Str = "/") -> BrowserTab {
   tab
 }
 
-fn click_cells(tab: BrowserTab, slice: Int, cells: [Int]) {
-  for cell in cells { click_cell(tab, slice, cell) }
+fn spoken_at(tab: BrowserTab, slice: Str, cell: Cell) -> u8 {
+  spoken(tab, slice).words().list()[cell.0 - 1][cell.1 - 1]
 }
 
 fn count_rock(tab: BrowserTab) -> Int { shown_marks(tab).bytes.count(letter => letter == '.') }
@@ -22,14 +21,14 @@ fn count_rock(tab: BrowserTab) -> Int { shown_marks(tab).bytes.count(letter => l
 test "the move that makes a slice match fills it, in one step that's saved" {
   set_time_limit(120s)
   tab = open_with_auto_rock()
-  click_cells(tab, 5, [0, 8])
+  click_cells(tab, "Front 2", [(1, 1), (3, 1)])
   before = shown_marks(tab)
-  expect spoken(tab, 5) == "#??? ???. #??? ????" and count_rock(tab) == 1
-  click_cell(tab, 5, 11)
+  expect spoken(tab, "Front 2") == "#??? ???. #??? ????" and count_rock(tab) == 1
+  click_cell(tab, "Front 2", (3, 4))
   after = shown_marks(tab)
-  expect painted(tab, 5) == "#... .... #..# ...." and count_rock(tab) == 13
-  expect tab.count(css("#slice-5 .done")) == 1
-  expect spoken(tab, 3) == "#??? ?#?? .... ????" and tab.is_visible("Fill rock in Top 4")
+  expect painted(tab, "Front 2") == "#... .... #..# ...." and count_rock(tab) == 13
+  expect tab.count(in_card("Front 2", ".done")) == 1
+  expect spoken(tab, "Top 4") == "#??? ?#?? .... ????" and tab.is_visible("Fill rock in Top 4")
   tab.click("Undo")
   expect shown_marks(tab) == before
   tab.click("Redo")
@@ -42,25 +41,26 @@ test "the move that makes a slice match fills it, in one step that's saved" {
 test "filled rock that's rubbed out stays out" {
   set_time_limit(120s)
   tab = open_with_auto_rock()
-  click_cells(tab, 5, [0, 8, 11])
+  click_cells(tab, "Front 2", [(1, 1), (3, 1), (3, 4)])
   tab.click("Rock")
-  click_cell(tab, 5, 5)
-  expect spoken(tab, 5) == "#... .?.. #..# ...." and tab.is_visible("Fill rock in Front 2")
+  click_cell(tab, "Front 2", (2, 2))
+  expect spoken(tab, "Front 2") == "#... .?.. #..# ...." and tab.is_visible("Fill rock in Front 2")
   tab.click("Bone")
-  click_cell(tab, 4, 0)
-  expect spoken(tab, 4) == "##?# ???? #??? ????" and spoken(tab, 5) == "#... .?.. #..# ...."
+  click_cell(tab, "Front 1", (1, 1))
+  expect spoken(tab, "Front 1") == "##?# ???? #??? ????"
+    and spoken(tab, "Front 2") == "#... .?.. #..# ...."
 }
 
 test "nothing is filled while it's off, nor by the switch, Undo, Redo or a reload" {
   set_time_limit(120s)
   tab = open_game()
-  click_cells(tab, 5, [0, 8, 11])
+  click_cells(tab, "Front 2", [(1, 1), (3, 1), (3, 4)])
   marked = shown_marks(tab)
   expect count_rock(tab) == 1 and tab.is_visible("Fill rock in Front 2")
   tab.click("Auto rock")
   expect shown_marks(tab) == marked
   tab.click("Undo")
-  expect spoken(tab, 5) == "#??? ???. #??? ????" and tab.is_checked("Auto rock")
+  expect spoken(tab, "Front 2") == "#??? ???. #??? ????" and tab.is_checked("Auto rock")
   tab.click("Redo")
   expect shown_marks(tab) == marked
   tab.reload()
@@ -72,7 +72,7 @@ test "Start over fills nothing, though it makes Top 4 match again" {
   set_time_limit(120s)
   tab = open_with_auto_rock()
   untouched = shown_marks(tab)
-  click_cell(tab, 3, 15)
+  click_cell(tab, "Top 4", (4, 4))
   start_over(tab)
   expect shown_marks(tab) == untouched
 }
@@ -80,52 +80,53 @@ test "Start over fills nothing, though it makes Top 4 match again" {
 test "a wrong match is filled too" {
   set_time_limit(120s)
   tab = open_with_auto_rock()
-  click_cells(tab, 5, [0, 2, 8])
-  expect spoken(tab, 5) == "#.#. .... #... ...."
+  click_cells(tab, "Front 2", [(1, 1), (1, 3), (3, 1)])
+  expect spoken(tab, "Front 2") == "#.#. .... #... ...."
   tab.click("Hint")
   expect message(tab).starts_with("The 2 marks in red frames are wrong.")
-  expect framed_by_advice(tab, 5) == [2, 11]
+  expect framed_by_advice(tab, "Front 2") == [(1, 3), (3, 4)]
 }
 
 test "a drag is judged when it ends, and rubbing out can make a match" {
   set_time_limit(120s)
   tab = open_with_auto_rock()
-  click_cells(tab, 7, [0, 2, 3, 4])
-  point(tab, 7, 8)
+  click_cells(tab, "Front 4", [(1, 1), (1, 3), (1, 4), (2, 1)])
+  point(tab, "Front 4", (3, 1))
   tab.pointer_down()
   expect tab.is_visible("Fill rock in Front 4") and count_rock(tab) == 1
-  point(tab, 7, 9)
+  point(tab, "Front 4", (3, 2))
   tab.pointer_up()
-  expect tab.texts(css("#slice-7 .tally")) == ["8/7"] and count_rock(tab) == 1
-  click_cell(tab, 7, 9)
-  expect spoken(tab, 7) == "#### #... #... #..." and count_rock(tab) == 10
+  expect tab.texts(in_card("Front 4", ".tally")) == ["8/7"] and count_rock(tab) == 1
+  click_cell(tab, "Front 4", (3, 2))
+  expect spoken(tab, "Front 4") == "#### #... #... #..." and count_rock(tab) == 10
 }
 
 test "a canceled touch fills nothing, and a lifted one or Space does" {
   set_time_limit(120s)
   tab = open_with_auto_rock()
-  click_cells(tab, 5, [8, 11])
-  (x, y) = middle_of(tab, 0)
-  tab.finger_down(canvas(5), x, y)
+  click_cells(tab, "Front 2", [(3, 1), (3, 4)])
+  (x, y) = middle_of(tab, (1, 1))
+  tab.finger_down(canvas("Front 2"), x, y)
   tab.cancel_touch()
-  expect spoken(tab, 5) == "???? ???. #??# ????"
-  tab.finger_down(canvas(5), x, y)
+  expect spoken(tab, "Front 2") == "???? ???. #??# ????"
+  tab.finger_down(canvas("Front 2"), x, y)
   tab.finger_up()
-  expect spoken(tab, 5) == "#... .... #..# ...."
+  expect spoken(tab, "Front 2") == "#... .... #..# ...."
   tab.click("Undo")
-  tab.press_in(canvas(5), "space")
-  expect spoken(tab, 5) == "#... .... #..# ...."
+  tab.press_in(canvas("Front 2"), "space")
+  expect spoken(tab, "Front 2") == "#... .... #..# ...."
 }
 
 test "one move fills every slice that it makes match" {
   set_time_limit(120s)
   tab = open_with_auto_rock()
-  click_cell(tab, 5, 0)
-  click_cells(tab, 2, [0, 5, 7, 8])
+  click_cell(tab, "Front 2", (1, 1))
+  click_cells(tab, "Top 3", [(1, 1), (2, 2), (2, 4), (3, 1)])
   before = shown_marks(tab)
   expect count_rock(tab) == 1
-  click_cell(tab, 2, 11)
-  expect spoken(tab, 2) == "#... .#.# #..# #..." and spoken(tab, 5) == "#... .... #..# ...."
+  click_cell(tab, "Top 3", (3, 4))
+  expect spoken(tab, "Top 3") == "#... .#.# #..# #..."
+    and spoken(tab, "Front 2") == "#... .... #..# ...."
   expect count_rock(tab) == 21
   tab.click("Undo")
   expect shown_marks(tab) == before
@@ -177,23 +178,37 @@ test "a gold hint stays on show through a fill, which isn't counted, and Mark bo
   expect message(tab).starts_with("The 3 gold cubes are bone.")
   tab.click("Auto rock")
   rock = count_rock(tab)
-  expect spoken(tab, 7)[7] == '?'
+  expect spoken_at(tab, "Front 4", (2, 3)) == '?'
   if each(true, false) {
-    click_cell(tab, 7, 3)
+    click_cell(tab, "Front 4", (1, 4))
     expect message(tab).starts_with("The 2 gold cubes are bone.")
   } else {
     tab.click("Mark bone")
   }
 
-  expect spoken(tab, 7)[7] == '.' and count_rock(tab) == rock + 1 and hints_counted(tab) == 13
+  expect spoken_at(tab, "Front 4", (2, 3)) == '.'
+    and count_rock(tab) == rock + 1
+    and hints_counted(tab) == 13
 }
 
 test "a hint that stays through a fill counts the ways that are left now" {
   set_time_limit(480s)
   (block, presses, slice, cell, reason) = each(
-    ("cobble-5", 57, 12, 12, "There's only one way left to fit the patches into Left 3."),
-    ("pebble-8", 51, 1, 0, "That's so in each of the 2 ways left to fit the patches into Top 2."),
-    ("cobble-1", 83, 2, 1, "That's so in each of the 3 ways left to fit the patches into Top 3."),
+    ("cobble-5", 57, "Left 3", (3, 3), "There's only one way left to fit the patches into Left 3."),
+    (
+      "pebble-8",
+      51,
+      "Top 2",
+      (1, 1),
+      "That's so in each of the 2 ways left to fit the patches into Top 2.",
+    ),
+    (
+      "cobble-1",
+      83,
+      "Top 3",
+      (1, 2),
+      "That's so in each of the 3 ways left to fit the patches into Top 3.",
+    ),
   )
 
   tab = open_with_auto_rock("/?block={block}")
@@ -201,47 +216,49 @@ test "a hint that stays through a fill counts the ways that are left now" {
   click_cell(tab, slice, cell)
   expect message(tab).ends_with(" bone. {reason}") and hints_counted(tab) == (presses + 1) / 2
   if block == "cobble-5" {
-    expect message(tab) == "The gold cube is bone. {reason}" and framed_by_advice(tab, slice) == [0]
+    expect message(tab) == "The gold cube is bone. {reason}"
+      and framed_by_advice(tab, slice) == [(1, 1)]
   }
 }
 
 test "red frames shrink as they're rubbed out by hand, but go when that brings a fill" {
   set_time_limit(120s)
   tab = open_game()
-  click_cells(tab, 5, [0, 2, 5, 8, 10])
+  click_cells(tab, "Front 2", [(1, 1), (1, 3), (2, 2), (3, 1), (3, 3)])
   for control in ["Auto rock", "Hint"] { tab.click(control) }
-  click_cell(tab, 5, 5)
-  expect framed_by_advice(tab, 5) == [2, 10]
+  click_cell(tab, "Front 2", (2, 2))
+  expect framed_by_advice(tab, "Front 2") == [(1, 3), (3, 3)]
 
   // This fills a cube that's really bone, so one red frame would no longer be all the mistakes.
-  click_cell(tab, 5, 10)
-  expect spoken(tab, 5) == "#.#. .... #... ...." and framed_by_advice(tab, 5).is_empty()
+  click_cell(tab, "Front 2", (3, 3))
+  expect spoken(tab, "Front 2") == "#.#. .... #... ...."
+    and framed_by_advice(tab, "Front 2").is_empty()
   tab.click("Hint")
-  expect framed_by_advice(tab, 5) == [2, 11]
+  expect framed_by_advice(tab, "Front 2") == [(1, 3), (3, 4)]
 }
 
 test "Rub out fills a slice that it leaves matching" {
   set_time_limit(120s)
   tab = open_with_auto_rock()
-  click_cell(tab, 3, 15)
+  click_cell(tab, "Top 4", (4, 4))
   for button in ["Hint", "Rub out"] { tab.click(button) }
-  expect spoken(tab, 3) == "#... .#.. .... ...." and tab.is_visible("Hint")
+  expect spoken(tab, "Top 4") == "#... .#.. .... ...." and tab.is_visible("Hint")
 }
 
 test "in a trial the fill is in pencil, after the idea, and is dropped or kept with it" {
   set_time_limit(120s)
   tab = open_with_auto_rock()
-  click_cells(tab, 5, [0, 8])
+  click_cells(tab, "Front 2", [(1, 1), (3, 1)])
   inked = shown_marks(tab)
   tab.press("t")
-  click_cell(tab, 5, 11)
-  expect spoken(tab, 5) == "#rrr rrr. #rrB rrrr"
+  click_cell(tab, "Front 2", (3, 4))
+  expect spoken(tab, "Front 2") == "#rrr rrr. #rrB rrrr"
   tab.click("Drop")
   expect shown_marks(tab) == inked
   for button in ["Undo", "Rock"] { tab.click(button) }
-  click_cell(tab, 5, 5)
+  click_cell(tab, "Front 2", (2, 2))
   tab.click("Keep")
-  expect spoken(tab, 5) == "#... .?.. #..# ...."
+  expect spoken(tab, "Front 2") == "#... .?.. #..# ...."
 }
 
 test "when ending a trial makes a slice match, Rule it out fills it and Drop doesn't" {
@@ -249,27 +266,28 @@ test "when ending a trial makes a slice match, Rule it out fills it and Drop doe
   tab = open_with_auto_rock()
   untouched = shown_marks(tab)
   for key in ["h", "t"] { tab.press(key) }
-  click_cell(tab, 3, 3)
+  click_cell(tab, "Top 4", (1, 4))
   tab.click("Drop")
   expect shown_marks(tab) == untouched and tab.is_visible("Mark rock")
 
   // This fill inks all the gold cubes, which uses the hint up.
   for button in ["Undo", "Rule it out"] { tab.click(button) }
-  expect spoken(tab, 3) == "#... .#.. .... ...." and tab.is_visible("Hint")
+  expect spoken(tab, "Top 4") == "#... .#.. .... ...." and tab.is_visible("Hint")
   tab.click("Undo")
-  expect spoken(tab, 3) == "#??B ?#?? ???? ????"
+  expect spoken(tab, "Top 4") == "#??B ?#?? ???? ????"
 }
 
 test "in a trial a hint's fill spares the pencil, and leaves the same ink whatever was penciled" {
   set_time_limit(120s)
   tab = open_with_auto_rock()
   untouched = shown_marks(tab)
-  click_cell(tab, 3, 15)
+  click_cell(tab, "Top 4", (4, 4))
   for key in ["t", "r"] { tab.press(key) }
   has_pencil = each(false, true)
-  if has_pencil { click_cell(tab, 3, 3) }
+  if has_pencil { click_cell(tab, "Top 4", (1, 4)) }
   for button in ["Hint", "Rub out"] { tab.click(button) }
-  expect spoken(tab, 3) == if has_pencil { "#rrR r#rr rrrr rrrr" } else { "#rrr r#rr rrrr rrrr" }
+  expect spoken(tab, "Top 4")
+    == if has_pencil { "#rrR r#rr rrrr rrrr" } else { "#rrr r#rr rrrr rrrr" }
   tab.click("Drop")
   expect shown_marks(tab) == untouched
 }
@@ -281,24 +299,25 @@ test "the flag skips a fill for the player's own guess, through Undo, a reload a
   first = open_with_auto_rock()
   untouched = shown_marks(first)
   first.press("t")
-  click_cells(first, 3, [15, 15])
-  expect spoken(first, 3) == "#rrr r#rr rrrr rrrr" and count_flags(first) == 0
+  click_cells(first, "Top 4", [(4, 4), (4, 4)])
+  expect spoken(first, "Top 4") == "#rrr r#rr rrrr rrrr" and count_flags(first) == 0
   expect first.is_disabled("Rule it out") and first.is_enabled("Keep") and first.is_enabled("Drop")
-  click_cell(first, 4, 5)
-  expect spoken(first, 4) == "?#?# ?B?? #??? rrrr" and count_flags(first) == 3
+  click_cell(first, "Front 1", (2, 2))
+  expect spoken(first, "Front 1") == "?#?# ?B?? #??? rrrr" and count_flags(first) == 3
   first.click("Undo")
   expect count_flags(first) == 0 and first.is_disabled("Rule it out")
   first.click("Redo")
-  expect spoken(first, 4) == "?#?# ?B?? #??? rrrr"
+  expect spoken(first, "Front 1") == "?#?# ?B?? #??? rrrr"
   first.reload()
   wait_for_scan(first)
   second = open_game()
-  for tab in [first, second] { expect spoken(tab, 4) == "?#?# ?B?? #??? rrrr" }
+  for tab in [first, second] { expect spoken(tab, "Front 1") == "?#?# ?B?? #??? rrrr" }
 
   second.click("Rule it out")
   wait(200ms)
+  idea = place_in_marks(1, (2, 2))
   for tab in [first, second] {
-    expect shown_marks(tab) == "{untouched[..5]}.{untouched[6..]}"
+    expect shown_marks(tab) == "{untouched[..idea]}.{untouched[idea + 1..]}"
   }
 }
 
@@ -308,25 +327,27 @@ test "a fill that follows a hint in a trial has no flag, and Keep inks it" {
   for _ in 0..25 { tab.press("h") }
   tab.click("Auto rock")
   for key in ["t", "h"] { tab.press(key) }
-  expect spoken(tab, 7)[7] == 'r' and count_flags(tab) == 0 and tab.is_disabled("Rule it out")
+  expect spoken_at(tab, "Front 4", (2, 3)) == 'r'
+    and count_flags(tab) == 0
+    and tab.is_disabled("Rule it out")
   tab.click("Keep")
-  expect spoken(tab, 7)[7] == '.' and tab.is_visible("Try an idea")
+  expect spoken_at(tab, "Front 4", (2, 3)) == '.' and tab.is_visible("Try an idea")
 }
 
 test "the flag passes among the player's marks, and to a filled cube only once it's changed" {
   set_time_limit(120s)
   tab = open_with_auto_rock()
   tab.press("t")
-  click_cells(tab, 5, [0, 2, 8])
-  expect spoken(tab, 5) == "Brbr rrr. brrr rrrr"
-  click_cell(tab, 5, 0)
-  expect spoken(tab, 5) == "?rBr rrr. brrr rrrr"
-  click_cells(tab, 5, [2, 8])
-  expect spoken(tab, 5) == "?r?r rrr. ?rrr rrrr" and count_flags(tab) == 0
-  click_cell(tab, 5, 11)
-  expect spoken(tab, 5) == "?r?r rrr. ?rrB rrrr"
+  click_cells(tab, "Front 2", [(1, 1), (1, 3), (3, 1)])
+  expect spoken(tab, "Front 2") == "Brbr rrr. brrr rrrr"
+  click_cell(tab, "Front 2", (1, 1))
+  expect spoken(tab, "Front 2") == "?rBr rrr. brrr rrrr"
+  click_cells(tab, "Front 2", [(1, 3), (3, 1)])
+  expect spoken(tab, "Front 2") == "?r?r rrr. ?rrr rrrr" and count_flags(tab) == 0
+  click_cell(tab, "Front 2", (3, 4))
+  expect spoken(tab, "Front 2") == "?r?r rrr. ?rrB rrrr"
   for button in ["Drop", "Try an idea", "Fill rock in Top 4"] { tab.click(button) }
-  expect spoken(tab, 3) == "#Rrr r#rr rrrr rrrr"
+  expect spoken(tab, "Top 4") == "#Rrr r#rr rrrr rrrr"
 }
 
 test "hints and Auto rock dig out a Boulder, and leave no slice that a move matched to fill" {

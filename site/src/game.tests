@@ -1,7 +1,7 @@
 import test_tabs { css }
 import ./helpers {
-  canvas, click_cell, drag, message, middle_of, open_game, painted, pencil_a_row, point,
-  shown_marks, spoken,
+  canvas, click_cell, drag, message, middle_of, open_game, painted, pencil_a_row, place_in_marks,
+  point, shown_marks, spoken, wait_for_scan,
 }
 
 with test_tabs
@@ -9,88 +9,88 @@ with test_tabs
 test "a mark shows in all three of its cube's slices, and a second click rubs it out" {
   set_time_limit(120s)
   tab = open_game()
-  click_cell(tab, 1, 7)
-  expect painted(tab, 1) == "???? ???# ???. ????"
-  expect painted(tab, 6) == "???? ???# ???? ?#??"
-  expect painted(tab, 11) == "???# ?#.? ???? ????"
+  click_cell(tab, "Top 2", (2, 4))
+  expect painted(tab, "Top 2") == "???? ???# ???. ????"
+  expect painted(tab, "Front 3") == "???? ???# ???? ?#??"
+  expect painted(tab, "Left 4") == "???# ?#.? ???? ????"
   expect message(tab).starts_with("7 of 26 bone cubes are marked, in 7 pieces.")
-  click_cell(tab, 6, 7)
-  expect painted(tab, 1) == "???? ???? ???. ????"
+  click_cell(tab, "Front 3", (2, 4))
+  expect painted(tab, "Top 2") == "???? ???? ???. ????"
 }
 
 test "the right button uses the other tool" {
   set_time_limit(120s)
   tab = open_game()
-  point(tab, 10, 0)
-  tab.right_click(canvas(10))
+  point(tab, "Left 3", (1, 1))
+  tab.right_click(canvas("Left 3"))
   tab.click("Rock")
-  point(tab, 10, 1)
-  tab.right_click(canvas(10))
-  expect painted(tab, 10) == ".#?? ???? ???? ????"
+  point(tab, "Left 3", (1, 2))
+  tab.right_click(canvas("Left 3"))
+  expect painted(tab, "Left 3") == ".#?? ???? ???? ????"
 }
 
 test "a quick drag of rock spares the bone, and is one step to undo and redo" {
   set_time_limit(120s)
   tab = open_game()
-  click_cell(tab, 10, 5)
+  click_cell(tab, "Left 3", (2, 2))
   tab.click("Rock")
-  drag(tab, 10, 4, 7)
-  expect painted(tab, 10) == "???? .#.. ???? ????"
+  drag(tab, "Left 3", (2, 1), (2, 4))
+  expect painted(tab, "Left 3") == "???? .#.. ???? ????"
   tab.click("Undo")
-  expect painted(tab, 10) == "???? ?#?? ???? ????"
+  expect painted(tab, "Left 3") == "???? ?#?? ???? ????"
   tab.click("Redo")
   helpers.start_over(tab)
-  expect painted(tab, 10) == "???? ???? ???? ????"
+  expect painted(tab, "Left 3") == "???? ???? ???? ????"
   tab.press("ctrl+z")
-  expect painted(tab, 10) == "???? .#.. ???? ????"
+  expect painted(tab, "Left 3") == "???? .#.. ???? ????"
 }
 
 test "a revealed cube can't be changed, and trying leaves nothing to undo" {
   set_time_limit(120s)
   tab = open_game()
-  click_cell(tab, 0, 1)
-  expect painted(tab, 0) == "?#?? ???? ???? ?#?#" and tab.is_disabled("Undo")
+  click_cell(tab, "Top 1", (1, 2))
+  expect painted(tab, "Top 1") == "?#?? ???? ???? ?#?#" and tab.is_disabled("Undo")
 }
 
 test "undo in the middle of a drag takes it back and ends it" {
   set_time_limit(120s)
   tab = open_game()
-  point(tab, 10, 0)
+  point(tab, "Left 3", (1, 1))
   tab.pointer_down()
   tab.press("ctrl+z")
-  point(tab, 10, 3)
+  point(tab, "Left 3", (1, 4))
   tab.pointer_up()
-  expect painted(tab, 10) == "???? ???? ???? ????" and tab.is_disabled("Undo")
+  expect painted(tab, "Left 3") == "???? ???? ???? ????" and tab.is_disabled("Undo")
 }
 
 test "a touch that's interrupted leaves no mark, and two fingers don't draw a line between them" {
   set_time_limit(120s)
   tab = open_game()
-  (left, top) = middle_of(tab, 0)
-  (right, _) = middle_of(tab, 3)
-  tab.finger_down(canvas(10), left, top)
+  (left, top) = middle_of(tab, (1, 1))
+  (right, _) = middle_of(tab, (1, 4))
+  tab.finger_down(canvas("Left 3"), left, top)
   tab.cancel_touch()
-  expect painted(tab, 10) == "???? ???? ???? ????"
+  expect painted(tab, "Left 3") == "???? ???? ???? ????"
 
-  tab.finger_down(canvas(10), left, top)
-  tab.finger_down(canvas(10), right, top, finger: 2)
-  tab.finger_move(canvas(10), left + 2.0, top)
+  tab.finger_down(canvas("Left 3"), left, top)
+  tab.finger_down(canvas("Left 3"), right, top, finger: 2)
+  tab.finger_move(canvas("Left 3"), left + 2.0, top)
   tab.finger_up()
   tab.finger_up(finger: 2)
-  expect painted(tab, 10) == "#??# ???? ???? ????"
+  expect painted(tab, "Left 3") == "#??# ???? ???? ????"
 }
 
 test "pinching to zoom in on a slice leaves no mark" {
   set_time_limit(120s)
   tab = open_game()
-  (left, top) = middle_of(tab, 5)
-  (right, bottom) = middle_of(tab, 10)
-  tab.finger_down(canvas(10), left, top)
-  tab.finger_down(canvas(10), right, bottom, finger: 2)
-  tab.finger_move(canvas(10), right + 60.0, bottom + 60.0, finger: 2)
+  (left, top) = middle_of(tab, (2, 2))
+  (right, bottom) = middle_of(tab, (3, 3))
+  tab.finger_down(canvas("Left 3"), left, top)
+  tab.finger_down(canvas("Left 3"), right, bottom, finger: 2)
+  tab.finger_move(canvas("Left 3"), right + 60.0, bottom + 60.0, finger: 2)
   tab.finger_up(finger: 2)
   tab.finger_up()
-  expect painted(tab, 10) == "???? ???? ???? ????"
+  expect painted(tab, "Left 3") == "???? ???? ???? ????"
 }
 
 test "any number of fingers leave their marks if all are lifted, and none if any is interrupted" {
@@ -98,14 +98,15 @@ test "any number of fingers leave their marks if all are lifted, and none if any
   tab = open_game()
   untouched = shown_marks(tab)
 
-  // These cubes are open, and are in Front 1 and Front 2.
-  cubes = [0, 15, 21]
+  // These cubes are open. Each is given by the number of its Front slice, and its cell there.
+  cubes = [(1, (1, 1)), (1, (4, 4)), (2, (2, 2))]
   for fingers in 1..=cubes.size {
     for lifted in 0..(1 << fingers) {
       var expected = copy untouched
-      for i, cube in cubes[..fingers] {
-        (x, y) = middle_of(tab, cube % 16)
-        tab.finger_down(canvas(4 + cube / 16), x, y, finger: i + 1)
+      for i, (front, cell) in cubes[..fingers] {
+        (x, y) = middle_of(tab, cell)
+        tab.finger_down(canvas("Front {front}"), x, y, finger: i + 1)
+        cube = place_in_marks(front, cell)
         expected = "{expected[..cube]}#{expected[cube + 1..]}"
       }
 
@@ -128,9 +129,9 @@ test "any number of fingers leave their marks if all are lifted, and none if any
 test "the keys move within a slice and mark it" {
   set_time_limit(120s)
   tab = open_game()
-  tab.focus(canvas(10))
+  tab.focus(canvas("Left 3"))
   for key in ["left", "space", "down", "right", "r", "space"] { tab.press(key) }
-  expect painted(tab, 10) == "#??? ?.?? ???? ????"
+  expect painted(tab, "Left 3") == "#??? ?.?? ???? ????"
 }
 
 test "a slice that has all its bone can be filled with rock, which ticks off its patches" {
@@ -138,14 +139,14 @@ test "a slice that has all its bone can be filled with rock, which ticks off its
   tab = open_game()
   expect tab.texts(css("li.found")).is_empty()
   tab.click("Fill rock in Top 4")
-  expect painted(tab, 3) == "#... .#.. .... ...."
+  expect painted(tab, "Top 4") == "#... .#.. .... ...."
   expect tab.texts(css("li.found")) == ["1", "1"] and tab.count(css(".done")) == 1
 }
 
 test "a slice that contradicts its reading says how" {
   set_time_limit(120s)
   tab = open_game()
-  click_cell(tab, 3, 15)
+  click_cell(tab, "Top 4", (4, 4))
   expect message(tab) == "Top 4 has more bone than its patches add up to."
   expect tab.texts(css(".faulty h3")) == ["Top 4"]
 }
@@ -155,13 +156,13 @@ test "rock that cuts the skeleton apart is reported, unless a slice has a fault"
   tab = open_game()
   tab.click("Fill rock in Top 4")
   tab.click("Rock")
-  click_cell(tab, 6, 9)
+  click_cell(tab, "Front 3", (3, 2))
   expect message(tab) == "Rock has cut the skeleton apart." and tab.count(css(".faulty")) == 0
   tab.click("Hint")
   expect message(tab) == "The mark in the red frame is wrong. Rock has cut the skeleton apart."
 
   tab.click("Bone")
-  drag(tab, 5, 0, 3)
+  drag(tab, "Front 2", (1, 1), (1, 4))
   expect message(tab) == "Front 2 has more bone than its patches add up to."
   tab.click("Hint")
   expect message(tab) == "The 4 marks in red frames are wrong."
@@ -170,12 +171,12 @@ test "rock that cuts the skeleton apart is reported, unless a slice has a fault"
 test "a mark that was undone stays undone after a reload" {
   set_time_limit(120s)
   tab = open_game()
-  click_cell(tab, 10, 0)
-  click_cell(tab, 10, 1)
+  click_cell(tab, "Left 3", (1, 1))
+  click_cell(tab, "Left 3", (1, 2))
   tab.click("Undo")
   tab.reload()
-  helpers.wait_for_scan(tab)
-  expect painted(tab, 10) == "#??? ???? ???? ????"
+  wait_for_scan(tab)
+  expect painted(tab, "Left 3") == "#??? ???? ???? ????"
 }
 
 test "random use doesn't break the page" {
@@ -186,12 +187,13 @@ test "random use doesn't break the page" {
 test "a drag off the edge of a slice doesn't wrap to the next row" {
   set_time_limit(120s)
   tab = open_game()
-  point(tab, 10, 2)
+  point(tab, "Left 3", (1, 3))
   tab.pointer_down()
-  (x, y) = middle_of(tab, 3)
-  tab.point_at(canvas(10), x + 90.0, y)
+  (x, y) = middle_of(tab, (1, 4))
+  tab.point_at(canvas("Left 3"), x + 90.0, y)
   tab.pointer_up()
-  expect painted(tab, 10) == "??## ???? ???? ????" and painted(tab, 11) == "???# ??.? ???? ????"
+  expect painted(tab, "Left 3") == "??## ???? ???? ????"
+    and painted(tab, "Left 4") == "???# ??.? ???? ????"
 }
 
 test "on a Cobble, a click, a drag and the keys each mark the cubes that they point at" {
@@ -199,14 +201,14 @@ test "on a Cobble, a click, a drag and the keys each mark the cubes that they po
   tab = open_game("/?block=cobble-1")
 
   // This is the cube where Top 4, Front 3 and Left 2 cross.
-  click_cell(tab, 7, 16)
-  expect painted(tab, 3) == "????? ????? ?#??? .#??? ?????"
-  expect painted(tab, 7) == "???#? ?.?.# ????? ?#??? ?????"
-  expect painted(tab, 11) == "?.??? ??.?? ????. ??##? ?#???"
+  click_cell(tab, "Front 3", (4, 2))
+  expect painted(tab, "Top 4") == "????? ????? ?#??? .#??? ?????"
+  expect painted(tab, "Front 3") == "???#? ?.?.# ????? ?#??? ?????"
+  expect painted(tab, "Left 2") == "?.??? ??.?? ????. ??##? ?#???"
 
-  drag(tab, 9, 19, 16)
+  drag(tab, "Front 5", (4, 5), (4, 2))
   for key in ["r", "down", "down", "right", "right", "right", "right", "space"] { tab.press(key) }
-  expect painted(tab, 9) == "????? ????? ????? ?#### #???."
+  expect painted(tab, "Front 5") == "????? ????? ????? ?#### #???."
 }
 
 test "on a Boulder, a click, a drag and the keys each mark the cubes that they point at" {
@@ -214,17 +216,17 @@ test "on a Boulder, a click, a drag and the keys each mark the cubes that they p
   tab = open_game("/?block=boulder-1")
 
   // This is the cube where Top 5, Front 3 and Left 6 cross.
-  click_cell(tab, 4, 23)
-  expect painted(tab, 4) == "?????? ?????? ?????? ?????# ?????? ??????"
-  expect painted(tab, 8) == "?????? ?????? ?????? .????? ?????# ??????"
-  expect painted(tab, 17) == "?????? ?????? ?????# ?????? ???#?? ??????"
+  click_cell(tab, "Top 5", (4, 6))
+  expect painted(tab, "Top 5") == "?????? ?????? ?????? ?????# ?????? ??????"
+  expect painted(tab, "Front 3") == "?????? ?????? ?????? .????? ?????# ??????"
+  expect painted(tab, "Left 6") == "?????? ?????? ?????# ?????? ???#?? ??????"
 
-  drag(tab, 9, 4, 34)
+  drag(tab, "Front 4", (1, 5), (6, 5))
   for key in ["r", "down", "right", "right", "space", "up", "left", "left", "space"] {
     tab.press(key)
   }
 
-  expect painted(tab, 9) == "????#? ????#? ????#? ????#? ???.#? ?#??#."
+  expect painted(tab, "Front 4") == "????#? ????#? ????#? ????#? ???.#? ?#??#."
 }
 
 test "Fill rock pencils in reading order, and its pencil earns the tick and dims the sizes" {
@@ -232,22 +234,22 @@ test "Fill rock pencils in reading order, and its pencil earns the tick and dims
   tab = open_game()
   tab.press("t")
   tab.click("Fill rock in Top 4")
-  expect spoken(tab, 3) == "#Rrr r#rr rrrr rrrr"
+  expect spoken(tab, "Top 4") == "#Rrr r#rr rrrr rrrr"
   expect tab.texts(css("li.found")) == ["1", "1"] and tab.count(css(".done")) == 1
   tab.click("Rock")
-  drag(tab, 3, 1, 3)
+  drag(tab, "Top 4", (1, 2), (1, 4))
   tab.click("Fill rock in Top 4")
-  expect spoken(tab, 3) == "#rrr R#rr rrrr rrrr"
+  expect spoken(tab, "Top 4") == "#rrr R#rr rrrr rrrr"
 }
 
 test "a pencil drag that starts on ink marks the open cubes, and a canceled touch keeps the order" {
   set_time_limit(120s)
   tab = open_game()
   pencil_a_row(tab)
-  drag(tab, 4, 5, 13)
-  (x, y) = middle_of(tab, 6)
-  tab.finger_down(canvas(4), x, y)
-  expect spoken(tab, 4) == "?#?# B.rr #r?? ?r??"
+  drag(tab, "Front 1", (2, 2), (4, 2))
+  (x, y) = middle_of(tab, (2, 3))
+  tab.finger_down(canvas("Front 1"), x, y)
+  expect spoken(tab, "Front 1") == "?#?# B.rr #r?? ?r??"
   tab.cancel_touch()
-  expect spoken(tab, 4) == "?#?# b.Br #r?? ?r??"
+  expect spoken(tab, "Front 1") == "?#?# b.Br #r?? ?r??"
 }

@@ -1,8 +1,8 @@
 // The notebook is shared by all of the browser's tabs.
 import test_tabs { BrowserTab, css, wait }
 import ./helpers {
-  canvas, click_cell, drag, open_game, pencil_a_row, point, saved, shown_marks, spoken, start_over,
-  wait_for_scan,
+  canvas, click_cell, click_cells, drag, open_game, pencil_a_row, point, saved, shown_marks, solve,
+  spoken, start_over, wait_for_scan,
 }
 
 with test_tabs
@@ -11,8 +11,8 @@ type Move = click | space | fill | hint
 
 fn make(tab: BrowserTab, move: Move) {
   match move {
-    :click => click_cell(tab, 10, 0)
-    :space => tab.press_in(canvas(8), "space")
+    :click => click_cell(tab, "Left 3", (1, 1))
+    :space => tab.press_in(canvas("Left 1"), "space")
     :fill => tab.click("Fill rock in Top 4")
     :hint => for _ in 0..2 { tab.press("h") }
   }
@@ -48,13 +48,13 @@ test "a save for another block changes nothing here, at any point in a drag, Und
   set_time_limit(240s)
   is_heard = each(true, false)
   tab = open_game()
-  click_cell(tab, 4, 15)
+  click_cell(tab, "Front 1", (4, 4))
   for step, row in ["????", "#???", "####", "####", "????", "####"] {
     mark_elsewhere(tab, 2 + step, is_heard)
     match step {
-      0 => point(tab, 4, 4)
+      0 => point(tab, "Front 1", (2, 1))
       1 => tab.pointer_down()
-      2 => point(tab, 4, 7)
+      2 => point(tab, "Front 1", (2, 4))
       3 => tab.pointer_up()
       4 => tab.click("Undo")
       else => tab.click("Redo")
@@ -67,10 +67,10 @@ test "a save for another block changes nothing here, at any point in a drag, Und
 test "Dig it again spares the marks of a tab that's already digging it again" {
   set_time_limit(240s)
   tab = open_game()
-  click_cell(tab, 10, 0)
+  click_cell(tab, "Left 3", (1, 1))
   (begun, marks) = (json.encode(saved(tab)), shown_marks(tab))
   tab.click("Undo")
-  helpers.solve(tab)
+  solve(tab)
   tab.store(:local, "notebook", begun, is_heard: false)
   tab.click("Dig it again")
   expect shown_marks(tab) == marks and saved(tab).entry(Specimen {}).marks == marks
@@ -79,11 +79,11 @@ test "Dig it again spares the marks of a tab that's already digging it again" {
 test "marks that couldn't be stored stay on show, and are saved once there's room" {
   set_time_limit(120s)
   tab = open_game()
-  click_cell(tab, 4, 4)
+  click_cell(tab, "Front 1", (2, 1))
   tab.set_storage_full(true)
-  for cell in [5, 6] { click_cell(tab, 4, cell) }
+  click_cells(tab, "Front 1", [(2, 2), (2, 3)])
   tab.set_storage_full(false)
-  click_cell(tab, 4, 7)
+  click_cell(tab, "Front 1", (2, 4))
   expect saved(tab).entry(Specimen {}).marks.starts_with("?#?#####")
 }
 
@@ -93,22 +93,22 @@ test "a trial keeps its order through a visit to another block and a reload, and
   pencil_a_row(first)
   first.click("Next number")
   wait_for_scan(first)
-  expect first.is_visible("Try an idea") and spoken(first, 4) == "???? ???? ???? ????"
+  expect first.is_visible("Try an idea") and spoken(first, "Front 1") == "???? ???? ???? ????"
   first.click("Previous number")
   wait_for_scan(first)
-  expect spoken(first, 4) == "?#?# b.Br #??? ????"
+  expect spoken(first, "Front 1") == "?#?# b.Br #??? ????"
   first.reload()
   wait_for_scan(first)
   second = open_game()
-  for tab in [first, second] { expect spoken(tab, 4) == "?#?# b.Br #??? ????" }
+  for tab in [first, second] { expect spoken(tab, "Front 1") == "?#?# b.Br #??? ????" }
 
-  click_cell(second, 4, 6)
+  click_cell(second, "Front 1", (2, 3))
   wait(200ms)
-  for tab in [first, second] { expect spoken(tab, 4) == "?#?# B.?r #??? ????" }
+  for tab in [first, second] { expect spoken(tab, "Front 1") == "?#?# B.?r #??? ????" }
   [first, second][each(0, 1)].click("Drop")
   wait(200ms)
   for tab in [first, second] {
-    expect spoken(tab, 4) == "?#?# ?.?? #??? ????" and tab.is_visible("Try an idea")
+    expect spoken(tab, "Front 1") == "?#?# ?.?? #??? ????" and tab.is_visible("Try an idea")
   }
 }
 
@@ -116,13 +116,13 @@ test "another tab's pencil drops this one's drag and Undo, but only its ink take
   set_time_limit(240s)
   (first, second) = (open_game(), open_game())
   for key in ["h", "t"] { first.press(key) }
-  point(first, 10, 0)
+  point(first, "Left 3", (1, 1))
   first.pointer_down()
   expect second.is_disabled("Keep")
-  click_cell(second, 10, 1)
+  click_cell(second, "Left 3", (1, 2))
   wait(200ms)
   first.pointer_up()
-  expect spoken(first, 10) == "?B?? ???? ???? ????" and first.is_disabled("Undo")
+  expect spoken(first, "Left 3") == "?B?? ???? ???? ????" and first.is_disabled("Undo")
   expect first.is_visible("Mark rock")
   second.click("Keep")
   wait(200ms)
@@ -132,7 +132,7 @@ test "another tab's pencil drops this one's drag and Undo, but only its ink take
 test "a tab that missed the end of a trial doesn't put its next guess in ink" {
   set_time_limit(120s)
   tab = open_game()
-  click_cell(tab, 4, 0)
+  click_cell(tab, "Front 1", (1, 1))
   (ended, marks) = (json.encode(saved(tab)), shown_marks(tab))
   for move in [Move.click, Move.space, Move.fill] {
     tab.press("t")
@@ -145,12 +145,12 @@ test "a tab that missed the end of a trial doesn't put its next guess in ink" {
 test "a damaged trial keeps only the pencil that could have been put there" {
   set_time_limit(120s)
   tab = open_game()
-  click_cell(tab, 4, 0)
+  click_cell(tab, "Front 1", (1, 1))
   var notebook = saved(tab)
   trial = [-1, 0, 1, 5, 64, 4, 5].map(cube => PencilMark { cube, is_bone: false })
   notebook.write(Entry { ..notebook.entry(Specimen {}), trial })
   tab.store(:local, "notebook", json.encode(notebook))
-  expect spoken(tab, 4) == "##?# rR?? #??? ????"
+  expect spoken(tab, "Front 1") == "##?# rR?? #??? ????"
 }
 
 test "a Boulder can have every cube in pencil" {
@@ -160,12 +160,12 @@ test "a Boulder can have every cube in pencil" {
   trial = List.filled_by(216, cube => PencilMark { cube, is_bone: cube % 3 == 0 })
   notebook.write(Entry { specimen: notebook.last_opened, marks: shown_marks(tab), trial })
   tab.store(:local, "notebook", json.encode(notebook))
-  drag(tab, 6, 0, 5)
-  expect spoken(tab, 6).starts_with("?R.?rr ")
+  drag(tab, "Front 1", (1, 1), (1, 6))
+  expect spoken(tab, "Front 1").starts_with("?R.?rr ")
   tab.click("Keep")
-  expect spoken(tab, 6).starts_with("?..?.. ") and not shown_marks(tab)[6..].has('?')
+  expect spoken(tab, "Front 1").starts_with("?..?.. ") and not shown_marks(tab)[6..].has('?')
   tab.click("Undo")
-  expect spoken(tab, 6).starts_with("?R.?rr ")
+  expect spoken(tab, "Front 1").starts_with("?R.?rr ")
 }
 
 // The page saved this before it had trials.
@@ -225,7 +225,7 @@ test "an older notebook opens whole with Auto rock off, which is one setting for
   first.store(:local, "notebook", notebook_without_auto_rock.join(""), is_heard: false)
   first.visit("/")
   wait_for_scan(first)
-  expect spoken(first, 4) == "bBr. ???. ???? ????" and not first.is_checked("Auto rock")
+  expect spoken(first, "Front 1") == "bBr. ???. ???? ????" and not first.is_checked("Auto rock")
   first.click("Auto rock")
   expect first.stored(:local, "notebook") == notebook_without_auto_rock.join("")
 
@@ -244,14 +244,15 @@ test "an older notebook opens whole with Auto rock off, which is one setting for
 test "a drag goes by Auto rock as another tab has set it by the end, heard or not" {
   set_time_limit(120s)
   tab = open_game()
-  for cell in [0, 8] { click_cell(tab, 5, cell) }
+  click_cells(tab, "Front 2", [(1, 1), (3, 1)])
   for (is_on, is_heard) in [(true, true), (false, true), (true, false), (false, false)] {
-    point(tab, 5, 11)
+    point(tab, "Front 2", (3, 4))
     tab.pointer_down()
     tab.store(:local, "auto_rock", json.encode(is_on), is_heard: is_heard)
-    expect spoken(tab, 5) == "#??? ???. #??# ????"
+    expect spoken(tab, "Front 2") == "#??? ???. #??# ????"
     tab.pointer_up()
-    expect spoken(tab, 5) == if is_on { "#... .... #..# ...." } else { "#??? ???. #??# ????" }
+    expect spoken(tab, "Front 2")
+      == if is_on { "#... .... #..# ...." } else { "#??? ???. #??# ????" }
     expect tab.is_checked("Auto rock") == is_on
     tab.click("Undo")
   }
@@ -270,8 +271,8 @@ test "in an older notebook's trial, all the pencil is the player's" {
   tab.store(:local, "notebook", notebook_without_makers.join(""), is_heard: false)
   tab.visit("/")
   wait_for_scan(tab)
-  expect spoken(tab, 3) == "#Rr? ?#?? ???? ????"
+  expect spoken(tab, "Top 4") == "#Rr? ?#?? ???? ????"
   tab.click("Rock")
-  click_cell(tab, 3, 1)
-  expect spoken(tab, 3) == "#?R? ?#?? ???? ????" and tab.is_enabled("Rule it out")
+  click_cell(tab, "Top 4", (1, 2))
+  expect spoken(tab, "Top 4") == "#?R? ?#?? ???? ????" and tab.is_enabled("Rule it out")
 }

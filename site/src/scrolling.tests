@@ -1,5 +1,7 @@
 import test_tabs { BrowserTab, css, wait }
-import ./helpers { canvas, click_cell, middle_of, open_game, shown_marks, spoken }
+import ./helpers {
+  Cell, canvas, cell_size, click_cell, middle_of, open_game, point, shown_marks, spoken,
+}
 
 with test_tabs
 
@@ -7,19 +9,19 @@ with test_tabs
 // wasn't.
 fn open_scrolled_down() -> BrowserTab {
   tab = open_game(has_touch_screen: true, window: (390, 1100))
-  tab.scroll_by(css(".panel"), 0.0, tab.bounding_box(canvas(4)).y - 640.0)
+  tab.scroll_by(css(".panel"), 0.0, tab.bounding_box(canvas("Front 1")).y - 640.0)
   wait(1s)
   tab
 }
 
-fn nudge(tab: BrowserTab) { tab.scroll_by(canvas(4), 0.0, 3.0) }
+fn nudge(tab: BrowserTab) { tab.scroll_by(canvas("Front 1"), 0.0, 3.0) }
 
-fn land(tab: BrowserTab, slice: Int, cell: Int) {
+fn land(tab: BrowserTab, slice: Str, cell: Cell) {
   (x, y) = middle_of(tab, cell)
   tab.finger_down(canvas(slice), x, y)
 }
 
-fn slide(tab: BrowserTab, slice: Int, cell: Int) {
+fn slide(tab: BrowserTab, slice: Str, cell: Cell) {
   (x, y) = middle_of(tab, cell)
   tab.finger_move(canvas(slice), x, y)
 }
@@ -28,9 +30,9 @@ type Gesture = tap | hold | slide | hold_and_slide | fill_rock
 
 fn make(tab: BrowserTab, gesture: Gesture) {
   if gesture == :fill_rock { return tab.tap("Fill rock in Top 4") }
-  land(tab, 4, 4)
+  land(tab, "Front 1", (2, 1))
   if gesture is :hold | :hold_and_slide { wait(400ms) }
-  if gesture is :slide | :hold_and_slide { slide(tab, 4, 7) }
+  if gesture is :slide | :hold_and_slide { slide(tab, "Front 1", (2, 4)) }
   tab.finger_up()
 }
 
@@ -58,27 +60,27 @@ test "no touch that lands in a scroll changes a cube, and each does a quarter of
 test "a finger that the page scrolls under leaves no mark" {
   set_time_limit(120s)
   tab = open_scrolled_down()
-  land(tab, 4, 4)
-  expect spoken(tab, 4) == "?#?# #??? #??? ????"
+  land(tab, "Front 1", (2, 1))
+  expect spoken(tab, "Front 1") == "?#?# #??? #??? ????"
   nudge(tab)
   wait(400ms)
-  slide(tab, 4, 7)
+  slide(tab, "Front 1", (2, 4))
   tab.finger_up()
-  expect spoken(tab, 4) == "?#?# ???? #??? ????" and tab.is_disabled("Undo")
+  expect spoken(tab, "Front 1") == "?#?# ???? #??? ????" and tab.is_disabled("Undo")
 }
 
 test "the mouse and the keys work in a scroll" {
   set_time_limit(120s)
   tab = open_scrolled_down()
   nudge(tab)
-  click_cell(tab, 4, 4)
+  click_cell(tab, "Front 1", (2, 1))
   nudge(tab)
   for key in ["right", "space"] { tab.press(key) }
-  helpers.point(tab, 4, 6)
+  point(tab, "Front 1", (2, 3))
   tab.pointer_down()
   nudge(tab)
   tab.pointer_up()
-  expect spoken(tab, 4) == "?#?# ###? #??? ????"
+  expect spoken(tab, "Front 1") == "?#?# ###? #??? ????"
 
   nudge(tab)
   tab.tap("Fill rock in Top 4")
@@ -88,7 +90,7 @@ test "the mouse and the keys work in a scroll" {
     tab.press_in("Fill rock in Top 4", "enter")
   }
 
-  expect spoken(tab, 3) == "#... .#.. .... ...."
+  expect spoken(tab, "Top 4") == "#... .#.. .... ...."
 }
 
 test "quick taps all count at the foot of the page, which a shorter message pulls back" {
@@ -97,31 +99,32 @@ test "quick taps all count at the foot of the page, which a shorter message pull
   tab.resize(320, 640)
   tab.scroll_by(css(".panel"), 0.0, 5000.0)
   wait(1s)
-  resting_y = tab.bounding_box(canvas(10)).y
-  for cell in 0..6 {
-    land(tab, 10, cell)
+  resting_y = tab.bounding_box(canvas("Left 3")).y
+  for cell in [(1, 1), (1, 2), (1, 3), (1, 4), (2, 1), (2, 2)] {
+    land(tab, "Left 3", cell)
     wait(50ms)
     tab.finger_up()
     wait(50ms)
   }
 
-  expect tab.bounding_box(canvas(10)).y > resting_y and spoken(tab, 10) == "#### ##?? ???? ????"
+  expect tab.bounding_box(canvas("Left 3")).y > resting_y
+    and spoken(tab, "Left 3") == "#### ##?? ???? ????"
 }
 
 test "a finger stays in its row when its own mark pulls the page back, wherever in a cube it lands" {
   set_time_limit(240s)
   tab = open_scrolled_down()
   tab.resize(320, 640)
-  size = middle_of(tab, 0).0 * 2.0
+  size = cell_size(tab)
   for depth in [0.1, 0.3, 0.5, 0.7, 0.9] {
     tab.scroll_by(css(".panel"), 0.0, 5000.0)
     wait(1s)
-    resting_y = tab.bounding_box(canvas(10)).y
-    tab.finger_down(canvas(10), size * 0.5, size * (1.0 + depth))
-    shift = tab.bounding_box(canvas(10)).y - resting_y
-    tab.finger_move(canvas(10), size * 2.5, size * (1.0 + depth) - shift)
+    resting_y = tab.bounding_box(canvas("Left 3")).y
+    tab.finger_down(canvas("Left 3"), size * 0.5, size * (1.0 + depth))
+    shift = tab.bounding_box(canvas("Left 3")).y - resting_y
+    tab.finger_move(canvas("Left 3"), size * 2.5, size * (1.0 + depth) - shift)
     tab.finger_up()
-    expect shift > 0.0 and spoken(tab, 10) == "???? ###? ???? ????"
+    expect shift > 0.0 and spoken(tab, "Left 3") == "???? ###? ???? ????"
     tab.press("ctrl+z")
   }
 }

@@ -17,7 +17,7 @@ fn shows_bone(tab: BrowserTab, portrait: Str) -> Bool {
 test "a block that's only begun isn't in the cabinet" {
   set_time_limit(120s)
   tab = open_game()
-  click_cell(tab, 4, 0)
+  click_cell(tab, "Front 1", (1, 1))
   tab.click("Cabinet")
   expect tab.has_text(css("dialog"), "The shelves are bare.") and tab.count(css(".exhibit")) == 0
 }

@@ -39,7 +39,7 @@ test "bone that's marked in a slice appears in the model" {
   tab = open_game()
   tab.click("Stop turning")
   before = sample(tab).count(red => red > 140)
-  drag(tab, 1, 4, 7)
+  drag(tab, "Top 2", (2, 1), (2, 4))
   tab.hover("Bone")
   expect sample(tab).count(red => red > 140) >= before + 3
 }
@@ -50,7 +50,7 @@ test "pencil bone appears in the model, and looks different once it's kept" {
   tab.click("Stop turning")
   tab.press("t")
   before = sample(tab)
-  drag(tab, 1, 4, 7)
+  drag(tab, "Top 2", (2, 1), (2, 4))
   tab.hover("Bone")
   penciled = sample(tab)
   expect penciled != before
@@ -63,7 +63,7 @@ test "finishing makes the rock solid, and then crumbles it away" {
   tab = open_game()
   tab.click("Stop turning")
   mark_all_but_one(tab)
-  click_cell(tab, 4, 0)
+  click_cell(tab, "Front 1", (1, 1))
   expect not sample(tab).has(0)
   wait(6s)
   expect sample(tab).count(red => red == 0) >= 5 and sample(tab).any(red => red > 140)

@@ -1,6 +1,7 @@
 import test_tabs { css }
 import ../helpers {
   canvas, click_cell, mark_all_but_one, message, middle_of, open_game, painted, solve, spoken,
+  wait_for_scan,
 }
 
 with test_tabs
@@ -10,24 +11,24 @@ test "the last bone finishes the dig, which then takes no marks until it's dug a
   tab = open_game()
   solve(tab)
   expect tab.is_visible("Pebble 1 solved: 26 bone cubes, no hints")
-  click_cell(tab, 4, 0)
+  click_cell(tab, "Front 1", (1, 1))
   tab.press("space")
   tab.press("ctrl+z")
-  expect painted(tab, 4) == "#### #.## #... ...." and tab.count(css(".done")) == 12
+  expect painted(tab, "Front 1") == "#### #.## #... ...." and tab.count(css(".done")) == 12
 
   tab.click("Dig it again")
-  expect painted(tab, 4) == "?#?# ???? #??? ????" and tab.is_disabled("Undo")
+  expect painted(tab, "Front 1") == "?#?# ???? #??? ????" and tab.is_disabled("Undo")
 }
 
 test "a touch on the last bone doesn't finish the dig if it turns into a scroll" {
   set_time_limit(120s)
   tab = open_game()
   mark_all_but_one(tab)
-  (x, y) = middle_of(tab, 0)
-  tab.finger_down(canvas(4), x, y)
+  (x, y) = middle_of(tab, (1, 1))
+  tab.finger_down(canvas("Front 1"), x, y)
   expect tab.is_visible("Hint")
   tab.cancel_touch()
-  expect painted(tab, 4) == "?### #?## #??? ????"
+  expect painted(tab, "Front 1") == "?### #?## #??? ????"
 }
 
 test "the whole skeleton in pencil finishes nothing until it's kept" {
@@ -36,10 +37,10 @@ test "the whole skeleton in pencil finishes nothing until it's kept" {
   tab.press("t")
   mark_all_but_one(tab)
   expect message(tab).starts_with("25 of 26 bone cubes")
-  click_cell(tab, 4, 0)
+  click_cell(tab, "Front 1", (1, 1))
   expect message(tab) == "That fits. Keep it to finish the block."
   tab.reload()
-  helpers.wait_for_scan(tab)
+  wait_for_scan(tab)
   expect message(tab) == "That fits. Keep it to finish the block."
   tab.click("Cabinet")
   expect tab.has_text(css("dialog"), "The shelves are bare.") and tab.count(css(".finished")) == 0
@@ -52,15 +53,15 @@ test "the whole skeleton in pencil finishes nothing until it's kept" {
 test "a hint that finishes the block drops the trial" {
   set_time_limit(120s)
   tab = open_game()
-  click_cell(tab, 4, 5)
+  click_cell(tab, "Front 1", (2, 2))
   mark_all_but_one(tab)
-  click_cell(tab, 4, 0)
+  click_cell(tab, "Front 1", (1, 1))
   tab.press("t")
-  click_cell(tab, 4, 9)
+  click_cell(tab, "Front 1", (3, 2))
   for _ in 0..2 { tab.press("h") }
   expect tab.is_visible("Pebble 1 solved: 26 bone cubes, 1 hint")
   tab.press("t")
-  expect spoken(tab, 4) == "#### #.## #... ...." and tab.count(css(".in-trial")) == 0
+  expect spoken(tab, "Front 1") == "#### #.## #... ...." and tab.count(css(".in-trial")) == 0
 }
 
 test "hints alone finish the dig, and each is counted once" {
@@ -87,7 +88,7 @@ test "hints alone dig out the same Boulder 1 that specimen.tests has" {
     tab.press("h")
   }
 
-  expect List.filled_by(6, depth => painted(tab, 6 + depth)) == [
+  expect List.filled_by(6, depth => painted(tab, "Front {depth + 1}")) == [
     "...... ..#... ..#.## ..###. ###... #..#..",
     "..###. ..#.#. .#.... .#.... .#.... .###..",
     ".##... ...... ##.... ...... #..... ##....",

@@ -1,7 +1,7 @@
 import test_tabs { BrowserTab }
 import ../helpers {
-  canvas, cells_where, click_cell, drag, framed_by_cursor, middle_of, open_game, painted,
-  pencil_a_row, point, shown_marks,
+  Cell, all_slices, canvas, cell_size, cells_where, click_cell, drag, framed_by_cursor, middle_of,
+  open_game, painted, pencil_a_row, place_in_marks, point, shown_marks,
 }
 
 with test_tabs
@@ -9,10 +9,11 @@ with test_tabs
 test "Space marks the framed cube when the mouse has moved it to another slice" {
   set_time_limit(120s)
   tab = open_game()
-  click_cell(tab, 4, 0)
-  point(tab, 5, 5)
+  click_cell(tab, "Front 1", (1, 1))
+  point(tab, "Front 2", (2, 2))
   tab.press("space")
-  expect painted(tab, 4) == "##?# ???? #??? ????" and painted(tab, 5) == "???? ?#?. ???? ????"
+  expect painted(tab, "Front 1") == "##?# ???? #??? ????"
+    and painted(tab, "Front 2") == "???? ?#?. ???? ????"
 }
 
 // These move the frame or the focus, within Front 1 and Front 2.
@@ -21,23 +22,25 @@ type Move = arrow | focus | hover | click | tap | leave
 fn make(tab: BrowserTab, move: Move) {
   match move {
     :arrow => tab.press("down")
-    :focus => tab.focus(canvas(5))
-    :hover => point(tab, 5, 1)
-    :click => click_cell(tab, 4, 2)
-    :tap => tab.tap(canvas(5))
+    :focus => tab.focus(canvas("Front 2"))
+    :hover => point(tab, "Front 2", (1, 2))
+    :click => click_cell(tab, "Front 1", (1, 3))
+    :tap => tab.tap(canvas("Front 2"))
     :leave => tab.hover("Bone")
   }
 }
 
 // The cubes of those two slices that have the cursor's frame, by their places in `shown_marks`.
 fn cubes_under_cursor(tab: BrowserTab) -> List<Int> {
-  framed_by_cursor(tab, 4) + framed_by_cursor(tab, 5).map(cell => 16 + cell)
+  [1, 2].flat_map(front => {
+    framed_by_cursor(tab, "Front {front}").map(cell => place_in_marks(front, cell))
+  })
 }
 
 test "however the keys and the pointers are mixed, Space changes just the framed cube" {
   set_time_limit(240s)
   tab = open_game()
-  tab.focus(canvas(5))
+  tab.focus(canvas("Front 2"))
   for first in Move.all {
     for second in Move.all {
       make(tab, first)
@@ -54,8 +57,8 @@ test "however the keys and the pointers are mixed, Space changes just the framed
 
 // Which of three points in a cell are lighter than an open cube. That's its shape, since
 // it takes no account of hue.
-fn shape(tab: BrowserTab, slice: Int, cell: Int) -> Text {
-  size = middle_of(tab, 0).0 * 2.0
+fn shape(tab: BrowserTab, slice: Str, cell: Cell) -> Text {
+  size = cell_size(tab)
   (x, y) = middle_of(tab, cell)
   [(0.0, 0.0), (0.07, 0.07), (0.0, 0.35)]
     .map(((across, down)) => tab.color_at(canvas(slice), x + across * size, y + down * size))
@@ -68,21 +71,22 @@ test "pencil bone and pencil rock are drawn in lines of their own, where ink is 
   tab = open_game()
   tab.resize(1920, 1200)
   pencil_a_row(tab)
-  expect [0, 5, 4, 7].map(cell => shape(tab, 4, cell)) == ["---", "xxx", "x-x", "xx-"]
+  expect [(1, 1), (2, 2), (2, 1), (2, 4)].map(cell => shape(tab, "Front 1", cell))
+    == ["---", "xxx", "x-x", "xx-"]
 }
 
 test "the idea is flagged in its three slices, and nothing else is" {
   set_time_limit(120s)
   tab = open_game()
   tab.press("t")
-  drag(tab, 3, 3, 7)
+  drag(tab, "Top 4", (1, 4), (2, 4))
   on_the_flag = (0.6, 0.24)
-  var flagged = List<(Int, Int)>()
-  for slice in 0..12 {
+  var flagged = List<(Text, Cell)>()
+  for slice in all_slices(tab) {
     for cell in cells_where(tab, slice, on_the_flag, color => color.b > color.r + 80) {
       flagged.push((slice, cell))
     }
   }
 
-  expect flagged == [(3, 3), (7, 15), (11, 12)]
+  expect flagged == [("Top 4", (1, 4)), ("Front 4", (4, 4)), ("Left 4", (4, 1))]
 }
