@@ -1,7 +1,7 @@
 import json
 import random
 import test_tabs { BrowserTab, css, wait }
-import ../helpers { click_cell, open_game, solve, wait_for_scan }
+import ../tests/helpers { click_cell, open_game, solve, wait_for_scan }
 import ../notebook { Entry, Notebook }
 import ../rules/fossil { grow }
 import ../rules/grid { Place }

@@ -1,5 +1,5 @@
 import test_tabs { BrowserTab, css, wait }
-import ../helpers { click_cell, drag, mark_all_but_one, open_game }
+import ../tests/helpers { click_cell, drag, mark_all_but_one, open_game }
 
 with test_tabs
 

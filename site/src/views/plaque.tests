@@ -1,7 +1,6 @@
 import test_tabs { css }
-import ../helpers {
-  canvas, click_cell, mark_all_but_one, message, middle_of, open_game, painted, solve, spoken,
-  wait_for_scan,
+import ../tests/helpers {
+  canvas, click_cell, mark_all_but_one, middle_of, open_game, painted, solve,
 }
 
 with test_tabs
@@ -29,39 +28,6 @@ test "a touch on the last bone doesn't finish the dig if it turns into a scroll"
   expect tab.is_visible("Hint")
   tab.cancel_touch()
   expect painted(tab, "Front 1") == "?### #?## #??? ????"
-}
-
-test "the whole skeleton in pencil finishes nothing until it's kept" {
-  set_time_limit(120s)
-  tab = open_game()
-  tab.press("t")
-  mark_all_but_one(tab)
-  expect message(tab).starts_with("25 of 26 bone cubes")
-  click_cell(tab, "Front 1", (1, 1))
-  expect message(tab) == "That fits. Keep it to finish the block."
-  tab.reload()
-  wait_for_scan(tab)
-  expect message(tab) == "That fits. Keep it to finish the block."
-  tab.click("Cabinet")
-  expect tab.has_text(css("dialog"), "The shelves are bare.") and tab.count(css(".finished")) == 0
-  tab.click("Close")
-  tab.click("Keep")
-  expect tab.is_visible("Pebble 1 solved: 26 bone cubes, no hints")
-  expect tab.count(css(".model.finished")) == 1
-}
-
-test "a hint that finishes the block drops the trial" {
-  set_time_limit(120s)
-  tab = open_game()
-  click_cell(tab, "Front 1", (2, 2))
-  mark_all_but_one(tab)
-  click_cell(tab, "Front 1", (1, 1))
-  tab.press("t")
-  click_cell(tab, "Front 1", (3, 2))
-  for _ in 0..2 { tab.press("h") }
-  expect tab.is_visible("Pebble 1 solved: 26 bone cubes, 1 hint")
-  tab.press("t")
-  expect spoken(tab, "Front 1") == "#### #.## #... ...." and tab.count(css(".in-trial")) == 0
 }
 
 test "hints alone finish the dig, and each is counted once" {

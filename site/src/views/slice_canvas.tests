@@ -1,5 +1,5 @@
 import test_tabs { BrowserTab }
-import ../helpers {
+import ../tests/helpers {
   Cell, all_slices, canvas, cell_size, cells_where, click_cell, drag, framed_by_cursor, middle_of,
   open_game, painted, pencil_a_row, place_in_marks, point, shown_marks,
 }
@@ -89,4 +89,14 @@ test "the idea is flagged in its three slices, and nothing else is" {
   }
 
   expect flagged == [("Top 4", (1, 4)), ("Front 4", (4, 4)), ("Left 4", (4, 1))]
+}
+
+test "the cursor shows in all of its cube's slices, even on a hinted cube" {
+  set_time_limit(120s)
+  tab = open_game()
+  tab.click("Hint")
+  point(tab, "Top 4", (2, 3))
+  for (slice, cell) in [("Top 4", (2, 3)), ("Front 3", (4, 3)), ("Left 3", (4, 2))] {
+    expect framed_by_cursor(tab, slice) == [cell]
+  }
 }

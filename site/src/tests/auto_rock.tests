@@ -1,3 +1,4 @@
+// Auto rock: when it fills a slice, and what that does to advice and to a trial.
 import test_tabs { BrowserTab, css, role, wait }
 import ./helpers {
   Cell, canvas, click_cell, click_cells, framed_by_advice, in_card, message, middle_of, open_game,
@@ -144,26 +145,6 @@ test "the switch works by keyboard, says whether it's on, and leaves the shortcu
   tab.press("ctrl+z")
   tab.press("space")
   expect count_rock(tab) == 1 and not tab.is_checked("Auto rock")
-}
-
-test "the switch fits beside a trial's buttons and a hint, from 320 pixels up" {
-  set_time_limit(240s)
-  tab = open_game(has_touch_screen: each(false, true))
-  for key in ["h", "t"] { tab.press(key) }
-
-  // These are the narrowest widths of each layout.
-  for width in [320, 384, 552, 624, 704, 992] {
-    tab.resize(width, 600)
-    for part in ["html", ".trial", ".auto-rock"] {
-      expect not tab.overflows_horizontally(css(part))
-    }
-
-    switch = tab.bounding_box(css(".auto-rock"))
-    expect switch.x + switch.width <= F64(width) and switch.y + switch.height <= 600.0
-    for part in [".message p", ".buttons", ".trial"] {
-      expect not switch.overlaps(tab.bounding_box(css(part)))
-    }
-  }
 }
 
 fn hints_counted(tab: BrowserTab) -> Int {

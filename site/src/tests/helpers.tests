@@ -2,7 +2,7 @@
 // title on the page, such as "Front 2".
 import json
 import test_tabs { BrowserTab, TestColor, becomes_true, css, open_blank_tab, wait }
-import ./notebook { Notebook }
+import ../notebook { Notebook }
 
 // A row and a column of a slice as it's shown, counting from 1.
 pub type Cell = (Int, Int)

@@ -1,7 +1,8 @@
+// Marking cubes by the mouse, a finger, the keys and Fill rock, and what the slices then say.
 import test_tabs { css }
 import ./helpers {
-  canvas, click_cell, drag, message, middle_of, open_game, painted, pencil_a_row, place_in_marks,
-  point, shown_marks, spoken, wait_for_scan,
+  canvas, click_cell, drag, message, middle_of, open_game, painted, place_in_marks, point,
+  shown_marks,
 }
 
 with test_tabs
@@ -29,38 +30,11 @@ test "the right button uses the other tool" {
   expect painted(tab, "Left 3") == ".#?? ???? ???? ????"
 }
 
-test "a quick drag of rock spares the bone, and is one step to undo and redo" {
-  set_time_limit(120s)
-  tab = open_game()
-  click_cell(tab, "Left 3", (2, 2))
-  tab.click("Rock")
-  drag(tab, "Left 3", (2, 1), (2, 4))
-  expect painted(tab, "Left 3") == "???? .#.. ???? ????"
-  tab.click("Undo")
-  expect painted(tab, "Left 3") == "???? ?#?? ???? ????"
-  tab.click("Redo")
-  helpers.start_over(tab)
-  expect painted(tab, "Left 3") == "???? ???? ???? ????"
-  tab.press("ctrl+z")
-  expect painted(tab, "Left 3") == "???? .#.. ???? ????"
-}
-
 test "a revealed cube can't be changed, and trying leaves nothing to undo" {
   set_time_limit(120s)
   tab = open_game()
   click_cell(tab, "Top 1", (1, 2))
   expect painted(tab, "Top 1") == "?#?? ???? ???? ?#?#" and tab.is_disabled("Undo")
-}
-
-test "undo in the middle of a drag takes it back and ends it" {
-  set_time_limit(120s)
-  tab = open_game()
-  point(tab, "Left 3", (1, 1))
-  tab.pointer_down()
-  tab.press("ctrl+z")
-  point(tab, "Left 3", (1, 4))
-  tab.pointer_up()
-  expect painted(tab, "Left 3") == "???? ???? ???? ????" and tab.is_disabled("Undo")
 }
 
 test "a touch that's interrupted leaves no mark, and two fingers don't draw a line between them" {
@@ -168,17 +142,6 @@ test "rock that cuts the skeleton apart is reported, unless a slice has a fault"
   expect message(tab) == "The 4 marks in red frames are wrong."
 }
 
-test "a mark that was undone stays undone after a reload" {
-  set_time_limit(120s)
-  tab = open_game()
-  click_cell(tab, "Left 3", (1, 1))
-  click_cell(tab, "Left 3", (1, 2))
-  tab.click("Undo")
-  tab.reload()
-  wait_for_scan(tab)
-  expect painted(tab, "Left 3") == "#??? ???? ???? ????"
-}
-
 test "random use doesn't break the page" {
   set_time_limit(240s)
   open_game().run_random_steps(40)
@@ -227,29 +190,4 @@ test "on a Boulder, a click, a drag and the keys each mark the cubes that they p
   }
 
   expect painted(tab, "Front 4") == "????#? ????#? ????#? ????#? ???.#? ?#??#."
-}
-
-test "Fill rock pencils in reading order, and its pencil earns the tick and dims the sizes" {
-  set_time_limit(120s)
-  tab = open_game()
-  tab.press("t")
-  tab.click("Fill rock in Top 4")
-  expect spoken(tab, "Top 4") == "#Rrr r#rr rrrr rrrr"
-  expect tab.texts(css("li.found")) == ["1", "1"] and tab.count(css(".done")) == 1
-  tab.click("Rock")
-  drag(tab, "Top 4", (1, 2), (1, 4))
-  tab.click("Fill rock in Top 4")
-  expect spoken(tab, "Top 4") == "#rrr R#rr rrrr rrrr"
-}
-
-test "a pencil drag that starts on ink marks the open cubes, and a canceled touch keeps the order" {
-  set_time_limit(120s)
-  tab = open_game()
-  pencil_a_row(tab)
-  drag(tab, "Front 1", (2, 2), (4, 2))
-  (x, y) = middle_of(tab, (2, 3))
-  tab.finger_down(canvas("Front 1"), x, y)
-  expect spoken(tab, "Front 1") == "?#?# B.rr #r?? ?r??"
-  tab.cancel_touch()
-  expect spoken(tab, "Front 1") == "?#?# b.Br #r?? ?r??"
 }

@@ -1,3 +1,4 @@
+// A touch in a scroll marks nothing. test/glide.mjs tries that on real glides.
 import test_tabs { BrowserTab, css, wait }
 import ./helpers {
   Cell, canvas, cell_size, click_cell, middle_of, open_game, point, shown_marks, spoken,
