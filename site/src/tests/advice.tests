@@ -1,7 +1,8 @@
 // Hints and red frames: what they show, and how long they stay.
-import test_tabs { css }
+import test_tabs { css, wait }
 import ./helpers {
-  canvas, click_cell, framed_by_advice, message, middle_of, open_game, painted, point, start_over,
+  canvas, click_cell, framed_by_advice, message, middle_of, open_game, painted, point, spoken,
+  start_over,
 }
 
 with test_tabs
@@ -90,4 +91,23 @@ test "a hint's reason isn't shown while a drag has changed the ink that it rests
   point(tab, "Front 3", (4, 3))
   tab.pointer_down()
   expect message(tab) == "The gold cube is bone."
+}
+
+test "a hint goes when Redo or another tab changes the ink, even as the hint says" {
+  set_time_limit(120s)
+  tab = open_game()
+  tab.press("r")
+  click_cell(tab, "Top 4", (1, 2))
+  for button in ["Undo", "Hint"] { tab.click(button) }
+  expect framed_by_advice(tab, "Top 4").has((1, 2))
+  if each(true, false) {
+    tab.click("Redo")
+  } else {
+    other = open_game()
+    other.press("r")
+    click_cell(other, "Top 4", (1, 2))
+    wait(200ms)
+  }
+
+  expect spoken(tab, "Top 4") == "#.?? ?#?? ???? ????" and tab.is_visible("Hint")
 }

@@ -331,6 +331,20 @@ test "the flag passes among the player's marks, and to a filled cube only once i
   expect spoken(tab, "Top 4") == "#Rrr r#rr rrrr rrrr"
 }
 
+test "undoing Keep brings back the idea, and which of the pencil was Auto rock's" {
+  set_time_limit(120s)
+  tab = open_with_auto_rock()
+  tab.press("t")
+  guesses = [(1, 1), (3, 1), (3, 4)]
+  click_cells(tab, "Front 2", guesses)
+  expect spoken(tab, "Front 2") == "Brrr rrr. brrb rrrr"
+  for button in ["Keep", "Undo"] { tab.click(button) }
+  expect spoken(tab, "Front 2") == "Brrr rrr. brrb rrrr" and tab.is_visible("In pencil")
+  click_cells(tab, "Front 2", guesses)
+  expect spoken(tab, "Front 2") == "?rrr rrr. ?rr? rrrr" and count_flags(tab) == 0
+  expect tab.is_disabled("Rule it out") and tab.is_enabled("Keep")
+}
+
 test "hints and Auto rock dig out a Boulder, and leave no slice that a move matched to fill" {
   set_time_limit(240s)
   tab = open_with_auto_rock("/?block=boulder-1")

@@ -34,14 +34,13 @@ pub fn all_slices(tab: BrowserTab) -> List<Text> { tab.texts(css(".slice h3")) }
 // There are as many slices in each of the three directions as the block is wide.
 fn side_of(tab: BrowserTab) -> Int { tab.count(css(".slice")) / 3 }
 
-// The color at one spot in each of a slice's cells, in reading order. The spot is given in cells,
-// across and down from a cell's top left corner.
-fn colors_at(tab: BrowserTab, slice: Str, spot: (F64, F64)) -> List<TestColor> {
-  side = side_of(tab)
-  size = tab.bounding_box(canvas(slice)).width / F64(side)
+// The color at one spot in each cell of a slice's picture, in reading order. The spot is given in
+// cells, across and down from a cell's top left corner.
+fn colors_at(tab: BrowserTab, picture: Str, side: Int, spot: (F64, F64)) -> List<TestColor> {
+  size = tab.bounding_box(picture).width / F64(side)
   List.filled_by(side * side, cell => {
     (x, y) = (F64(cell % side) + spot.0, F64(cell / side) + spot.1)
-    tab.color_at(canvas(slice), x * size, y * size)
+    tab.color_at(picture, x * size, y * size)
   })
 }
 
@@ -49,10 +48,12 @@ fn colors_at(tab: BrowserTab, slice: Str, spot: (F64, F64)) -> List<TestColor> {
 const beside_the_dot = (0.3, 0.5)
 
 // Reads a slice's marks from its pixels, as rows such as "?#.?".
-pub fn painted(tab: BrowserTab, slice: Str) -> Text {
-  colors_at(tab, slice, beside_the_dot)
+pub fn painted(tab: BrowserTab, slice: Str) -> Text { painted_on(tab, canvas(slice), side_of(tab)) }
+
+pub fn painted_on(tab: BrowserTab, picture: Str, side: Int) -> Text {
+  colors_at(tab, picture, side, beside_the_dot)
     .map(color => if color.r > 200 { "#" } else if color.r > color.b { "." } else { "?" })
-    .chunks(side_of(tab))
+    .chunks(side)
     .map(row => row.join(""))
     .join(" ")
 }
@@ -64,8 +65,8 @@ pub fn cells_where(
   spot: (F64, F64),
   is_wanted: fn(TestColor) -> Bool,
 ) -> List<Cell> {
-  colors = colors_at(tab, slice, spot)
   side = side_of(tab)
+  colors = colors_at(tab, canvas(slice), side, spot)
   List
     .filled_by(colors.size, at => at)
     .filter(at => is_wanted(colors[at]))
@@ -183,8 +184,10 @@ pub fn pencil_a_row(tab: BrowserTab) {
 
 pub fn start_over(tab: BrowserTab) {
   tab.click("Start over")
-  tab.click(css("dialog button", text: "Start over"))
+  agree_to_start_over(tab)
 }
+
+pub fn agree_to_start_over(tab: BrowserTab) { tab.click(css("dialog button", text: "Start over")) }
 
 pub fn saved(tab: BrowserTab) -> Notebook {
   json.decode<Notebook>(tab.stored(:local, "notebook") else panic("opening a block saves"))

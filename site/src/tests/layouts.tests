@@ -1,6 +1,8 @@
 // The page in windows of every size.
 import test_tabs { BrowserTab, css, role, wait }
-import ./helpers { canvas, click_cell, mark_all_but_one, open_game, shown_marks }
+import ./helpers {
+  canvas, click_cell, mark_all_but_one, open_game, painted, painted_on, shown_marks,
+}
 
 with test_tabs
 
@@ -186,4 +188,21 @@ test "the switch fits beside a trial's buttons and a hint, from 320 pixels up" {
       expect not switch.overlaps(tab.bounding_box(css(part)))
     }
   }
+}
+
+test "a slice is drawn again at its new size when the window changes, and the help has its picture" {
+  set_time_limit(120s)
+  tab = open_game(window: (1280, 800))
+  click_cell(tab, "Front 1", (1, 1))
+  tab.hover("Bone")
+  pixels_before = tab.attribute(canvas("Front 1"), "width")
+  tab.resize(390, 780)
+  wait(1s)
+  pixels = tab.attribute(canvas("Front 1"), "width")
+  expect pixels != pixels_before and pixels == tab.bounding_box(canvas("Front 1")).width.to_fixed(0)
+  expect painted(tab, "Front 1") == "##?# ???? #??? ????"
+
+  tab.click("How to play")
+  wait(1s)
+  expect painted_on(tab, css("dialog canvas"), 4) == "##.. #..# .#.# ...."
 }

@@ -191,3 +191,16 @@ test "on a Boulder, a click, a drag and the keys each mark the cubes that they p
 
   expect painted(tab, "Front 4") == "????#? ????#? ????#? ????#? ???.#? ?#??#."
 }
+
+test "a drag keeps its mark when the tool is changed, and the next click has the new one" {
+  set_time_limit(120s)
+  tab = open_game()
+  point(tab, "Left 3", (1, 1))
+  tab.pointer_down()
+  tab.press("r")
+  point(tab, "Left 3", (1, 4))
+  tab.pointer_up()
+  expect painted(tab, "Left 3") == "#### ???? ???? ????"
+  click_cell(tab, "Left 3", (2, 1))
+  expect painted(tab, "Left 3") == "#### .??? ???? ????"
+}

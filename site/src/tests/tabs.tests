@@ -1,11 +1,11 @@
 // The notebook is shared by all of the browser's tabs.
 import json
-import test_tabs { BrowserTab, wait }
+import test_tabs { BrowserTab, css, wait }
 import ../notebook { Entry }
 import ../specimen { Number, Specimen }
 import ./helpers {
-  canvas, click_cell, click_cells, open_game, painted, pencil_a_row, point, saved, shown_marks,
-  solve, spoken, start_over, wait_for_scan,
+  agree_to_start_over, canvas, click_cell, click_cells, mark_all_but_one, open_game, painted,
+  pencil_a_row, point, saved, shown_marks, solve, spoken, start_over, wait_for_scan,
 }
 
 with test_tabs
@@ -184,5 +184,34 @@ test "a drag goes by Auto rock as another tab has set it by the end, heard or no
       == if is_on { "#... .... #..# ...." } else { "#??? ???. #??# ????" }
     expect tab.is_checked("Auto rock") == is_on
     tab.click("Undo")
+  }
+}
+
+test "Start over clears a mark that another tab made while it asked, and Undo brings both back" {
+  set_time_limit(120s)
+  (first, second) = (open_game(), open_game())
+  untouched = shown_marks(first)
+  click_cell(first, "Front 1", (1, 1))
+  first.click("Start over")
+  click_cell(second, "Front 1", (1, 3))
+  agree_to_start_over(first)
+  wait(200ms)
+  for tab in [first, second] { expect shown_marks(tab) == untouched }
+  first.click("Undo")
+  wait(200ms)
+  for tab in [first, second] { expect spoken(tab, "Front 1") == "#### ???? #??? ????" }
+}
+
+test "Start over spares a block that another tab finished while it asked" {
+  set_time_limit(120s)
+  (first, second) = (open_game(), open_game())
+  click_cell(first, "Front 1", (1, 1))
+  first.click("Start over")
+  mark_all_but_one(second)
+  agree_to_start_over(first)
+  wait(200ms)
+  expect first.count(css("dialog")) == 0
+  for tab in [first, second] {
+    expect tab.is_visible("Pebble 1 solved: 26 bone cubes, no hints")
   }
 }

@@ -2,7 +2,7 @@
 import test_tabs { css }
 import ./helpers {
   all_slices, canvas, click_cell, drag, framed_by_advice, in_card, mark_all_but_one, message,
-  middle_of, open_game, pencil_a_row, solve, spoken, start_over, wait_for_scan,
+  middle_of, open_game, pencil_a_row, point, solve, spoken, start_over, wait_for_scan,
 }
 
 with test_tabs
@@ -210,4 +210,20 @@ test "a hint that finishes the block drops the trial" {
   expect tab.is_visible("Pebble 1 solved: 26 bone cubes, 1 hint")
   tab.press("t")
   expect spoken(tab, "Front 1") == "#### #.## #... ...." and tab.count(css(".in-trial")) == 0
+}
+
+test "starting a trial ends a drag in ink, and each is a step of its own" {
+  set_time_limit(120s)
+  tab = open_game()
+  point(tab, "Front 1", (2, 1))
+  tab.pointer_down()
+  point(tab, "Front 1", (2, 2))
+  tab.press("t")
+  point(tab, "Front 1", (2, 4))
+  tab.pointer_up()
+  expect spoken(tab, "Front 1") == "?#?# ##?? #??? ????" and tab.is_visible("In pencil")
+  tab.click("Undo")
+  expect spoken(tab, "Front 1") == "?#?# ##?? #??? ????" and tab.is_visible("Try an idea")
+  tab.click("Undo")
+  expect spoken(tab, "Front 1") == "?#?# ???? #??? ????" and tab.is_disabled("Undo")
 }

@@ -1,7 +1,8 @@
 // Undo, Redo and Start over.
 import test_tabs { css }
 import ./helpers {
-  click_cell, drag, message, open_game, painted, point, shown_marks, start_over, wait_for_scan,
+  click_cell, click_cells, drag, message, open_game, painted, point, shown_marks, spoken,
+  start_over, wait_for_scan,
 }
 
 with test_tabs
@@ -64,4 +65,18 @@ test "Start over asks first, declining changes nothing, and agreeing is one step
   expect shown_marks(tab) == untouched and tab.is_visible("Hint")
   tab.click("Undo")
   expect shown_marks(tab) == before.0
+}
+
+test "the keys undo and redo, and a new move leaves nothing to redo" {
+  set_time_limit(120s)
+  tab = open_game()
+  click_cells(tab, "Front 1", [(1, 1), (1, 3)])
+  tab.press("ctrl+z")
+  expect spoken(tab, "Front 1") == "##?# ???? #??? ????"
+  tab.press("ctrl+shift+z")
+  expect spoken(tab, "Front 1") == "#### ???? #??? ????"
+  tab.press("ctrl+z")
+  expect tab.is_enabled("Redo")
+  click_cell(tab, "Front 1", (2, 1))
+  expect spoken(tab, "Front 1") == "##?# #??? #??? ????" and tab.is_disabled("Redo")
 }

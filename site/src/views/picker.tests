@@ -1,5 +1,5 @@
 import test_tabs { css, wait }
-import ../tests/helpers { canvas, click_cell, open_game, painted, wait_for_scan }
+import ../tests/helpers { canvas, click_cell, open_game, painted, solve, wait_for_scan }
 
 with test_tabs
 
@@ -32,4 +32,32 @@ test "a link opens its block, and a plain or broken one opens the last that was 
   wait_for_scan(tab)
   wait(1s)
   expect tab.count(css(".slice")) == 12 and tab.is_visible("No. 1")
+}
+
+test "choosing a size opens its first block that still has its fossil" {
+  set_time_limit(120s)
+  tab = open_game()
+  solve(tab)
+  for (size, address, slices) in [
+    ("Cobble", "/?block=cobble-1", 15), ("Pebble", "/?block=pebble-2", 12),
+  ] {
+    tab.click(size)
+    wait_for_scan(tab)
+    expect tab.address() == address and tab.count(css(".slice")) == slices
+  }
+}
+
+test "the last number has no next one, and its Next block is the first" {
+  set_time_limit(120s)
+  tab = open_game("/?block=pebble-9999")
+  expect tab.is_visible("No. 9999") and tab.is_disabled("Next number")
+  for _ in 0..2 * 64 {
+    if tab.is_visible("Next block") { break }
+    tab.press("h")
+  }
+
+  wait(1s)
+  tab.click("Next block")
+  wait_for_scan(tab)
+  expect tab.address() == "/?block=pebble-1" and tab.is_visible("No. 1")
 }

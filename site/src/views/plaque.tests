@@ -1,6 +1,6 @@
 import test_tabs { css }
 import ../tests/helpers {
-  canvas, click_cell, mark_all_but_one, middle_of, open_game, painted, solve,
+  canvas, click_cell, mark_all_but_one, middle_of, open_game, painted, solve, start_over,
 }
 
 with test_tabs
@@ -62,4 +62,16 @@ test "hints alone dig out the same Boulder 1 that specimen.tests has" {
     "#.#... #..... .#.... .#.... #..#.. ##....",
     "..##.. #.##.. ##.... #..... ####.. ......",
   ]
+}
+
+test "the count of hints outlasts Start over, and Dig it again begins a new one" {
+  set_time_limit(120s)
+  tab = open_game()
+  for _ in 0..4 { tab.press("h") }
+  start_over(tab)
+  solve(tab)
+  expect tab.is_visible("Pebble 1 solved: 26 bone cubes, 2 hints")
+  tab.click("Dig it again")
+  solve(tab)
+  expect tab.is_visible("Pebble 1 solved: 26 bone cubes, no hints")
 }
