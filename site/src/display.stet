@@ -22,10 +22,10 @@ pub live lit_slice = if cursor.position is some(position) {
 
 fn all_tiles() -> List<Tile> {
   dig = game.dig else return []
-  List.filled_by(dig.marks.size, cube => Tile {
+  List.filled_by(dig.ink.size, cube => Tile {
     cube,
     mark: dig.shown_at(cube),
-    is_pencil: dig.shown_at(cube) != dig.marks[cube],
+    is_pencil: dig.shown_at(cube) != dig.ink[cube],
     is_idea: dig.idea()?.cube == cube,
     is_revealed: dig.is_revealed(cube),
     is_pointed_at: cursor.position?.cube == cube,

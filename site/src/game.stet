@@ -12,7 +12,7 @@ import ./rules/stroke { Spot, Stroke, toggled }
 import ./scrolling
 import ./specimen { Specimen }
 
-live saved = storage.slot("notebook", Notebook {}, on.outside_change: load_marks())
+live saved = storage.slot("notebook", Notebook {}, on.outside_change: load_marking())
 pub live notebook = @saved.value
 
 // This is kept apart from the notebook, so that flipping it never rewrites any marks.
@@ -40,15 +40,15 @@ var is_stroke_by_touch = false
 // The advice on show is never out of date: following it changes each cube, and makes none wrong.
 tested claim if @stroke is none and @advice is some(advice) {
   @dig is some(dig) and advice.cubes().all(cube => {
-    advice.mark() != dig.marks[cube] and advice.mark() != mark_of(not dig.puzzle.bone[cube])
+    advice.mark() != dig.ink[cube] and advice.mark() != mark_of(not dig.puzzle.bone[cube])
   })
 }
 
 // Between strokes, the marks on show are the notebook's, unless it has none that fit the block.
 tested claim if @stroke is none and @dig is some(dig) {
   kept = read_marks(@notebook.entry(@specimen).marks)
-  kept.size != dig.marks.size
-    or every cube, mark in kept { dig.is_revealed(cube) or dig.marks[cube] == mark }
+  kept.size != dig.ink.size
+    or every cube, mark in kept { dig.is_revealed(cube) or dig.ink[cube] == mark }
 }
 
 // A stroke that's under way may yet be canceled, so it doesn't finish the dig.
@@ -58,7 +58,7 @@ pub live is_finished = @stroke is none and @dig?.is_solved() == true
 pub live is_reason_in_doubt = @stroke is some(stroke)
   and @dig is some(dig)
   and @advice is some(:hint(hint))
-  and hint.is_undermined(dig.puzzle.scan, stroke.before.ink, dig.marks)
+  and hint.is_undermined(dig.puzzle.scan, stroke.before.ink, dig.ink)
 
 pub live can_undo = @history.can_undo()
 pub live can_redo = @history.can_redo()
@@ -74,7 +74,7 @@ task scan_block {
   // A large block takes a second or two, so it's made in a worker if one can be started.
   made = await worker.run(() => Puzzle(side, number))
   @dig = Dig(made else Puzzle(side, number))
-  load_marks()
+  load_marking()
 }
 
 pub fn open(other: Specimen) {
@@ -93,7 +93,7 @@ fn forget_steps() {
 }
 
 // This also runs when another tab saves, which may have been marking the same block.
-fn load_marks() {
+fn load_marking() {
   entry = @notebook.entry(@specimen)
   @hints_taken = entry.hints
   marking = Marking { ink: read_marks(entry.marks), trial: entry.trial }
@@ -107,7 +107,7 @@ fn load_marks() {
 
   // Another tab's pencil leaves the advice standing, as this tab's does.
   advised_on = @stroke?.before else before
-  standing = if current.marks == advised_on.ink { @advice } else { none }
+  standing = if current.ink == advised_on.ink { @advice } else { none }
   forget_steps()
   @advice = standing
 }
@@ -116,7 +116,7 @@ fn save() {
   current = @dig else return
   entry = Entry {
     specimen: @specimen,
-    marks: write_marks(current.marks),
+    marks: write_marks(current.ink),
     trial: current.marking().trial,
     hints: @hints_taken,
     find: if current.is_solved() { current.puzzle.fossil } else { none },
@@ -188,40 +188,41 @@ fn missed_end_of_trial() -> Bool {
   @dig?.has_trial != true
 }
 
-fn record_step(before: Marking, may_fill: Bool = true) {
+fn record_step(before: Marking, allows_auto_rock: Bool = true) {
   edit current = @dig else return
   if current.marking() == before { return }
-  if current.is_solved() { current.fill_with_rock() }
+  if current.is_solved() { current.finish() }
   @history.record(before)
-  @advice = @advice?.remainder(before.ink, current.marks)
-  if may_fill and @has_auto_rock {
-    unfilled = copy current.marks
-    current.fill_new_matches(before.shown())
-    @advice = @advice?.after_fill(current.puzzle.scan, unfilled, current.marks)
+  @advice = @advice?.after_move(before.ink, current.ink)
+  if allows_auto_rock and @has_auto_rock {
+    unfilled = copy current.ink
+    current.add_auto_rock(before.shown())
+    @advice = @advice?.after_auto_rock(current.puzzle.scan, unfilled, current.ink)
   }
 
   save()
 }
 
-fn change(make_change: fn(edit Dig), may_fill: Bool = true) {
+fn change(make_change: fn(edit Dig), allows_auto_rock: Bool = true) {
   settle_stroke()
   if @is_finished { return }
   var changed = @dig else return
   before = changed.marking()
   make_change(edit changed)
   @dig = changed
-  record_step(before, may_fill: may_fill)
+  record_step(before, allows_auto_rock: allows_auto_rock)
 }
 
 pub fn toggle(cube: Int) {
   if missed_end_of_trial() { return }
-  change((edit it) => it.play(cube, toggled(it.shown_at(cube), @tool)))
+  change((edit it) => it.put_ink_or_pencil(cube, toggled(it.shown_at(cube), @tool)))
 }
 
+// The Fill rock button.
 pub fn fill_rock(cubes: [Int]) {
   if missed_end_of_trial() { return }
   change((edit it) => {
-    for cube in cubes { it.play(cube, :rock) }
+    for cube in cubes { it.put_ink_or_pencil(cube, :rock) }
   })
 }
 
@@ -230,7 +231,9 @@ pub fn start_trial() { change((edit it) => it.start_trial()) }
 pub fn keep_trial() { change((edit it) => it.keep_trial()) }
 
 // Rubbing out pencil can make a slice match, but a dropped trial has to leave no trace.
-pub fn drop_trial() { change((edit it) => it.drop_trial(), may_fill: false) }
+pub fn drop_trial() {
+  change((edit it) => it.drop_trial(), allows_auto_rock: false)
+}
 
 pub fn rule_out_idea() { change((edit it) => it.rule_out_idea()) }
 
@@ -239,7 +242,7 @@ pub fn ask_for_help() {
   settle_stroke()
   if @advice is some(advice) {
     change((edit it) => {
-      for cube in advice.cubes() { it.mark(cube, advice.mark()) }
+      for cube in advice.cubes() { it.put_ink(cube, advice.mark()) }
     })
   } else {
     @advice = @dig?.advice()
@@ -248,7 +251,7 @@ pub fn ask_for_help() {
   }
 }
 
-pub fn start_over() { change((edit it) => it.clear(), may_fill: false) }
+pub fn start_over() { change((edit it) => it.clear(), allows_auto_rock: false) }
 
 pub fn dig_again() {
   settle_stroke()
@@ -270,7 +273,7 @@ fn travel(step: fn(edit Marking) -> Bool) {
   if not step(edit marking) { return }
 
   // Advice rests on the ink alone. If pencil took it away, asking again would cost another hint.
-  if @dig?.marks != marking.ink { @advice = none }
+  if @dig?.ink != marking.ink { @advice = none }
   if edit @dig is some(dig) { dig.restore(marking) }
   save()
 }

@@ -4,7 +4,8 @@ import ./rules/fossil { Fossil }
 import ./rules/pencil { PencilMark }
 import ./specimen { Number, Specimen, Stone }
 
-// The find is kept whole, since making its puzzle again just to draw it would be slow.
+// `marks` is only the ink, and keeps the name that it has in people's saves. The find is kept
+// whole, since making its puzzle again just to draw it would be slow.
 pub data Entry {
   specimen: Specimen,
   marks: Text = "",

@@ -47,9 +47,9 @@ pub fn reason(dig: Dig, hint: Hint) -> Text {
 
 fn first_fault(dig: Dig) -> Text? {
   scan = dig.puzzle.scan
-  marks = dig.shown()
+  shown = dig.shown()
   for index, slice in scan.block.slices {
-    fault = fault_in(scan.block.flat, scan.readings[index], slice.cut(marks)) else continue
+    fault = fault_in(scan.block.flat, scan.readings[index], slice.cut(shown)) else continue
     return "{slice.title()} has {fault.phrase}."
   }
 

@@ -73,7 +73,7 @@ pub fn paint_shadow(
 
   pen.line_cap = :round
   pen.line_width = 0.15 * camera.scale_at(vec3(0.0, floor, 0.0))
-  pen.stroke_style = colors.ink.css(opacity: 0.5 * darkness)
+  pen.stroke_style = colors.dark.css(opacity: 0.5 * darkness)
   pen.stroke()
 }
 

@@ -15,7 +15,7 @@ pub const pencil = rgb(0x8fdcff)
 pub const hint = rgb(0xffd23f)
 pub const stranded = rgb(0x8fe08a)
 pub const mistake = rgb(0xff6b5e)
-pub const ink = rgb(0x111316)
+pub const dark = rgb(0x111316)  // For outlines, shadows and the dot on a revealed cube.
 pub const white = rgb(0xffffff)
 
 pub fn of_axis(axis: Axis) -> Color {

@@ -133,7 +133,7 @@ fn draw_flag(pen: CanvasRenderingContext2D) {
 fn draw_signs(pen: CanvasRenderingContext2D, tile: Tile) {
   if tile.is_pencil { draw_pencil(pen, tile.mark) }
   if tile.is_revealed {
-    pen.fill_style = colors.ink.css(opacity: 0.7)
+    pen.fill_style = colors.dark.css(opacity: 0.7)
     pen.begin_path()
     pen.arc(0.5, 0.5, 0.1, 0, tau)
     pen.fill()
@@ -157,7 +157,7 @@ fn draw_frame(pen: CanvasRenderingContext2D, color: Color) {
 
 // The dark edge lets a pale line show on bone.
 fn stroke_with_edge(pen: CanvasRenderingContext2D, color: Color) {
-  for (paint, width) in [(colors.ink, 0.16), (color, 0.08)] {
+  for (paint, width) in [(colors.dark, 0.16), (color, 0.08)] {
     pen.stroke_style = paint.css()
     pen.line_width = width
     pen.stroke()

@@ -8,18 +8,18 @@ import ./puzzle { Puzzle }
 import ./scan { Scan }
 import ./settled { a_solution_is_settled, true_marks_are_consistent }
 
-// `marks` has the ink, which is all that hints and finishing look at.
+// Hints and finishing look at the ink alone. Ink and pencil together are what's `shown`.
 pub type Dig {
   pub readonly puzzle: Puzzle,
-  pub readonly marks: List<Mark>,
+  pub readonly ink: List<Mark>,
   pub readonly has_trial: Bool = false,
   pub readonly pencil: List<PencilMark> = [],
 }
   // A cube that the scanner revealed keeps its mark.
-  claim @marks.size == @puzzle.revealed.size
-  claim every cube, mark in @puzzle.revealed { mark == :open or @marks[cube] == mark }
+  claim @ink.size == @puzzle.revealed.size
+  claim every cube, mark in @puzzle.revealed { mark == :open or @ink[cube] == mark }
   // No cube has both pencil and ink, and there's no pencil outside a trial.
-  claim fits_beside(@pencil, @marks)
+  claim fits_beside(@pencil, @ink)
   claim @has_trial or @pencil.is_empty()
 
 // All that the player has put on a block, for Undo or a save to bring back.
@@ -34,29 +34,29 @@ pub fn Marking.shown(self) -> List<Mark> {
 
 pub type Advice = mistakes(List<Int>) | hint(Hint)
 
-pub fn Dig.new(take puzzle: Puzzle) -> Dig { Dig { marks: puzzle.revealed, puzzle } }
+pub fn Dig.new(take puzzle: Puzzle) -> Dig { Dig { ink: puzzle.revealed, puzzle } }
 
 pub fn Dig.is_revealed(self, cube: Int) -> Bool { @puzzle.revealed[cube] != :open }
 
-pub fn Dig.is_untouched(self) -> Bool { @marks == @puzzle.revealed and not @has_trial }
+pub fn Dig.is_untouched(self) -> Bool { @ink == @puzzle.revealed and not @has_trial }
 
 // This works in ink, even in a trial, and replaces any pencil on the cube.
-pub fn Dig.mark(edit self, cube: Int, mark: Mark) {
-  require 0 <= cube < @marks.size
-  claim @is_revealed(cube) or @marks[cube] == mark
-  claim @marks.size == (old @marks).size
-  claim every other in 0..@marks.size { other == cube or @marks[other] == (old @marks)[other] }
+pub fn Dig.put_ink(edit self, cube: Int, mark: Mark) {
+  require 0 <= cube < @ink.size
+  claim @is_revealed(cube) or @ink[cube] == mark
+  claim @ink.size == (old @ink).size
+  claim every other in 0..@ink.size { other == cube or @ink[other] == (old @ink)[other] }
   claim @has_trial == old @has_trial and @pencil == (old @pencil).filter(kept => kept.cube != cube)
 
   @pencil = without(@pencil, cube)
-  if not @is_revealed(cube) { @marks[cube] = mark }
+  if not @is_revealed(cube) { @ink[cube] = mark }
 }
 
 pub fn Dig.clear(edit self) {
-  claim @marks == @puzzle.revealed and not @has_trial
+  claim @ink == @puzzle.revealed and not @has_trial
 
   @drop_trial()
-  @marks = @puzzle.revealed
+  @ink = @puzzle.revealed
 }
 
 // A cube's mark, whether it's in ink or in pencil.
@@ -65,33 +65,33 @@ pub fn Dig.shown_at(self, cube: Int) -> Mark {
     if mark.cube == cube { result == mark_of(mark.is_bone) }
   }
 
-  claim if @pencil.all(mark => mark.cube != cube) { result == @marks[cube] }
+  claim if @pencil.all(mark => mark.cube != cube) { result == @ink[cube] }
 
-  if @marks[cube] == :open { pencil_at(@pencil, cube) } else { @marks[cube] }
+  if @ink[cube] == :open { pencil_at(@pencil, cube) } else { @ink[cube] }
 }
 
 pub fn Dig.shown(self) -> List<Mark> {
-  claim result.size == @marks.size and every cube, mark in result { mark == @shown_at(cube) }
+  claim result.size == @ink.size and every cube, mark in result { mark == @shown_at(cube) }
 
-  List.filled_by(@marks.size, cube => @shown_at(cube))
+  List.filled_by(@ink.size, cube => @shown_at(cube))
 }
 
 // A trial treats inked cubes like revealed ones.
 pub fn Dig.is_locked(self, cube: Int) -> Bool {
-  @is_revealed(cube) or (@has_trial and @marks[cube] != :open)
+  @is_revealed(cube) or (@has_trial and @ink[cube] != :open)
 }
 
 // A move, which is in pencil if a trial is on. It's the player's own unless it's Auto rock's.
-pub fn Dig.play(edit self, cube: Int, mark: Mark, is_auto: Bool = false) {
-  require 0 <= cube < @marks.size
+pub fn Dig.put_ink_or_pencil(edit self, cube: Int, mark: Mark, is_auto: Bool = false) {
+  require 0 <= cube < @ink.size
   claim identical(@puzzle, old @puzzle) and @has_trial == old @has_trial
-  claim every other in 0..@marks.size {
+  claim every other in 0..@ink.size {
     @shown_at(other)
       == if other == cube and not old @is_locked(cube) { mark } else { (old self).shown_at(other) }
   }
 
   // Pencil never alters ink.
-  claim if @has_trial { @marks == old @marks }
+  claim if @has_trial { @ink == old @ink }
 
   // A mark that's changed counts as new, and the others keep their order.
   claim if @has_trial and @shown_at(cube) != old @shown_at(cube) {
@@ -106,7 +106,7 @@ pub fn Dig.play(edit self, cube: Int, mark: Mark, is_auto: Bool = false) {
   }
 
   if not @has_trial {
-    @mark(cube, mark)
+    @put_ink(cube, mark)
   } else if not @is_locked(cube) and @shown_at(cube) != mark {
     @pencil = without(@pencil, cube)
     if mark != :open {
@@ -117,8 +117,8 @@ pub fn Dig.play(edit self, cube: Int, mark: Mark, is_auto: Bool = false) {
 
 // Auto rock, for a move that began with these marks on show. Like Fill rock, it's in pencil in a
 // trial, where ink would have to either depend on the pencil or overwrite it.
-pub fn Dig.fill_new_matches(edit self, before: [Mark]) {
-  require before.size == @marks.size
+pub fn Dig.add_auto_rock(edit self, before: [Mark]) {
+  require before.size == @ink.size
   spec moved = old @shown()
   claim identical(@puzzle, old @puzzle) and @has_trial == old @has_trial
   claim every cube, mark in moved {
@@ -130,7 +130,7 @@ pub fn Dig.fill_new_matches(edit self, before: [Mark]) {
   claim if are_true(moved, @puzzle.bone) { are_true(@shown(), @puzzle.bone) }
 
   // Pencil never alters ink, and the earlier pencil stays first.
-  claim if @has_trial { @marks == old @marks }
+  claim if @has_trial { @ink == old @ink }
   claim every at, mark in old @pencil { @pencil.get(at) == mark }
 
   // The player didn't choose these cubes, so none of them is the idea, now or later.
@@ -150,24 +150,24 @@ pub fn Dig.fill_new_matches(edit self, before: [Mark]) {
     }
   }
 
-  @fill_open(cubes)
+  @put_auto_rock(cubes)
 }
 
-fn Dig.fill_open(edit self, cubes: [Int]) {
-  require every cube in cubes { 0 <= cube < @marks.size }
+fn Dig.put_auto_rock(edit self, cubes: [Int]) {
+  require every cube in cubes { 0 <= cube < @ink.size }
   claim identical(@puzzle, old @puzzle) and @has_trial == old @has_trial
   claim every cube, mark in old @shown() {
     @shown_at(cube) == if mark == :open and cubes.has(cube) { Mark.rock } else { mark }
   }
 
-  claim if @has_trial { @marks == old @marks }
+  claim if @has_trial { @ink == old @ink }
   claim every at, mark in old @pencil { @pencil.get(at) == mark }
   claim every at in (old @pencil).size..@pencil.size { @pencil[at].is_auto }
 
   for cube in cubes {
     invariant every at, mark in old @pencil { @pencil.get(at) == mark }
 
-    if @shown_at(cube) == :open { @play(cube, :rock, is_auto: true) }
+    if @shown_at(cube) == :open { @put_ink_or_pencil(cube, :rock, is_auto: true) }
   }
 }
 
@@ -190,7 +190,7 @@ pub fn Dig.start_trial(edit self) {
 }
 
 pub fn Dig.drop_trial(edit self) {
-  claim identical(self, Dig { puzzle: old @puzzle, marks: old @marks })
+  claim identical(self, Dig { puzzle: old @puzzle, ink: old @ink })
 
   @pencil = []
   @has_trial = false
@@ -198,19 +198,19 @@ pub fn Dig.drop_trial(edit self) {
 
 // This does nothing unless there's some pencil.
 pub fn Dig.keep_trial(edit self) {
-  claim @marks == old @shown() and @pencil.is_empty()
+  claim @ink == old @shown() and @pencil.is_empty()
   claim @has_trial == (old @has_trial and old @pencil.is_empty())
 
   if @pencil.is_empty() { return }
   kept = @shown()
   @drop_trial()
-  @marks = kept
+  @ink = kept
 }
 
 pub fn Dig.rule_out_idea(edit self) {
   claim if (old @idea()) is some(idea) {
-    not @has_trial and every cube, mark in old @marks {
-      @marks[cube] == if cube == idea.cube { mark_of(not idea.is_bone) } else { mark }
+    not @has_trial and every cube, mark in old @ink {
+      @ink[cube] == if cube == idea.cube { mark_of(not idea.is_bone) } else { mark }
     }
   } else {
     identical(self, old self)
@@ -218,23 +218,23 @@ pub fn Dig.rule_out_idea(edit self) {
 
   idea = @idea() else return
   @drop_trial()
-  @mark(idea.cube, mark_of(not idea.is_bone))
+  @put_ink(idea.cube, mark_of(not idea.is_bone))
 }
 
 pub fn Dig.marking(self) -> Marking {
   claim result.shown() == @shown()
 
-  Marking { ink: @marks, trial: if @has_trial { @pencil } else { none } }
+  Marking { ink: @ink, trial: if @has_trial { @pencil } else { none } }
 }
 
 // A saved marking may have been damaged. It's ignored if its ink has the wrong length, and so is
 // any pencil that the player couldn't have put there.
 pub fn Dig.restore(edit self, marking: Marking) {
-  spec fits = marking.ink.size == old @marks.size
+  spec fits = marking.ink.size == old @ink.size
   claim identical(@puzzle, old @puzzle)
   claim fits or identical(self, old self)
-  claim every cube, mark in old @marks {
-    @marks[cube] == if not fits or @is_revealed(cube) { mark } else { marking.ink[cube] }
+  claim every cube, mark in old @ink {
+    @ink[cube] == if not fits or @is_revealed(cube) { mark } else { marking.ink[cube] }
   }
 
   // A trial comes back with its marks in the same order, and with who made each.
@@ -242,33 +242,33 @@ pub fn Dig.restore(edit self, marking: Marking) {
     @has_trial == (marking.trial is not none and not @is_solved())
   }
 
-  claim if fits and @has_trial and marking.trial is some(pencil) and fits_beside(pencil, @marks) {
+  claim if fits and @has_trial and marking.trial is some(pencil) and fits_beside(pencil, @ink) {
     @pencil == pencil
   }
 
-  if marking.ink.size != @marks.size { return }
+  if marking.ink.size != @ink.size { return }
   @drop_trial()
-  for cube, mark in marking.ink { @mark(cube, mark) }
+  for cube, mark in marking.ink { @put_ink(cube, mark) }
 
   pencil = marking.trial else return
   if @is_solved() { return }
   @start_trial()
-  spec ink = @marks
+  spec restored = @ink
   for at, mark in pencil {
-    invariant @has_trial and @marks == ink
-    invariant if fits_beside(pencil, ink) { @pencil == pencil[..at] }
+    invariant @has_trial and @ink == restored
+    invariant if fits_beside(pencil, restored) { @pencil == pencil[..at] }
 
-    if 0 <= mark.cube < @marks.size {
-      @play(mark.cube, mark_of(mark.is_bone), is_auto: mark.is_auto)
+    if 0 <= mark.cube < @ink.size {
+      @put_ink_or_pencil(mark.cube, mark_of(mark.is_bone), is_auto: mark.is_auto)
     }
   }
 }
 
 // This goes by the rules, and not by the hidden fossil. Cubes that are still open count as rock.
 pub fn Dig.is_solved(self) -> Bool {
-  claim result == (sure_bone(@marks) == @puzzle.bone)
+  claim result == (sure_bone(@ink) == @puzzle.bone)
 
-  @puzzle.scan.is_solved_by(sure_bone(@marks))
+  @puzzle.scan.is_solved_by(sure_bone(@ink))
 }
 
 pub fn Dig.is_solved_in_pencil(self) -> Bool {
@@ -277,15 +277,15 @@ pub fn Dig.is_solved_in_pencil(self) -> Bool {
   @has_trial and @puzzle.scan.is_solved_by(sure_bone(@shown()))
 }
 
-// This is for a finished block, so it drops any trial.
-pub fn Dig.fill_with_rock(edit self) {
+// Once all the bone is found, the rest is rock and any trial is over.
+pub fn Dig.finish(edit self) {
   claim identical(@puzzle, old @puzzle) and not @has_trial
-  claim every cube, mark in old @marks {
-    @marks[cube] == if mark == :open { Mark.rock } else { mark }
+  claim every cube, mark in old @ink {
+    @ink[cube] == if mark == :open { Mark.rock } else { mark }
   }
 
   @drop_trial()
-  @marks = @marks.map(mark => if mark == :open { Mark.rock } else { mark })
+  @ink = @ink.map(mark => if mark == :open { Mark.rock } else { mark })
 }
 
 pub fn Dig.count_pieces(self) -> Int {
@@ -293,12 +293,12 @@ pub fn Dig.count_pieces(self) -> Int {
 }
 
 fn Dig.mistakes(self) -> List<Int> {
-  claim result.is_empty() == are_true(@marks, @puzzle.bone)
-  claim every cube in result { 0 <= cube < @marks.size and @is_wrong(cube) }
-  claim every cube in 0..@marks.size { result.has(cube) == @is_wrong(cube) }
+  claim result.is_empty() == are_true(@ink, @puzzle.bone)
+  claim every cube in result { 0 <= cube < @ink.size and @is_wrong(cube) }
+  claim every cube in 0..@ink.size { result.has(cube) == @is_wrong(cube) }
 
   var cubes = List<Int>()
-  for cube in 0..@marks.size {
+  for cube in 0..@ink.size {
     if @is_wrong(cube) { cubes.push(cube) }
   }
 
@@ -306,38 +306,38 @@ fn Dig.mistakes(self) -> List<Int> {
 }
 
 fn Dig.is_wrong(self, cube: Int) -> Bool {
-  @marks[cube] == if @puzzle.bone[cube] { Mark.rock } else { Mark.bone }
+  @ink[cube] == if @puzzle.bone[cube] { Mark.rock } else { Mark.bone }
 }
 
 // Advice names some cubes. They're either all the wrong marks, or open cubes with their true mark.
 pub spec fn Dig.is_helped_by(self, advice: Advice) -> Bool {
   match advice {
     :mistakes(cubes) => cubes.size > 0
-      and (every cube in cubes { 0 <= cube < @marks.size })
-      and every cube, mark in @marks {
+      and (every cube in cubes { 0 <= cube < @ink.size })
+      and every cube, mark in @ink {
         cubes.has(cube) == (mark != :open and mark != mark_of(@puzzle.bone[cube]))
       }
     :hint(hint) => hint.cubes.size > 0 and every cube in hint.cubes {
-      @marks.get(cube) == :open and hint.mark == mark_of(@puzzle.bone[cube])
+      @ink.get(cube) == :open and hint.mark == mark_of(@puzzle.bone[cube])
     }
   }
 }
 
 pub fn Dig.advice(self) -> Advice? {
   // A hint that built on a wrong mark would lead the player further astray.
-  claim if result is some(:hint(_)) { are_true(@marks, @puzzle.bone) }
+  claim if result is some(:hint(_)) { are_true(@ink, @puzzle.bone) }
 
   claim if result is some(advice) { @is_helped_by(advice) }
-  claim if result is some(:hint(hint)) { hint.has_true_count(@puzzle.scan, @marks) }
+  claim if result is some(:hint(hint)) { hint.has_true_count(@puzzle.scan, @ink) }
 
   // The player is never left stuck, whatever they've marked.
-  claim (result is none) == (@marks == marks_of(@puzzle.bone))
+  claim (result is none) == (@ink == marks_of(@puzzle.bone))
 
   // No mark that's part of a solution is called wrong.
   claim if result is some(:mistakes(cubes)) {
     every bone: List<Bool> {
       if @puzzle.scan.is_solution(bone) and are_true(@puzzle.revealed, bone) {
-        every cube in cubes { @marks[cube] != mark_of(bone[cube]) }
+        every cube in cubes { @ink[cube] != mark_of(bone[cube]) }
       }
     }
   }
@@ -345,12 +345,12 @@ pub fn Dig.advice(self) -> Advice? {
   mistakes = @mistakes()
   if not mistakes.is_empty() { return :mistakes(mistakes) }
   proof a_solution_is_settled(@puzzle.scan, @puzzle.bone)
-  proof true_marks_are_consistent(@puzzle.scan, @marks, @puzzle.bone)
+  proof true_marks_are_consistent(@puzzle.scan, @ink, @puzzle.bone)
 
   // So settled marks here would be the whole fossil, and the fossil has whatever is hinted here.
-  prove builds_on(@marks, @puzzle.revealed) and builds_on(marks_of(@puzzle.bone), @marks)
-  hint = try next_hint(@puzzle.scan, @marks)
-  prove @marks[hint.cubes[0]] != marks_of(@puzzle.bone)[hint.cubes[0]]
+  prove builds_on(@ink, @puzzle.revealed) and builds_on(marks_of(@puzzle.bone), @ink)
+  hint = try next_hint(@puzzle.scan, @ink)
+  prove @ink[hint.cubes[0]] != marks_of(@puzzle.bone)[hint.cubes[0]]
   :hint(hint)
 }
 
@@ -370,7 +370,7 @@ pub fn Advice.mark(self) -> Mark {
 }
 
 // What's left of the advice after a change. It lapses once the player does anything but follow it.
-pub fn Advice.remainder(self, before: [Mark], after: [Mark]) -> Advice? {
+pub fn Advice.after_move(self, before: [Mark], after: [Mark]) -> Advice? {
   advised = @cubes()
   for cube, mark in after {
     if mark != before[cube] and not (advised.has(cube) and mark == @mark()) { return none }
@@ -385,7 +385,7 @@ pub fn Advice.remainder(self, before: [Mark], after: [Mark]) -> Advice? {
 }
 
 // A hint outlasts Auto rock. A list of mistakes doesn't, since the new rock may be wrong too.
-pub fn Advice.after_fill(self, scan: Scan, before: [Mark], after: [Mark]) -> Advice? {
+pub fn Advice.after_auto_rock(self, scan: Scan, before: [Mark], after: [Mark]) -> Advice? {
   claim if self is :hint(hint) {
     every cube in hint.cubes {
       if after[cube] == :open { result is some(:hint(rest)) and rest.cubes.has(cube) }
@@ -394,7 +394,7 @@ pub fn Advice.after_fill(self, scan: Scan, before: [Mark], after: [Mark]) -> Adv
 
   claim if result is some(:hint(rest)) { rest.has_true_count(scan, after) }
 
-  :hint(hint) = self else return @remainder(before, after)
+  :hint(hint) = self else return @after_move(before, after)
   cubes = hint.cubes.filter(cube => after[cube] == :open)
   if cubes.is_empty() { none } else { :hint(Hint { ..hint, cubes }.recounted(scan, after)) }
 }
@@ -402,29 +402,27 @@ pub fn Advice.after_fill(self, scan: Scan, before: [Mark], after: [Mark]) -> Adv
 // Advice that stays on show after a change is still right.
 pub proof fn a_remainder_still_helps(before: Dig, after: Dig, advice: Advice) {
   require before.is_helped_by(advice) and after.puzzle.bone == before.puzzle.bone
-  claim if advice.remainder(before.marks, after.marks) returns some(rest) {
-    after.is_helped_by(rest)
-  }
+  claim if advice.after_move(before.ink, after.ink) returns some(rest) { after.is_helped_by(rest) }
 }
 
 // Advice that stays on show after a fill is still right.
 pub proof fn advice_still_helps_after_a_fill(before: Dig, after: Dig, advice: Advice) {
   require before.is_helped_by(advice) and after.puzzle.bone == before.puzzle.bone
-  claim if advice.after_fill(after.puzzle.scan, before.marks, after.marks) returns some(rest) {
+  claim if advice.after_auto_rock(after.puzzle.scan, before.ink, after.ink) returns some(rest) {
     after.is_helped_by(rest)
   }
 }
 
 // Hint finds the same advice whatever is in pencil.
 pub proof fn advice_ignores_pencil(one: Dig, other: Dig) {
-  require identical(one.puzzle, other.puzzle) and one.marks == other.marks
+  require identical(one.puzzle, other.puzzle) and one.ink == other.ink
   claim if one.advice() returns advice and other.advice() returns same { advice == same }
 }
 
 // Advice stays on show, whole, through any change that leaves the ink alone.
 pub proof fn advice_outlasts_pencil(dig: Dig, advice: Advice) {
   require dig.is_helped_by(advice)
-  claim if advice.remainder(dig.marks, dig.marks) returns rest { rest == advice }
+  claim if advice.after_move(dig.ink, dig.ink) returns rest { rest == advice }
 }
 
 // A fill may come at any point, and may be told of any earlier marks.
@@ -435,8 +433,8 @@ pub type TrialMove = play(cube: Int, mark: Mark) | fill(earlier: List<Mark>)
 pub fn after_a_dropped_trial(before: Dig, moves: [TrialMove]) -> Dig {
   require not before.has_trial and every move in moves {
     match move {
-      :play(cube, _) => 0 <= cube < before.marks.size
-      :fill(earlier) => earlier.size == before.marks.size
+      :play(cube, _) => 0 <= cube < before.ink.size
+      :fill(earlier) => earlier.size == before.ink.size
     }
   }
 
@@ -446,11 +444,11 @@ pub fn after_a_dropped_trial(before: Dig, moves: [TrialMove]) -> Dig {
   dig.start_trial()
   for move in moves {
     // A move in a trial changes nothing but the pencil.
-    invariant dig.has_trial and dig.marks == before.marks and identical(dig.puzzle, before.puzzle)
+    invariant dig.has_trial and dig.ink == before.ink and identical(dig.puzzle, before.puzzle)
 
     match move {
-      :play(cube, mark) => dig.play(cube, mark)
-      :fill(earlier) => dig.fill_new_matches(earlier)
+      :play(cube, mark) => dig.put_ink_or_pencil(cube, mark)
+      :fill(earlier) => dig.add_auto_rock(earlier)
     }
   }
 

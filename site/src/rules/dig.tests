@@ -10,31 +10,31 @@ test "the first puzzle is always the same" {
 test "a dig is solved by its last bone, and not while there's any extra" {
   var dig = Dig(Puzzle(4, 1))
   for cube in 1..64 {
-    if dig.puzzle.bone[cube] { dig.mark(cube, :bone) }
+    if dig.puzzle.bone[cube] { dig.put_ink(cube, :bone) }
     expect not dig.is_solved()
   }
 
-  dig.mark(0, :bone)
+  dig.put_ink(0, :bone)
   expect dig.is_solved() and dig.count_pieces() == 1
-  dig.mark(5, :bone)
+  dig.put_ink(5, :bone)
   expect not dig.is_solved()
 }
 
 test "wrong marks of either kind are pointed out in place of a hint" {
   var dig = Dig(Puzzle(4, 1))
-  dig.mark(2, :bone)
+  dig.put_ink(2, :bone)
   expect dig.advice() is some(:hint(_))
-  dig.mark(0, :rock)
-  dig.mark(5, :bone)
+  dig.put_ink(0, :rock)
+  dig.put_ink(5, :bone)
   expect dig.advice() == :mistakes([0, 5])
 }
 
 test "restoring leaves revealed cubes alone, and ignores marks for another size of block" {
   var dig = Dig(Puzzle(4, 1))
   dig.restore(Marking { ink: read_marks("...") })
-  expect dig.marks == dig.puzzle.revealed
+  expect dig.ink == dig.puzzle.revealed
   dig.restore(Marking { ink: read_marks(".".repeat(64)) })
-  expect write_marks(dig.marks).starts_with(".#.#....#...")
+  expect write_marks(dig.ink).starts_with(".#.#....#...")
 }
 
 test "advice rescues a careless player on every size of block" {
@@ -43,10 +43,10 @@ test "advice rescues a careless player on every size of block" {
   var rng = random.new(1)
   var slips = 40
   while dig.advice() is some(advice) {
-    for cube in advice.cubes() { dig.mark(cube, advice.mark()) }
-    if slips > 0 { dig.mark(rng.below(dig.marks.size), Mark.all[rng.below(3)]) }
+    for cube in advice.cubes() { dig.put_ink(cube, advice.mark()) }
+    if slips > 0 { dig.put_ink(rng.below(dig.ink.size), Mark.all[rng.below(3)]) }
     slips -= 1
   }
 
-  expect dig.is_solved() and not dig.marks.has(:open)
+  expect dig.is_solved() and not dig.ink.has(:open)
 }

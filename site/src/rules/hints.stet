@@ -207,11 +207,11 @@ fn fault_hints(scan: Scan, slice: Int, marks: [Mark]) -> List<Hint> {
     no_mark_is_a_fault(scan.block.flat, scan.readings[slice], cells)
   }
 
-  var trial = scan.block.slices[slice].cut(marks)
+  var scratch = scan.block.slices[slice].cut(marks)
   var settled = Map<(Mark, Fault), List<Int>>()
-  open = open_cells(trial)
+  open = open_cells(scratch)
   for at, cell in open {
-    invariant trial == cells
+    invariant scratch == cells
     invariant every key, cubes in settled { are_forced(scan, slice, cells, cubes, key.0) }
     invariant if settled.size == 0 {
       every i in 0..at {
@@ -219,7 +219,7 @@ fn fault_hints(scan: Scan, slice: Int, marks: [Mark]) -> List<Hint> {
       }
     }
 
-    forced = try_both_marks(scan.block.flat, scan.readings[slice], edit trial, cell) else continue
+    forced = try_both_marks(scan.block.flat, scan.readings[slice], edit scratch, cell) else continue
     prove is_cube_forced(scan, slice, cells, scan.block.slices[slice].cubes[cell], forced.0)
     settled.get_or_insert(forced, []).push(scan.block.slices[slice].cubes[cell])
   }

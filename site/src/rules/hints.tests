@@ -207,13 +207,13 @@ test "a hint's reason stays true as its cubes are marked in any order, whatever 
   var rng = random.new(1)
   var kept_through_fills = 0
   while dig.advice() is some(:hint(given)) {
-    expect is_reason_true(given, puzzle.scan, dig.marks)
+    expect is_reason_true(given, puzzle.scan, dig.ink)
     for _ in 0..3 {
       var tried = copy dig
       var advice: Advice? = :hint(given)
       while copy advice is some(:hint(hint)) {
-        expect is_reason_true(hint, puzzle.scan, tried.marks)
-        before = copy tried.marks
+        expect is_reason_true(hint, puzzle.scan, tried.ink)
+        before = copy tried.ink
 
         // A drag that's under way may have put any mark on any cube.
         var dragged = copy before
@@ -221,21 +221,21 @@ test "a hint's reason stays true as its cubes are marked in any order, whatever 
         expect hint.is_undermined(puzzle.scan, before, dragged)
           or is_reason_true(hint, puzzle.scan, dragged)
 
-        tried.mark(hint.cubes[rng.below(hint.cubes.size)], hint.mark)
-        advice = advice?.remainder(before, tried.marks)
+        tried.put_ink(hint.cubes[rng.below(hint.cubes.size)], hint.mark)
+        advice = advice?.after_move(before, tried.ink)
 
         // Auto rock seldom reaches a hint's cubes, so this fills any of the true rock.
-        unfilled = copy tried.marks
+        unfilled = copy tried.ink
         for cube in open_cells(unfilled) {
-          if not puzzle.bone[cube] and rng.chance(0.2) { tried.mark(cube, :rock) }
+          if not puzzle.bone[cube] and rng.chance(0.2) { tried.put_ink(cube, :rock) }
         }
 
-        advice = advice?.after_fill(puzzle.scan, unfilled, tried.marks)
-        if advice is not none and tried.marks != unfilled { kept_through_fills += 1 }
+        advice = advice?.after_auto_rock(puzzle.scan, unfilled, tried.ink)
+        if advice is not none and tried.ink != unfilled { kept_through_fills += 1 }
       }
     }
 
-    for cube in given.cubes { dig.mark(cube, given.mark) }
+    for cube in given.cubes { dig.put_ink(cube, given.mark) }
   }
 
   expect kept_through_fills >= 10

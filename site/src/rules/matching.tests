@@ -28,30 +28,33 @@ test "any run of moves is filled as a plain model says, in ink or in pencil, on 
   for round in 0..8 {
     dig.clear()
     is_careless = round % 2 == 1
-    for move in 0..dig.marks.size {
+    for move in 0..dig.ink.size {
       if round >= 4 and move == 20 { dig.start_trial() }
       before = dig.marking().shown()
       expect before == dig.shown()
 
       // A move may mark several cubes, and most marks have to be right for slices to match.
       for _ in 0..=rng.below(4) {
-        cube = rng.below(dig.marks.size)
+        cube = rng.below(dig.ink.size)
         slip = if is_careless { Mark.all[rng.below(3)] } else { Mark.open }
-        dig.play(cube, if rng.below(10) == 0 { slip } else { mark_of(dig.puzzle.bone[cube]) })
+        dig.put_ink_or_pencil(
+          cube,
+          if rng.below(10) == 0 { slip } else { mark_of(dig.puzzle.bone[cube]) },
+        )
       }
 
       moved = copy dig
-      dig.fill_new_matches(before)
+      dig.add_auto_rock(before)
       expect dig.shown() == filled(dig.puzzle, before, moved.shown())
       if not is_careless {
         for cube, mark in dig.shown() { expect mark != mark_of(not dig.puzzle.bone[cube]) }
       }
 
       if moved.has_trial {
-        expect dig.marks == moved.marks and dig.pencil[..moved.pencil.size] == moved.pencil
+        expect dig.ink == moved.ink and dig.pencil[..moved.pencil.size] == moved.pencil
       }
 
-      if dig.marks != moved.marks { ink_fills += 1 }
+      if dig.ink != moved.ink { ink_fills += 1 }
       if dig.pencil != moved.pencil { pencil_fills += 1 }
     }
   }

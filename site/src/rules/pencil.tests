@@ -34,14 +34,14 @@ test "any run of moves leaves the same ink, pencil and order as a plain model" {
         is_on = true
       }
       :play => {
-        dig.play(cube, mark)
+        dig.put_ink_or_pencil(cube, mark)
         if not is_on and revealed[cube] == :open { cells[cube].ink = mark }
         if is_on and cells[cube].ink == :open and cells[cube].pencil != mark {
           cells[cube] = Cell { ink: :open, pencil: mark, penciled_at: now }
         }
       }
       :follow_hint => {
-        dig.mark(cube, mark)
+        dig.put_ink(cube, mark)
         if revealed[cube] == :open { cells[cube] = Cell { ink: mark } }
       }
       :keep => {
@@ -68,7 +68,7 @@ test "any run of moves leaves the same ink, pencil and order as a plain model" {
     }
 
     if not is_on { cells = cells.map(cell => Cell { ink: cell.ink }) }
-    expect dig.has_trial == is_on and dig.marks == cells.map(cell => cell.ink)
+    expect dig.has_trial == is_on and dig.ink == cells.map(cell => cell.ink)
     expect dig.shown()
       == cells.map(cell => if cell.pencil == :open { cell.ink } else { cell.pencil })
     expect dig.pencil.map(penciled => penciled.cube) == oldest_first(cells)
@@ -95,28 +95,28 @@ test "whatever is filled, the idea is the oldest mark that the player made and s
       mark = Mark.all[rng.below(3)]
       before = dig.shown()
       if rng.below(20) == 0 {
-        dig.mark(cube, mark)
+        dig.put_ink(cube, mark)
         made.retain(other => other != cube)
       } else {
-        dig.play(cube, mark)
+        dig.put_ink_or_pencil(cube, mark)
         if dig.shown_at(cube) != before[cube] {
           made.retain(other => other != cube)
           if mark != :open { made.push(cube) }
         }
       }
 
-      dig.fill_new_matches(before)
+      dig.add_auto_rock(before)
       expect dig.idea()?.cube == made.first()
       restored.restore(dig.marking())
       expect restored == dig
 
-      var ink = copy dig.marks
+      var ink = copy dig.ink
       if made.first() is some(idea) {
         ink[idea] = if dig.shown_at(idea) == :bone { :rock } else { :bone }
       }
 
       restored.rule_out_idea()
-      expect restored.marks == ink and restored.has_trial == made.is_empty()
+      expect restored.ink == ink and restored.has_trial == made.is_empty()
       if dig.pencil.first()?.cube != made.first() {
         if made.is_empty() { fills_alone += 1 } else { fills_passed_over += 1 }
       }

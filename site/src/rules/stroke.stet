@@ -34,10 +34,10 @@ pub fn Stroke.take_over(edit self, earlier: Stroke) { @before = earlier.before }
 // off the slice, so a longer line takes more steps.
 pub fn Stroke.extend(edit self, edit dig: Dig, spot: Spot) {
   claim identical(self, Stroke { ..old self, spot })
-  claim dig.marks.size == (old dig).marks.size
+  claim dig.ink.size == (old dig).ink.size
   claim dig.has_trial == (old dig).has_trial
-  claim if dig.has_trial { dig.marks == (old dig).marks }
-  claim every cube in 0..dig.marks.size {
+  claim if dig.has_trial { dig.ink == (old dig).ink }
+  claim every cube in 0..dig.ink.size {
     if dig.shown_at(cube) != (old dig).shown_at(cube) {
       (old dig).shown_at(cube) == @from
         and dig.shown_at(cube) == @to
@@ -56,7 +56,7 @@ pub fn Stroke.extend(edit self, edit dig: Dig, spot: Spot) {
     }
 
     cube = cube_at(dig, @slice, passed) else continue
-    if dig.shown_at(cube) == @from { dig.play(cube, @to) }
+    if dig.shown_at(cube) == @from { dig.put_ink_or_pencil(cube, @to) }
   }
 
   @spot = spot

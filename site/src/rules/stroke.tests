@@ -3,8 +3,8 @@ import ./puzzle { Puzzle }
 
 fn changed_cubes(dig: Dig) -> List<Int> {
   List
-    .filled_by(dig.marks.size, cube => cube)
-    .filter(cube => dig.marks[cube] != dig.puzzle.revealed[cube])
+    .filled_by(dig.ink.size, cube => cube)
+    .filter(cube => dig.ink[cube] != dig.puzzle.revealed[cube])
 }
 
 test "a press anywhere in any cell of any slice marks just the cube that's drawn there" {

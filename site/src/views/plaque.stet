@@ -21,7 +21,7 @@ pub view Plaque(dig: Dig) {
   <div class="plaque">
     <hgroup role="status" tabindex="-1" autofocus>
       <h2>{game.specimen.species()}</h2>
-      <p>"{game.specimen.title()} solved: {count_of(dig.marks, :bone)} bone cubes, {help}"</p>
+      <p>"{game.specimen.title()} solved: {count_of(dig.ink, :bone)} bone cubes, {help}"</p>
     </hgroup>
     <div class="row">
       <button class="ghost" disabled={@is_fresh} on.click={game.dig_again()}>"Dig it again"</button>

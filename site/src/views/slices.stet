@@ -40,11 +40,11 @@ view SliceCard(dig: Dig, index: Int) {
   var was_pressed_in_scroll = false
   live slice = dig.puzzle.scan.block.slices[index]
   live reading = dig.puzzle.scan.readings[index]
-  live marks = @slice.cubes.map(cube => dig.shown_at(cube))
-  live found = found_patches(dig.puzzle.scan.block.flat, @reading, @marks)
+  live shown = @slice.cubes.map(cube => dig.shown_at(cube))
+  live found = found_patches(dig.puzzle.scan.block.flat, @reading, @shown)
   live open_cubes = @slice.cubes.filter(cube => dig.shown_at(cube) == :open)
-  live has_all_bone = matching.has_all_bone(dig.puzzle.scan.block.flat, @reading, @marks)
-  live fault = fault_in(dig.puzzle.scan.block.flat, @reading, @marks)
+  live has_all_bone = matching.has_all_bone(dig.puzzle.scan.block.flat, @reading, @shown)
+  live fault = fault_in(dig.puzzle.scan.block.flat, @reading, @shown)
 
   <div
     id="slice-{index}"
@@ -58,7 +58,7 @@ view SliceCard(dig: Dig, index: Int) {
     <header>
       <h3>{@slice.title()}</h3>
       if not @has_all_bone {
-        <span class="tally">"{count_of(@marks, :bone)}/{@reading.sum()}"</span>
+        <span class="tally">"{count_of(@shown, :bone)}/{@reading.sum()}"</span>
       } else if @open_cubes.is_empty() {
         <span class="done" role="img" aria-label="Matches"><Icon name={icons.check}/></span>
       } else {
