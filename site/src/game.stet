@@ -5,7 +5,8 @@ import worker
 import extra/undo as versions
 import ./cursor
 import ./notebook { Entry, Notebook }
-import ./rules/dig { Advice, Dig, Marking }
+import ./rules/advice { Advice, advice_for }
+import ./rules/dig { Dig, Marking }
 import ./rules/marks { Mark, mark_of, read_marks, write_marks }
 import ./rules/puzzle { Puzzle }
 import ./rules/stroke { Spot, Stroke, toggled }
@@ -245,7 +246,7 @@ pub fn ask_for_help() {
       for cube in advice.cubes() { it.put_ink(cube, advice.mark()) }
     })
   } else {
-    @advice = @dig?.advice()
+    @advice = advice_for(@dig else return)
     if @advice is not none { @hints_taken += 1 }
     save()
   }

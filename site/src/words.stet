@@ -1,5 +1,6 @@
 // What the page says about a dig.
-import ./rules/dig { Advice, Dig }
+import ./rules/advice { Advice }
+import ./rules/dig { Dig }
 import ./rules/faults { fault_in }
 import ./rules/hints { Hint }
 import ./rules/joins { is_cut_apart }

@@ -1,12 +1,9 @@
 // A puzzle, with the player's marks on it.
-import ./hints { Hint, next_hint }
-import ./marks { Mark, are_true, builds_on, mark_of, marks_of, open_cells, sure_bone }
+import ./marks { Mark, are_true, mark_of, sure_bone }
 import ./matching { is_newly_matched, newly_matched_cubes, slice_matches, the_rest_is_rock }
 import ./pencil { PencilMark, fits_beside, pencil_at, without }
 import ./pieces { pieces_of }
 import ./puzzle { Puzzle }
-import ./scan { Scan }
-import ./settled { a_solution_is_settled, true_marks_are_consistent }
 
 // Hints and finishing look at the ink alone. Ink and pencil together are what's `shown`.
 pub type Dig {
@@ -31,8 +28,6 @@ pub fn Marking.shown(self) -> List<Mark> {
     if @ink[cube] == :open { pencil_at(pencil, cube) } else { @ink[cube] }
   })
 }
-
-pub type Advice = mistakes(List<Int>) | hint(Hint)
 
 pub fn Dig.new(take puzzle: Puzzle) -> Dig { Dig { ink: puzzle.revealed, puzzle } }
 
@@ -290,139 +285,6 @@ pub fn Dig.finish(edit self) {
 
 pub fn Dig.count_pieces(self) -> Int {
   pieces_of(@puzzle.scan.block.solid, sure_bone(@shown())).size
-}
-
-fn Dig.mistakes(self) -> List<Int> {
-  claim result.is_empty() == are_true(@ink, @puzzle.bone)
-  claim every cube in result { 0 <= cube < @ink.size and @is_wrong(cube) }
-  claim every cube in 0..@ink.size { result.has(cube) == @is_wrong(cube) }
-
-  var cubes = List<Int>()
-  for cube in 0..@ink.size {
-    if @is_wrong(cube) { cubes.push(cube) }
-  }
-
-  cubes
-}
-
-fn Dig.is_wrong(self, cube: Int) -> Bool {
-  @ink[cube] == if @puzzle.bone[cube] { Mark.rock } else { Mark.bone }
-}
-
-// Advice names some cubes. They're either all the wrong marks, or open cubes with their true mark.
-pub spec fn Dig.is_helped_by(self, advice: Advice) -> Bool {
-  match advice {
-    :mistakes(cubes) => cubes.size > 0
-      and (every cube in cubes { 0 <= cube < @ink.size })
-      and every cube, mark in @ink {
-        cubes.has(cube) == (mark != :open and mark != mark_of(@puzzle.bone[cube]))
-      }
-    :hint(hint) => hint.cubes.size > 0 and every cube in hint.cubes {
-      @ink.get(cube) == :open and hint.mark == mark_of(@puzzle.bone[cube])
-    }
-  }
-}
-
-pub fn Dig.advice(self) -> Advice? {
-  // A hint that built on a wrong mark would lead the player further astray.
-  claim if result is some(:hint(_)) { are_true(@ink, @puzzle.bone) }
-
-  claim if result is some(advice) { @is_helped_by(advice) }
-  claim if result is some(:hint(hint)) { hint.has_true_count(@puzzle.scan, @ink) }
-
-  // The player is never left stuck, whatever they've marked.
-  claim (result is none) == (@ink == marks_of(@puzzle.bone))
-
-  // No mark that's part of a solution is called wrong.
-  claim if result is some(:mistakes(cubes)) {
-    every bone: List<Bool> {
-      if @puzzle.scan.is_solution(bone) and are_true(@puzzle.revealed, bone) {
-        every cube in cubes { @ink[cube] != mark_of(bone[cube]) }
-      }
-    }
-  }
-
-  mistakes = @mistakes()
-  if not mistakes.is_empty() { return :mistakes(mistakes) }
-  proof a_solution_is_settled(@puzzle.scan, @puzzle.bone)
-  proof true_marks_are_consistent(@puzzle.scan, @ink, @puzzle.bone)
-
-  // So settled marks here would be the whole fossil, and the fossil has whatever is hinted here.
-  prove builds_on(@ink, @puzzle.revealed) and builds_on(marks_of(@puzzle.bone), @ink)
-  hint = try next_hint(@puzzle.scan, @ink)
-  prove @ink[hint.cubes[0]] != marks_of(@puzzle.bone)[hint.cubes[0]]
-  :hint(hint)
-}
-
-pub fn Advice.cubes(self) -> List<Int> {
-  match self {
-    :mistakes(cubes) => cubes
-    :hint(hint) => hint.cubes
-  }
-}
-
-// Mistakes are only rubbed out, so that the player can work those cubes out again.
-pub fn Advice.mark(self) -> Mark {
-  match self {
-    :mistakes(_) => :open
-    :hint(hint) => hint.mark
-  }
-}
-
-// What's left of the advice after a change. It lapses once the player does anything but follow it.
-pub fn Advice.after_move(self, before: [Mark], after: [Mark]) -> Advice? {
-  advised = @cubes()
-  for cube, mark in after {
-    if mark != before[cube] and not (advised.has(cube) and mark == @mark()) { return none }
-  }
-
-  cubes = advised.filter(cube => after[cube] != @mark())
-  if cubes.is_empty() { return none }
-  match self {
-    :mistakes(_) => :mistakes(cubes)
-    :hint(hint) => :hint(Hint { ..hint, cubes })
-  }
-}
-
-// A hint outlasts Auto rock. A list of mistakes doesn't, since the new rock may be wrong too.
-pub fn Advice.after_auto_rock(self, scan: Scan, before: [Mark], after: [Mark]) -> Advice? {
-  claim if self is :hint(hint) {
-    every cube in hint.cubes {
-      if after[cube] == :open { result is some(:hint(rest)) and rest.cubes.has(cube) }
-    }
-  }
-
-  claim if result is some(:hint(rest)) { rest.has_true_count(scan, after) }
-
-  :hint(hint) = self else return @after_move(before, after)
-  cubes = hint.cubes.filter(cube => after[cube] == :open)
-  if cubes.is_empty() { none } else { :hint(Hint { ..hint, cubes }.recounted(scan, after)) }
-}
-
-// Advice that stays on show after a change is still right.
-pub proof fn a_remainder_still_helps(before: Dig, after: Dig, advice: Advice) {
-  require before.is_helped_by(advice) and after.puzzle.bone == before.puzzle.bone
-  claim if advice.after_move(before.ink, after.ink) returns some(rest) { after.is_helped_by(rest) }
-}
-
-// Advice that stays on show after a fill is still right.
-pub proof fn advice_still_helps_after_a_fill(before: Dig, after: Dig, advice: Advice) {
-  require before.is_helped_by(advice) and after.puzzle.bone == before.puzzle.bone
-  claim if advice.after_auto_rock(after.puzzle.scan, before.ink, after.ink) returns some(rest) {
-    after.is_helped_by(rest)
-  }
-}
-
-// Hint finds the same advice whatever is in pencil.
-pub proof fn advice_ignores_pencil(one: Dig, other: Dig) {
-  require identical(one.puzzle, other.puzzle) and one.ink == other.ink
-  claim if one.advice() returns advice and other.advice() returns same { advice == same }
-}
-
-// Advice stays on show, whole, through any change that leaves the ink alone.
-pub proof fn advice_outlasts_pencil(dig: Dig, advice: Advice) {
-  require dig.is_helped_by(advice)
-  claim if advice.after_move(dig.ink, dig.ink) returns rest { rest == advice }
 }
 
 // A fill may come at any point, and may be told of any earlier marks.

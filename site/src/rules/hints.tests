@@ -1,6 +1,7 @@
 import random
+import ./advice { Advice, advice_for }
 import ./block { Block }
-import ./dig { Advice, Dig }
+import ./dig { Dig }
 import ./fossil
 import ./marks { count_of, mark_of, read_marks, sure_bone }
 import ./puzzle { Puzzle }
@@ -206,7 +207,7 @@ test "a hint's reason stays true as its cubes are marked in any order, whatever 
   puzzle = copy dig.puzzle
   var rng = random.new(1)
   var kept_through_fills = 0
-  while dig.advice() is some(:hint(given)) {
+  while advice_for(dig) is some(:hint(given)) {
     expect is_reason_true(given, puzzle.scan, dig.ink)
     for _ in 0..3 {
       var tried = copy dig
