@@ -1,9 +1,12 @@
-// A puzzle, with the player's marks on it.
+// A puzzle, with the player's marks on it. This file has how a cube is marked and when the block is
+// finished, and each of its parts has one other subject.
 import ./marks { Mark, are_true, mark_of, sure_bone }
 import ./matching { is_newly_matched, newly_matched_cubes, slice_matches, the_rest_is_rock }
-import ./pencil { PencilMark, fits_beside, pencil_at, without }
+import ./pencil { PencilMark, fits_beside, shown_mark, without }
 import ./pieces { pieces_of }
 import ./puzzle { Puzzle }
+
+part dig/auto_rock, dig/marking, dig/trials
 
 // Hints and finishing look at the ink alone. Ink and pencil together are what's `shown`.
 pub type Dig {
@@ -18,16 +21,6 @@ pub type Dig {
   // No cube has both pencil and ink, and there's no pencil outside a trial.
   claim fits_beside(@pencil, @ink)
   claim @has_trial or @pencil.is_empty()
-
-// All that the player has put on a block, for Undo or a save to bring back.
-pub data Marking { ink: List<Mark>, trial: List<PencilMark>? = none }
-
-pub fn Marking.shown(self) -> List<Mark> {
-  pencil = @trial else return @ink
-  List.filled_by(@ink.size, cube => {
-    if @ink[cube] == :open { pencil_at(pencil, cube) } else { @ink[cube] }
-  })
-}
 
 pub fn Dig.new(take puzzle: Puzzle) -> Dig { Dig { ink: puzzle.revealed, puzzle } }
 
@@ -62,7 +55,7 @@ pub fn Dig.shown_at(self, cube: Int) -> Mark {
 
   claim if @pencil.all(mark => mark.cube != cube) { result == @ink[cube] }
 
-  if @ink[cube] == :open { pencil_at(@pencil, cube) } else { @ink[cube] }
+  shown_mark(@ink[cube], @pencil, cube)
 }
 
 pub fn Dig.shown(self) -> List<Mark> {
@@ -110,166 +103,11 @@ pub fn Dig.put_ink_or_pencil(edit self, cube: Int, mark: Mark, is_auto: Bool = f
   }
 }
 
-// Auto rock, for a move that began with these marks on show. Like Fill rock, it's in pencil in a
-// trial, where ink would have to either depend on the pencil or overwrite it.
-pub fn Dig.add_auto_rock(edit self, before: [Mark]) {
-  require before.size == @ink.size
-  spec moved = old @shown()
-  claim identical(@puzzle, old @puzzle) and @has_trial == old @has_trial
-  claim every cube, mark in moved {
-    is_filled = mark == :open and is_newly_matched(@puzzle.scan, before, moved, cube)
-    @shown_at(cube) == if is_filled { Mark.rock } else { mark }
-  }
-
-  // It never spoils marks that were right.
-  claim if are_true(moved, @puzzle.bone) { are_true(@shown(), @puzzle.bone) }
-
-  // Pencil never alters ink, and the earlier pencil stays first.
-  claim if @has_trial { @ink == old @ink }
-  claim every at, mark in old @pencil { @pencil.get(at) == mark }
-
-  // The player didn't choose these cubes, so none of them is the idea, now or later.
-  claim @idea() == old @idea()
-  claim every at in (old @pencil).size..@pencil.size { @pencil[at].is_auto }
-
-  cubes = newly_matched_cubes(@puzzle.scan, before, @shown())
-  prove if are_true(moved, @puzzle.bone) {
-    every cube in cubes { moved[cube] == :bone or not @puzzle.bone[cube] }
-  } by {
-    prove every index, slice in @puzzle.scan.block.slices {
-      if slice_matches(@puzzle.scan, index, moved) {
-        every cube in slice.cubes { moved[cube] == :bone or not @puzzle.bone[cube] }
-      }
-    } by {
-      the_rest_is_rock(@puzzle.scan, moved, @puzzle.bone, index)
-    }
-  }
-
-  @put_auto_rock(cubes)
-}
-
-fn Dig.put_auto_rock(edit self, cubes: [Int]) {
-  require every cube in cubes { 0 <= cube < @ink.size }
-  claim identical(@puzzle, old @puzzle) and @has_trial == old @has_trial
-  claim every cube, mark in old @shown() {
-    @shown_at(cube) == if mark == :open and cubes.has(cube) { Mark.rock } else { mark }
-  }
-
-  claim if @has_trial { @ink == old @ink }
-  claim every at, mark in old @pencil { @pencil.get(at) == mark }
-  claim every at in (old @pencil).size..@pencil.size { @pencil[at].is_auto }
-
-  for cube in cubes {
-    invariant every at, mark in old @pencil { @pencil.get(at) == mark }
-
-    if @shown_at(cube) == :open { @put_ink_or_pencil(cube, :rock, is_auto: true) }
-  }
-}
-
-pub fn Dig.idea(self) -> PencilMark? {
-  // It's the oldest of the player's own marks.
-  claim (result is none) == every mark in @pencil { mark.is_auto }
-  claim if result is some(idea) {
-    not idea.is_auto and any at, mark in @pencil {
-      mark == idea and every earlier in 0..at { @pencil[earlier].is_auto }
-    }
-  }
-
-  @pencil.first_where(mark => not mark.is_auto)
-}
-
-pub fn Dig.start_trial(edit self) {
-  claim identical(self, Dig { ..old self, has_trial: true })
-
-  @has_trial = true
-}
-
-pub fn Dig.drop_trial(edit self) {
-  claim identical(self, Dig { puzzle: old @puzzle, ink: old @ink })
-
-  @pencil = []
-  @has_trial = false
-}
-
-// This does nothing unless there's some pencil.
-pub fn Dig.keep_trial(edit self) {
-  claim @ink == old @shown() and @pencil.is_empty()
-  claim @has_trial == (old @has_trial and old @pencil.is_empty())
-
-  if @pencil.is_empty() { return }
-  kept = @shown()
-  @drop_trial()
-  @ink = kept
-}
-
-pub fn Dig.rule_out_idea(edit self) {
-  claim if (old @idea()) is some(idea) {
-    not @has_trial and every cube, mark in old @ink {
-      @ink[cube] == if cube == idea.cube { mark_of(not idea.is_bone) } else { mark }
-    }
-  } else {
-    identical(self, old self)
-  }
-
-  idea = @idea() else return
-  @drop_trial()
-  @put_ink(idea.cube, mark_of(not idea.is_bone))
-}
-
-pub fn Dig.marking(self) -> Marking {
-  claim result.shown() == @shown()
-
-  Marking { ink: @ink, trial: if @has_trial { @pencil } else { none } }
-}
-
-// A saved marking may have been damaged. It's ignored if its ink has the wrong length, and so is
-// any pencil that the player couldn't have put there.
-pub fn Dig.restore(edit self, marking: Marking) {
-  spec fits = marking.ink.size == old @ink.size
-  claim identical(@puzzle, old @puzzle)
-  claim fits or identical(self, old self)
-  claim every cube, mark in old @ink {
-    @ink[cube] == if not fits or @is_revealed(cube) { mark } else { marking.ink[cube] }
-  }
-
-  // A trial comes back with its marks in the same order, and with who made each.
-  claim if fits {
-    @has_trial == (marking.trial is not none and not @is_solved())
-  }
-
-  claim if fits and @has_trial and marking.trial is some(pencil) and fits_beside(pencil, @ink) {
-    @pencil == pencil
-  }
-
-  if marking.ink.size != @ink.size { return }
-  @drop_trial()
-  for cube, mark in marking.ink { @put_ink(cube, mark) }
-
-  pencil = marking.trial else return
-  if @is_solved() { return }
-  @start_trial()
-  spec restored = @ink
-  for at, mark in pencil {
-    invariant @has_trial and @ink == restored
-    invariant if fits_beside(pencil, restored) { @pencil == pencil[..at] }
-
-    if 0 <= mark.cube < @ink.size {
-      @put_ink_or_pencil(mark.cube, mark_of(mark.is_bone), is_auto: mark.is_auto)
-    }
-  }
-}
-
 // This goes by the rules, and not by the hidden fossil. Cubes that are still open count as rock.
 pub fn Dig.is_solved(self) -> Bool {
   claim result == (sure_bone(@ink) == @puzzle.bone)
 
   @puzzle.scan.is_solved_by(sure_bone(@ink))
-}
-
-pub fn Dig.is_solved_in_pencil(self) -> Bool {
-  claim result == (@has_trial and sure_bone(@shown()) == @puzzle.bone)
-
-  @has_trial and @puzzle.scan.is_solved_by(sure_bone(@shown()))
 }
 
 // Once all the bone is found, the rest is rock and any trial is over.
@@ -285,35 +123,4 @@ pub fn Dig.finish(edit self) {
 
 pub fn Dig.count_pieces(self) -> Int {
   pieces_of(@puzzle.scan.block.solid, sure_bone(@shown())).size
-}
-
-// A fill may come at any point, and may be told of any earlier marks.
-pub type TrialMove = play(cube: Int, mark: Mark) | fill(earlier: List<Mark>)
-
-// Whatever is penciled or filled, Drop leaves the dig as it was before the trial. This is here only
-// for its claim, and isn't a proof fn since it makes the moves.
-pub fn after_a_dropped_trial(before: Dig, moves: [TrialMove]) -> Dig {
-  require not before.has_trial and every move in moves {
-    match move {
-      :play(cube, _) => 0 <= cube < before.ink.size
-      :fill(earlier) => earlier.size == before.ink.size
-    }
-  }
-
-  claim identical(result, before)
-
-  var dig = before
-  dig.start_trial()
-  for move in moves {
-    // A move in a trial changes nothing but the pencil.
-    invariant dig.has_trial and dig.ink == before.ink and identical(dig.puzzle, before.puzzle)
-
-    match move {
-      :play(cube, mark) => dig.put_ink_or_pencil(cube, mark)
-      :fill(earlier) => dig.add_auto_rock(earlier)
-    }
-  }
-
-  dig.drop_trial()
-  dig
 }

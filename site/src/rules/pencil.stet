@@ -6,7 +6,9 @@ import ./marks { Mark, mark_of }
 pub data PencilMark { cube: Int, is_bone: Bool, is_auto: Bool = false }
 pub PencilMark is Json
 
-pub fn pencil_at(pencil: [PencilMark], cube: Int) -> Mark {
+// A cube shows its ink, or else its pencil.
+pub fn shown_mark(ink: Mark, pencil: [PencilMark], cube: Int) -> Mark {
+  if ink != :open { return ink }
   found = pencil.first_where(mark => mark.cube == cube) else return :open
   mark_of(found.is_bone)
 }
