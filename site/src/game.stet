@@ -29,37 +29,35 @@ pub var tool = Mark.bone
 pub var advice: Advice? = none
 pub var hints_taken: Size = 0
 
-var stroke: Stroke? = none
+var drag: Drag? = none
 var history = versions.History<Marking>.new()
 
-// The last finger to land draws the stroke. It lasts until they've all been lifted, since until
-// then they may turn out to be a pinch.
-var stroke_pointer = 0
-var held_pointers = Set<Int>()
-var is_stroke_by_touch = false
+// A drag lasts until all its fingers have been lifted, since until then they may turn out to be a
+// pinch. The last one to land draws the stroke.
+data Drag { stroke: Stroke, drawing_pointer: Int, is_touch: Bool, held_pointers: Set<Int> }
 
 // The advice on show is never out of date: following it changes each cube, and makes none wrong.
-tested claim if @stroke is none and @advice is some(advice) {
+tested claim if @drag is none and @advice is some(advice) {
   @dig is some(dig) and advice.cubes().all(cube => {
     advice.mark() != dig.ink[cube] and advice.mark() != mark_of(not dig.puzzle.bone[cube])
   })
 }
 
-// Between strokes, the marks on show are the notebook's, unless it has none that fit the block.
-tested claim if @stroke is none and @dig is some(dig) {
+// Between drags, the marks on show are the notebook's, unless it has none that fit the block.
+tested claim if @drag is none and @dig is some(dig) {
   kept = read_marks(@notebook.entry(@specimen).marks)
   kept.size != dig.ink.size
     or every cube, mark in kept { dig.is_revealed(cube) or dig.ink[cube] == mark }
 }
 
-// A stroke that's under way may yet be canceled, so it doesn't finish the dig.
-pub live is_finished = @stroke is none and @dig?.is_solved() == true
+// A drag that's under way may yet be canceled, so it doesn't finish the dig.
+pub live is_finished = @drag is none and @dig?.is_solved() == true
 
-// A hint stays through a stroke too, though the ink on show may no longer bear out its reason.
-pub live is_reason_in_doubt = @stroke is some(stroke)
+// A hint stays through a drag too, though the ink on show may no longer bear out its reason.
+pub live is_reason_in_doubt = @drag is some(drag)
   and @dig is some(dig)
   and @advice is some(:hint(hint))
-  and hint.is_undermined(dig.puzzle.scan, stroke.before.ink, dig.ink)
+  and hint.is_undermined(dig.puzzle.scan, drag.stroke.before.ink, dig.ink)
 
 pub live can_undo = @history.can_undo()
 pub live can_redo = @history.can_redo()
@@ -80,7 +78,7 @@ task scan_block {
 
 pub fn open(other: Specimen) {
   if other == @specimen { return }
-  settle_stroke()
+  catch_up_and_end_drag()
   @specimen = other
   @dig = none
   forget_steps()
@@ -88,7 +86,7 @@ pub fn open(other: Specimen) {
 }
 
 fn forget_steps() {
-  @stroke = none
+  @drag = none
   @advice = none
   @history.clear()
 }
@@ -99,15 +97,15 @@ fn load_marking() {
   @hints_taken = entry.hints
   marking = Marking { ink: read_marks(entry.marks), trial: entry.trial }
 
-  // A stroke isn't saved until it ends, so it's no news that these marks lack it.
-  if @stroke?.before == marking { return }
+  // A drag isn't saved until it ends, so it's no news that these marks lack it.
+  if @drag?.stroke.before == marking { return }
   edit current = @dig else return
   before = current.marking()
   current.restore(marking)
   if current.marking() == before { return }
 
   // Another tab's pencil leaves the advice standing, as this tab's does.
-  advised_on = @stroke?.before else before
+  advised_on = @drag?.stroke.before else before
   standing = if current.ink == advised_on.ink { @advice } else { none }
   forget_steps()
   @advice = standing
@@ -130,55 +128,72 @@ pub fn choose_tool(mark: Mark) { @tool = mark }
 
 pub fn set_auto_rock(is_on: Bool) { @auto_rock.set(is_on) }
 
-pub fn begin_stroke(pointer: Int, slice: Int, spot: Spot, uses_other_tool: Bool, is_touch: Bool) {
+fn is_held(pointer: Int) -> Bool { @drag?.held_pointers.has(pointer) == true }
+
+pub fn begin_drag(pointer: Int, slice: Int, spot: Spot, uses_other_tool: Bool, is_touch: Bool) {
   if is_touch and scrolling.is_moving { return }
   if missed_end_of_trial() { return }
-  if @stroke is none or @held_pointers.has(pointer) { settle_stroke() }
+
+  // Another finger joins the drag that's under way.
+  if @drag is none or is_held(pointer) { catch_up_and_end_drag() }
   if @is_finished { return }
   other_tool = if @tool == :bone { Mark.rock } else { Mark.bone }
   mark = if uses_other_tool { other_tool } else { @tool }
   edit current = @dig else return
-  var begun = Stroke.begin(edit current, slice, spot, mark) else return
-  if @stroke is some(earlier) { begun.take_over(earlier) } else { @held_pointers.clear() }
-  @stroke = begun
-  @stroke_pointer = pointer
-  @is_stroke_by_touch = is_touch
-  @held_pointers.add(pointer)
+  var stroke = Stroke.begin(edit current, slice, spot, mark) else return
+  var held_pointers = Set.of([pointer])
+  if @drag is some(earlier) {
+    stroke.take_over(earlier.stroke)
+    for other in earlier.held_pointers { held_pointers.add(other) }
+  }
+
+  @drag = Drag { stroke, drawing_pointer: pointer, is_touch, held_pointers }
 }
 
-pub fn extend_stroke(pointer: Int, spot: Spot) {
-  if @stroke is none or pointer != @stroke_pointer or not @held_pointers.has(pointer) { return }
+pub fn move_pointer(pointer: Int, spot: Spot) {
+  if @drag?.drawing_pointer != pointer or not is_held(pointer) { return }
   edit current = @dig else return
-  if edit @stroke is some(stroke) { stroke.extend(edit current, spot) }
+  if edit @drag is some(drag) { drag.stroke.extend(edit current, spot) }
 }
 
-pub fn end_stroke(pointer: Int) {
-  if @held_pointers.swap_remove(pointer) and @held_pointers.is_empty() { settle_stroke() }
+pub fn lift_pointer(pointer: Int) {
+  if not is_held(pointer) { return }
+  if edit @drag is some(drag) { _ = drag.held_pointers.swap_remove(pointer) }
+  if @drag?.held_pointers.is_empty() == true { catch_up_and_end_drag() }
 }
 
 // The browser cancels a touch that turns out to be a scroll or a pinch, which should leave no mark.
-pub fn cancel_stroke(pointer: Int) {
-  if @held_pointers.has(pointer) { take_back_stroke() }
+pub fn cancel_pointer(pointer: Int) {
+  if is_held(pointer) { take_back_drag() }
 }
 
 // The browser lets a touch go on if something else scrolls the page under it.
 task take_back_scrolled_touch {
   run while scrolling.is_moving
 
-  if @is_stroke_by_touch { take_back_stroke() }
+  if @drag?.is_touch == true { take_back_drag() }
 }
 
-fn take_back_stroke() {
-  canceled = @stroke.take() else return
-  if edit @dig is some(dig) { dig.restore(canceled.before) }
+fn take_back_drag() {
+  canceled = @drag.take() else return
+  if edit @dig is some(dig) { dig.restore(canceled.stroke.before) }
 }
 
-// Every other change ends the stroke first, so that Undo takes them back in order.
-fn settle_stroke() {
-  // A save writes all of the block's marks, so they have to build on any save that this tab missed.
+fn end_drag() {
+  if @drag.take() is some(ended) { record_step(ended.stroke.before) }
+}
+
+// Every change starts with this. A save writes all of the block's marks, so they have to build on
+// any save that this tab missed. A drag ends first, so that Undo takes the changes back in order.
+fn catch_up_and_end_drag() {
+  catch_up_with_other_tabs()
+  end_drag()
+}
+
+// A tab that was frozen hasn't heard what the others saved meanwhile.
+fn catch_up_with_other_tabs() {
   @saved.read_again()
   @auto_rock.read_again()
-  if @stroke.take() is some(ended) { record_step(ended.before) }
 }
 
 // If another tab has ended the trial that this one is showing, a move that was meant for pencil
@@ -205,7 +220,7 @@ fn record_step(before: Marking, allows_auto_rock: Bool = true) {
 }
 
 fn change(make_change: fn(edit Dig), allows_auto_rock: Bool = true) {
-  settle_stroke()
+  catch_up_and_end_drag()
   if @is_finished { return }
   var changed = @dig else return
   before = changed.marking()
@@ -240,7 +255,7 @@ pub fn rule_out_idea() { change((edit it) => it.rule_out_idea()) }
 
 // The first press points cubes out, and the second marks them in ink.
 pub fn ask_for_help() {
-  settle_stroke()
+  catch_up_and_end_drag()
   if @advice is some(advice) {
     change((edit it) => {
       for cube in advice.cubes() { it.put_ink(cube, advice.mark()) }
@@ -255,7 +270,7 @@ pub fn ask_for_help() {
 pub fn start_over() { change((edit it) => it.clear(), allows_auto_rock: false) }
 
 pub fn dig_again() {
-  settle_stroke()
+  catch_up_and_end_drag()
   if not @is_finished { return }
   if edit @dig is some(dig) { dig.clear() }
   @hints_taken = 0
@@ -268,7 +283,7 @@ pub fn undo() { travel((edit marking) => @history.undo(edit marking)) }
 pub fn redo() { travel((edit marking) => @history.redo(edit marking)) }
 
 fn travel(step: fn(edit Marking) -> Bool) {
-  settle_stroke()
+  catch_up_and_end_drag()
   if @is_finished { return }
   var marking = @dig?.marking() else return
   if not step(edit marking) { return }

@@ -50,7 +50,7 @@ pub view SliceCanvas(dig: Dig, index: Int) {
     if event.button != main_button and event.button != right_button { return }
     @touched_top = if scrolling.is_touch(event) { event.client_y - event.y } else { none }
     uses_other_tool = event.button == right_button or event.shift
-    game.begin_stroke(event.id, index, follow(event), uses_other_tool, scrolling.is_touch(event))
+    game.begin_drag(event.id, index, follow(event), uses_other_tool, scrolling.is_touch(event))
   }
 
   fn step(across: Int, down: Int) {
@@ -70,14 +70,14 @@ pub view SliceCanvas(dig: Dig, index: Int) {
     aria-label={describe(@side, @tiles)}
     on.mount={watch(element)}
     on.pointerdown={press(event)}
-    on.pointermove={game.extend_stroke(event.id, follow(event))}
+    on.pointermove={game.move_pointer(event.id, follow(event))}
     on.pointerup={
       @touched_top = none
-      game.end_stroke(event.id)
+      game.lift_pointer(event.id)
     }
     on.pointercancel={
       @touched_top = none
-      game.cancel_stroke(event.id)
+      game.cancel_pointer(event.id)
     }
     on.pointerleave={if not event.touch { cursor.leave(index) }}
     on.contextmenu={event.prevent_default()}
