@@ -5,7 +5,7 @@ import worker
 import extra/undo as versions
 import ./cursor
 import ./notebook { Entry, Notebook }
-import ./rules/advice { Advice, advice_for }
+import ./rules/advice { Advice, Cause, advice_for }
 import ./rules/dig { Dig, Marking }
 import ./rules/marks { Mark, mark_of, read_marks, write_marks }
 import ./rules/puzzle { Puzzle }
@@ -86,7 +86,6 @@ pub fn open(other: Specimen) {
 }
 
 fn forget_steps() {
-  @drag = none
   @advice = none
   @history.clear()
 }
@@ -104,11 +103,10 @@ fn load_marking() {
   current.restore(marking)
   if current.marking() == before { return }
 
-  // Another tab's pencil leaves the advice standing, as this tab's does.
-  advised_on = @drag?.stroke.before else before
-  standing = if current.ink == advised_on.ink { @advice } else { none }
-  forget_steps()
-  @advice = standing
+  // Undo or a drag that went on could erase another tab's marks.
+  advised_on = @drag.take()?.stroke.before else before
+  @history.clear()
+  carry_advice(:restore, advised_on.ink, current)
 }
 
 fn save() {
@@ -209,11 +207,11 @@ fn record_step(before: Marking, allows_auto_rock: Bool = true) {
   if current.marking() == before { return }
   if current.is_solved() { current.finish() }
   @history.record(before)
-  @advice = @advice?.after_move(before.ink, current.ink)
+  carry_advice(:move, before.ink, current)
   if allows_auto_rock and @has_auto_rock {
     unfilled = copy current.ink
     current.add_auto_rock(before.shown())
-    @advice = @advice?.after_auto_rock(current.puzzle.scan, unfilled, current.ink)
+    carry_advice(:auto_rock, unfilled, current)
   }
 
   save()
@@ -267,6 +265,11 @@ pub fn ask_for_help() {
   }
 }
 
+// Every change of the marks comes through here, to see what's left of the advice.
+fn carry_advice(cause: Cause, ink_before: [Mark], changed: Dig) {
+  @advice = @advice?.after(cause, changed.puzzle.scan, ink_before, changed.ink)
+}
+
 pub fn start_over() { change((edit it) => it.clear(), allows_auto_rock: false) }
 
 pub fn dig_again() {
@@ -285,11 +288,11 @@ pub fn redo() { travel((edit marking) => @history.redo(edit marking)) }
 fn travel(step: fn(edit Marking) -> Bool) {
   catch_up_and_end_drag()
   if @is_finished { return }
-  var marking = @dig?.marking() else return
+  edit current = @dig else return
+  var marking = current.marking()
   if not step(edit marking) { return }
-
-  // Advice rests on the ink alone. If pencil took it away, asking again would cost another hint.
-  if @dig?.ink != marking.ink { @advice = none }
-  if edit @dig is some(dig) { dig.restore(marking) }
+  ink_before = copy current.ink
+  current.restore(marking)
+  carry_advice(:restore, ink_before, current)
   save()
 }

@@ -84,8 +84,22 @@ fn is_wrong(dig: Dig, cube: Int) -> Bool {
   dig.ink[cube] == if dig.puzzle.bone[cube] { Mark.rock } else { Mark.bone }
 }
 
-// What's left of the advice after a change. It lapses once the player does anything but follow it.
-pub fn Advice.after_move(self, before: [Mark], after: [Mark]) -> Advice? {
+// What may have changed the ink. Undo, Redo and another tab's save all restore a marking.
+pub type Cause = move | auto_rock | restore
+
+// What's left of the advice when the ink has gone from `before` to `after`.
+pub fn Advice.after(self, cause: Cause, scan: Scan, before: [Mark], after: [Mark]) -> Advice? {
+  match cause {
+    :move => @after_move(before, after)
+    :auto_rock => @after_auto_rock(scan, before, after)
+
+    // If a change of pencil took the advice away, asking again would cost another hint.
+    :restore => if after == before { self } else { none }
+  }
+}
+
+// Advice lapses once the player does anything but follow it.
+fn Advice.after_move(self, before: [Mark], after: [Mark]) -> Advice? {
   advised = @cubes()
   for cube, mark in after {
     if mark != before[cube] and not (advised.has(cube) and mark == @mark()) { return none }
@@ -100,7 +114,7 @@ pub fn Advice.after_move(self, before: [Mark], after: [Mark]) -> Advice? {
 }
 
 // A hint outlasts Auto rock. A list of mistakes doesn't, since the new rock may be wrong too.
-pub fn Advice.after_auto_rock(self, scan: Scan, before: [Mark], after: [Mark]) -> Advice? {
+fn Advice.after_auto_rock(self, scan: Scan, before: [Mark], after: [Mark]) -> Advice? {
   claim if self is :hint(hint) {
     every cube in hint.cubes {
       if after[cube] == :open { result is some(:hint(rest)) and rest.cubes.has(cube) }

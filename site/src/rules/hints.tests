@@ -223,7 +223,7 @@ test "a hint's reason stays true as its cubes are marked in any order, whatever 
           or is_reason_true(hint, puzzle.scan, dragged)
 
         tried.put_ink(hint.cubes[rng.below(hint.cubes.size)], hint.mark)
-        advice = advice?.after_move(before, tried.ink)
+        advice = advice?.after(:move, puzzle.scan, before, tried.ink)
 
         // Auto rock seldom reaches a hint's cubes, so this fills any of the true rock.
         unfilled = copy tried.ink
@@ -231,7 +231,7 @@ test "a hint's reason stays true as its cubes are marked in any order, whatever 
           if not puzzle.bone[cube] and rng.chance(0.2) { tried.put_ink(cube, :rock) }
         }
 
-        advice = advice?.after_auto_rock(puzzle.scan, unfilled, tried.ink)
+        advice = advice?.after(:auto_rock, puzzle.scan, unfilled, tried.ink)
         if advice is not none and tried.ink != unfilled { kept_through_fills += 1 }
       }
     }
