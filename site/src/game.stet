@@ -10,7 +10,6 @@ import ./rules/dig { Dig, Marking }
 import ./rules/marks { Mark, mark_of, read_marks, write_marks }
 import ./rules/puzzle { Puzzle }
 import ./rules/stroke { Spot, Stroke, toggled }
-import ./scrolling
 import ./specimen { Specimen }
 
 live saved = storage.slot("notebook", Notebook {}, on.outside_change: load_marking())
@@ -129,7 +128,6 @@ pub fn set_auto_rock(is_on: Bool) { @auto_rock.set(is_on) }
 fn is_held(pointer: Int) -> Bool { @drag?.held_pointers.has(pointer) == true }
 
 pub fn begin_drag(pointer: Int, slice: Int, spot: Spot, uses_other_tool: Bool, is_touch: Bool) {
-  if is_touch and scrolling.is_moving { return }
   if missed_end_of_trial() { return }
 
   // Another finger joins the drag that's under way.
@@ -165,10 +163,7 @@ pub fn cancel_pointer(pointer: Int) {
   if is_held(pointer) { take_back_drag() }
 }
 
-// The browser lets a touch go on if something else scrolls the page under it.
-task take_back_scrolled_touch {
-  run while scrolling.is_moving
-
+pub fn cancel_touch() {
   if @drag?.is_touch == true { take_back_drag() }
 }
 

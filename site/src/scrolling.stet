@@ -1,13 +1,30 @@
-// Whether the page is scrolling. A finger that lands on it then can't choose its cube.
+// A touch in a scroll marks nothing, since a finger can't choose its cube on a page that's moving.
 import browser
+import ./game
 
-pub var is_moving = false
-
+var is_moving = false
 var left = 0.0
 var top = 0.0
 
 // A pen scrolls the page as a finger does.
 pub fn is_touch(event: PointerEvent) -> Bool { event.touch or event.pen }
+
+// Each control that marks cubes has one of these. It's told when a pointer lands, and asked before
+// a mark is made, which for a button isn't until the pointer lifts.
+pub helper guard() {
+  var has_landed_in_scroll = false
+
+  pub fn land() { @has_landed_in_scroll = @is_moving }
+
+  pub fn allows(event: PointerEvent) -> Bool { not (is_touch(event) and @has_landed_in_scroll) }
+}
+
+// The browser lets a touch go on if something else scrolls the page under it.
+task cancel_scrolled_touch {
+  run while @is_moving
+
+  game.cancel_touch()
+}
 
 pub fn watch() {
   viewport = window.visual_viewport else return

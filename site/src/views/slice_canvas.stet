@@ -18,6 +18,7 @@ pub view SliceCanvas(dig: Dig, index: Int) {
 
   // A finger's own mark can pull the page back, so it goes by where the slice was when it landed.
   var touched_top: F64? = none
+  live scroll_guard = scrolling.guard()
   live side = dig.puzzle.scan.block.side
   live cubes = dig.puzzle.scan.block.slices[index].cubes
   live tiles = @cubes.map(cube => display.tiles[cube])
@@ -49,8 +50,11 @@ pub view SliceCanvas(dig: Dig, index: Int) {
   fn press(event: PointerEvent) {
     if event.button != main_button and event.button != right_button { return }
     @touched_top = if scrolling.is_touch(event) { event.client_y - event.y } else { none }
+    spot = follow(event)
+    @scroll_guard.land()
+    if not @scroll_guard.allows(event) { return }
     uses_other_tool = event.button == right_button or event.shift
-    game.begin_drag(event.id, index, follow(event), uses_other_tool, scrolling.is_touch(event))
+    game.begin_drag(event.id, index, spot, uses_other_tool, scrolling.is_touch(event))
   }
 
   fn step(across: Int, down: Int) {

@@ -37,7 +37,7 @@ pub view Slices(dig: Dig) {
 }
 
 view SliceCard(dig: Dig, index: Int) {
-  var was_pressed_in_scroll = false
+  live scroll_guard = scrolling.guard()
   live slice = dig.puzzle.scan.block.slices[index]
   live reading = dig.puzzle.scan.readings[index]
   live shown = @slice.cubes.map(cube => dig.shown_at(cube))
@@ -65,12 +65,8 @@ view SliceCard(dig: Dig, index: Int) {
         <button
           class="plain"
           aria-label="Fill rock in {@slice.title()}"
-          on.pointerdown={@was_pressed_in_scroll = scrolling.is_moving}
-          on.click={
-            if not (scrolling.is_touch(event) and @was_pressed_in_scroll) {
-              game.fill_rock(@open_cubes)
-            }
-          }
+          on.pointerdown={@scroll_guard.land()}
+          on.click={if @scroll_guard.allows(event) { game.fill_rock(@open_cubes) }}
         >
           "Fill" <span>" rock"</span>
         </button>
