@@ -1,9 +1,15 @@
 // What every picture needs.
 import browser
 
+// Draws a picture when its canvas appears or changes size, and when the browser's graphics restart,
+// which wipes it. Call this from the canvas's `on.mount`.
+pub fn keep_drawn(canvas: HTMLCanvasElement, draw: later nonblocking fn(HTMLCanvasElement)) {
+  ResizeObserver(_ => draw(canvas)).observe(canvas)
+  canvas.on_contextrestored(_ => draw(canvas))
+}
+
 // Wipes the canvas, and returns a pen for which it's `width` units wide, at the screen's own
-// sharpness. The browser also wipes it if its graphics restart, so a picture that isn't drawn on
-// every frame has to be drawn again in `on_contextrestored`.
+// sharpness.
 pub fn fresh_pen(canvas: HTMLCanvasElement, width: F64) -> CanvasRenderingContext2D? {
   (across, down) = (device_pixels(canvas.client_width), device_pixels(canvas.client_height))
   if canvas.width != across { canvas.width = across }

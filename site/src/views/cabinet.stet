@@ -1,6 +1,7 @@
 // The fossils that the player has dug out.
 import browser
 import widgets/dialog
+import ../art/canvas { keep_drawn }
 import ../art/ending { draw_portrait }
 import ../game
 import ../rules/fossil { Fossil }
@@ -31,13 +32,11 @@ pub view Cabinet(on.close) {
 }
 
 view Exhibit(specimen: Specimen, fossil: Fossil, on.choose) {
-  fn keep_drawn(canvas: HTMLCanvasElement) {
-    ResizeObserver(_ => draw_portrait(canvas, fossil)).observe(canvas)
-    canvas.on_contextrestored(_ => draw_portrait(canvas, fossil))
-  }
-
   <button class="plain exhibit" on.click={on.choose()}>
-    <canvas aria-hidden="true" on.mount={keep_drawn(element)}></canvas>
+    <canvas
+      aria-hidden="true"
+      on.mount={keep_drawn(element, canvas => draw_portrait(canvas, fossil))}
+    ></canvas>
     <i>{specimen.species()}</i>
     <small class="muted">{specimen.title()}</small>
   </button>

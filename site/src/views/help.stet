@@ -2,6 +2,7 @@
 import browser
 import widgets/dialog
 import widgets/shortcuts
+import ../art/canvas { keep_drawn }
 import ../art/flat { Tile, draw_slice }
 import ../commands
 import ../rules/marks { read_marks }
@@ -14,7 +15,11 @@ pub view Help(on.close) {
     </p>
     <div class="rules">
       <figure>
-        <canvas role="img" aria-label="A finished slice" on.mount={keep_drawn(element)}></canvas>
+        <canvas
+          role="img"
+          aria-label="A finished slice"
+          on.mount={keep_drawn(element, draw_example)}
+        ></canvas>
         <figcaption>"This slice reads " <b>"3 2 1"</b></figcaption>
       </figure>
       <ol>
@@ -54,11 +59,6 @@ pub view Help(on.close) {
     <shortcuts.Sheet commands={commands.all}/>
     <footer><button class="primary" on.click={on.close()}>"Back to the dig"</button></footer>
   </dialog.Dialog>
-}
-
-fn keep_drawn(canvas: HTMLCanvasElement) {
-  ResizeObserver(_ => draw_example(canvas)).observe(canvas)
-  canvas.on_contextrestored(_ => draw_example(canvas))
 }
 
 fn draw_example(canvas: HTMLCanvasElement) {

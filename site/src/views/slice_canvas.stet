@@ -1,5 +1,6 @@
 // One slice's picture, which is marked by a pointer or by the keys.
 import browser
+import ../art/canvas { keep_drawn }
 import ../art/flat { Tile, draw_slice }
 import ../cursor
 import ../display
@@ -12,8 +13,7 @@ const main_button = 0
 const right_button = 2
 
 pub view SliceCanvas(dig: Dig, index: Int) {
-  var canvas: HTMLCanvasElement? = none
-  var width = 0
+  var mounted: HTMLCanvasElement? = none
   var cell = 0
 
   // A finger's own mark can pull the page back, so it goes by where the slice was when it landed.
@@ -23,16 +23,12 @@ pub view SliceCanvas(dig: Dig, index: Int) {
   live cubes = dig.puzzle.scan.block.slices[index].cubes
   live tiles = @cubes.map(cube => display.tiles[cube])
 
-  task draw {
-    restart on @tiles, @width
+  fn draw(element: HTMLCanvasElement) { draw_slice(element, @side, @tiles) }
 
-    if @canvas is some(element) { draw_slice(element, @side, @tiles) }
-  }
+  task draw_changes {
+    restart on @tiles
 
-  fn watch(element: HTMLCanvasElement) {
-    @canvas = element
-    ResizeObserver(_ => @width = element.client_width).observe(element)
-    element.on_contextrestored(_ => draw_slice(element, @side, @tiles))
+    if @mounted is some(element) { draw(element) }
   }
 
   fn point_at(target: Int) {
@@ -72,7 +68,10 @@ pub view SliceCanvas(dig: Dig, index: Int) {
     role="application"
     tabindex="0"
     aria-label={describe(@side, @tiles)}
-    on.mount={watch(element)}
+    on.mount={
+      @mounted = element
+      keep_drawn(element, draw)
+    }
     on.pointerdown={press(event)}
     on.pointermove={game.move_pointer(event.id, follow(event))}
     on.pointerup={
