@@ -1,4 +1,5 @@
 @import "stet/look";
+@import "./layouts.css";
 
 @palette { color: #e2b566; gray: warm }
 
@@ -17,11 +18,6 @@
 }
 
 body { background: #111316 }
-
-/* In the middle of a short window, the answers would be under a finger that taps Start over twice. */
-@media (height < 36rem) {
-  dialog.confirm { margin-top: 0.25rem }
-}
 
 .axis-top { --axis: #5fd4c4 }
 .axis-front { --axis: #7fb2ff }

@@ -59,22 +59,3 @@ main { display: flex; justify-content: center; gap: 1.25rem }
 }
 
 @keyframes glow { from { opacity: 0.25 } }
-
-/* In a narrow window, the slices scroll between the model above and the tools below. */
-@media (width < 62rem) {
-  .page { padding: 0 0.5rem }
-  header { gap: 0; padding-top: 0.4rem }
-  h1 { font-size: 1.35rem }
-  main { flex-direction: column; gap: 0.5rem }
-  .bench { display: contents }
-
-  .panel {
-    position: sticky;
-    bottom: 0;
-    order: 1;
-    margin: auto -0.5rem 0;
-    padding: 0.25rem 0.5rem 0.5rem;
-    border-width: 1px 0 0;
-    border-radius: 0;
-  }
-}

@@ -6,6 +6,37 @@ import ./helpers {
 
 with test_tabs
 
+// The layouts in layouts.css, with the smallest window of each, in pixels.
+table Layout           | width: Int | height: Int {
+  small_phone          | 320        | 480
+  phone                | 384        | 480
+  small_sideways_phone | 552        | 320
+  sideways_phone       | 624        | 320
+  narrow_column        | 704        | 320
+  column               | 736        | 320
+  wide                 | 992        | 480
+}
+
+// The last is the smallest phone on its side, which is still too narrow for a sideways layout.
+const windows = Layout.all.map(layout => (layout.width, layout.height)) + [(480, 320)]
+
+const style_sheet: Str = embed "../../layouts.css"
+
+test "the layouts here start at the widths where the style sheet changes" {
+  var widths = Set<Int>()
+  for query in style_sheet.lines()
+      .filter(line => line.contains("@media") and line.contains("width")) {
+    for word in query.replace("(", " ").replace(")", " ").words() {
+      if word.strip_suffix("rem")?.to_float() is some(rem) {
+        widths.add((rem * 16.0).to_int() else panic("it's a width"))
+      }
+    }
+  }
+
+  // Nothing changes at the first, which is just the narrowest that's tried.
+  expect widths == Set.of(Layout.all[1..].map(layout => layout.width))
+}
+
 test "on a phone nothing spills sideways, and a hint's slice is scrolled into the clear" {
   set_time_limit(120s)
   tab = open_game()
@@ -120,9 +151,6 @@ test "nothing spills out of any card, from the smallest size up" {
   }
 }
 
-// The narrowest and shortest windows of each layout.
-const windows = [(320, 480), (384, 480), (480, 320), (552, 320), (624, 320), (704, 320), (992, 480)]
-
 test "on any touch screen, each tool is whole and 24 pixels wide, and Start over is clear of Hint" {
   set_time_limit(480s)
   tab = open_game(has_touch_screen: true)
@@ -174,9 +202,7 @@ test "the switch fits beside a trial's buttons and a hint, from 320 pixels up" {
   set_time_limit(240s)
   tab = open_game(has_touch_screen: each(false, true))
   for key in ["h", "t"] { tab.press(key) }
-
-  // These are the narrowest widths of each layout.
-  for width in [320, 384, 552, 624, 704, 992] {
+  for width in Layout.all.map(layout => layout.width) {
     tab.resize(width, 600)
     for part in ["html", ".trial", ".auto-rock"] {
       expect not tab.overflows_horizontally(css(part))

@@ -16,12 +16,3 @@ canvas {
 canvas:active { cursor: grabbing }
 
 button { position: absolute; right: 0; bottom: 0.4rem; color: var(--muted-foreground) }
-
-@media (width < 62rem) {
-  .model { flex: none; height: max(27svh, 10rem); background-color: #111316; transition: height 0.7s }
-  .model.finished { height: 60svh }
-}
-
-@media (width < 62rem) and (height > 36rem) {
-  .model { position: sticky; top: 0; z-index: 1 }
-}

@@ -102,20 +102,3 @@ li.found { background: #26292e; color: #9a9da3; font-weight: 400 }
 .slice.hinted { border-color: var(--hint); box-shadow: 0 0 0 1px var(--hint), 0 0 1.2rem #ffd23f44 }
 .slice.faulty { border-color: var(--mistake); background: #33191a }
 .faulty .tally { color: var(--mistake) }
-
-@media (width < 62rem) {
-  .strip { grid-template-columns: repeat(auto-fit, minmax(min(9.5rem, 45%), 1fr)) }
-  .slices { --tools-cover: 9rem }
-
-  /* What a hint or the focus scrolls to has to clear the model above and the tools below. */
-  .slice, header button { scroll-margin: var(--model-cover, 0px) 0 var(--tools-cover) }
-}
-
-/* The tools are at their tallest with two rows of buttons, and a verdict under a long hint. */
-@media (width < 34.5rem) {
-  .slices { --tools-cover: 13.5rem }
-}
-
-@media (width < 62rem) and (height > 36rem) {
-  .slices { --model-cover: 29svh }
-}

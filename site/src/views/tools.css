@@ -44,23 +44,6 @@
 
 .auto-rock input { margin: 0 }
 
-/* A small phone that's held sideways has no height for a second row. */
-@media (34.5rem <= width < 44rem) {
-  .modes { flex-basis: 14rem }
-  .message { padding-right: 4.25rem }
-  .auto-rock { position: absolute; top: 1rem; right: 0 }
-}
-
-@media (34.5rem <= width < 39rem) {
-  .trial b span { display: none }
-}
-
-/* On a small phone, "In pencil" is stacked as the switch is. */
-@media (width < 24rem) or (34.5rem <= width < 44rem) {
-  .trial button { padding-inline: 0.3rem }
-  .trial b { flex-direction: column; gap: 0.15rem; font-size: 0.75rem; font-weight: 400; line-height: 1 }
-}
-
 i { width: 0.9rem; height: 0.9rem; border-radius: 0.15rem }
 i.bone { background: var(--bone); border-radius: 0.3rem }
 i.rock { background: #946649 }
